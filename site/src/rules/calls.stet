@@ -3,7 +3,9 @@ import shading { Vec2 }
 import ./energy { Energy, Store }
 import ./pitch { Band }
 
-// Time is counted in ticks.
+// Time is counted in ticks since the world began.
+pub type Tick = Size
+
 pub const ticks_per_second = 60
 pub const tick_seconds: F32 = 1.0 / 60.0
 
@@ -22,7 +24,7 @@ pub type Call {
   pub readonly voice: Voice,
   pub readonly band: Band,
   pub readonly from: Vec2,
-  pub readonly tick: Int,
+  pub readonly tick: Tick,
 }
 
 // Returns none if the store can't pay for the call.
@@ -32,7 +34,7 @@ pub fn make(
   voice: Voice,
   band: Band,
   from: Vec2,
-  tick: Int,
+  tick: Tick,
 ) -> Call? {
   claim (result is none) == (old store.level < voice.cost)
   claim if result is some(call) {

@@ -2,7 +2,7 @@
 import shading { Vec2, vec2 }
 import ./calls { Call }
 import ./energy { Store }
-import ./hearing { Delay, Echo, Loudness }
+import ./hearing { Delay, Din, Echo, Loudness, Received, Source }
 import ./pitch { Band }
 
 pub fn call(band: Band, tick: Int) -> Call {
@@ -12,4 +12,10 @@ pub fn call(band: Band, tick: Int) -> Call {
 
 pub fn echo(delay: Delay, strength: Loudness) -> Echo {
   Echo { source: :rock, at: vec2(9, 0), facing: vec2(-1, 0), distance: 9, delay, strength }
+}
+
+// An echo that reached a bat at the origin, in silence.
+pub fn received(source: Source, at: Vec2, facing: Vec2 = vec2(-1, 0)) -> Received {
+  faint = Echo { source, at, facing, distance: at.length(), delay: 0, strength: 1 }
+  Din(call(0, 0)).receive(faint) else panic("silence masks nothing")
 }
