@@ -1,4 +1,5 @@
 // How sound travels: what a call bounces off, and whose calls arrive on top of its echoes.
+import math { tau }
 import shading { Vec2, direction, random }
 import ../rules/calls { Call, Tick }
 import ../rules/hearing { Din, Echo, Loudness, Received, Source, call_ticks, listening_ticks }
@@ -7,13 +8,12 @@ import ./buckets { Buckets }
 import ./land { Land }
 
 // Rock can be heard from much farther away than a wing.
-const rock_range: F32 = 88
+const rock_range: F32 = 100
 const wing_range: F32 = 6
 const earshot: F32 = 13
 
-// A call is traced as a fan of rays, which is this many radians wide.
-const ray_count = 7
-const beam_width: F32 = 4.0
+// A call is traced as rays in all directions, so that a climbing bat can still hear the ground.
+const ray_count = 10
 
 // Something small that's flying.
 pub data Body { index: Int, at: Vec2, heading: Vec2 }
@@ -74,7 +74,7 @@ fn Air.surface_echoes(self, call: Call, body: Body) -> List<Echo> {
   var echoes = List<Echo>()
   turn = random(call.tick + call.caller * 7919)
   for k in 0..ray_count {
-    ray = body.heading.rotate(direction(((F32(k) + turn) / F32(ray_count) - 0.5) * beam_width))
+    ray = body.heading.rotate(direction((F32(k) + turn) / F32(ray_count) * tau))
     if @trace(call, body.at, ray) is some(echo) { echoes.push(echo) }
   }
 

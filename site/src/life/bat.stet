@@ -1,0 +1,122 @@
+// One bat, which calls, listens and flies.
+import shading { Vec2, direction, random, vec2 }
+import ../rules/calls { Call, Tick, Voice, tick_seconds }
+import ../rules/energy { Store }
+import ../rules/hearing { listening_ticks }
+import ../rules/picture { Picture }
+import ../rules/pitch { Band, Crowding }
+import ../rules/steering { Flight, Intent, Tactic }
+import ./air { Body, Sounding }
+import ./flyway { Flyway }
+import ./land { Land }
+
+// With less energy than this, a bat only whispers.
+const weary_level = 60
+
+pub type Errand = roosting | leaving | afield
+
+// `mark` is how far along its route the bat believes it is, and `awaited` is the call whose echoes
+// it's listening for.
+pub type Bat {
+  pub readonly index: Int,
+  pub readonly perch: Vec2,
+  pub readonly errand: Errand = :roosting,
+  pub readonly flight: Flight,
+  pub readonly store: Store,
+  pub readonly band: Band = 0,
+  pub readonly picture: Picture = Picture(),
+  pub readonly intent: Intent = Intent { way: vec2(0, 1) },
+  pub readonly awaited: Call? = none,
+  mark: Int = 0,
+  next_call: Int = 0,
+}
+
+pub fn Bat.new(index: Int) -> Bat {
+  perch = perch_of(index)
+  level = (550 + random(index * 3 + 2) * 300).to_int_clamped(0, energy.capacity)
+  Bat { index, perch, flight: Flight { at: perch, heading: vec2(0, 1) }, store: Store(level) }
+}
+
+// The colony hangs from the chamber's dome, and thins out down its back wall.
+fn perch_of(index: Int) -> Vec2 {
+  angle = -2.85 + random(index * 3) * 2.55
+  thickness = 3 + shading.noise(vec2(angle * 5, 0)) * 8
+  land.chamber + direction(angle) * (23.2 - random(index * 3 + 1).powi(2) * thickness)
+}
+
+pub fn Bat.is_flying(self) -> Bool { @errand == :leaving }
+
+pub fn Bat.body(self) -> Body {
+  Body { index: @index, at: @flight.at, heading: @flight.heading }
+}
+
+// Every bat wakes in the lowest band, so they all begin by jamming each other.
+pub fn Bat.wake(edit self, route: Flyway) {
+  @errand = :leaving
+  @flight = Flight { at: @perch, heading: (land.chamber - @perch).normalize_or_zero() }
+  @band = 0
+  @mark = route.nearest_mark(@perch, 6)
+}
+
+// Calls, if it's time to and the bat can pay.
+pub fn Bat.call(edit self, now: Tick) -> Call? {
+  claim if result is some(call) {
+    @store.level == old @store.level - call.voice.cost
+  } else {
+    identical(@store, old @store)
+  }
+
+  if now < @next_call { return none }
+  call = try calls.make(edit @store, @index, @voice(now), @band, @flight.at, now)
+
+  // An uneven rhythm keeps two neighbors from masking each other for ever.
+  @next_call = now + call.voice.pause + (@luck(now) * 6).to_int_clamped()
+  @awaited = call
+  call
+}
+
+fn Bat.luck(self, now: Tick) -> F32 { random(@index * 104_729 + now) }
+
+fn Bat.voice(self, now: Tick) -> Voice {
+  if @store.level < weary_level { return :whisper }
+  if @picture.is_blank(now) { :shout } else { :search }
+}
+
+// The bat's last call, at the moment when its echoes are all in.
+pub fn Bat.finished_call(self, now: Tick) -> Call? {
+  call = try @awaited
+  if now == call.tick + listening_ticks { call } else { none }
+}
+
+pub fn Bat.listen(edit self, sounding: Sounding, route: Flyway, now: Tick) {
+  // A call whose echoes were all masked teaches a bat nothing about where to go.
+  claim if sounding.received.is_empty() {
+    identical(@picture, old @picture) and identical(@intent.way, old @intent.way)
+  }
+
+  claim @band
+    == if @picture.is_stale(now) { pitch.shift(old @band, sounding.crowding) } else { old @band }
+
+  for received in sounding.received { @picture.note(received, now) }
+  if sounding.received.any(received => received.echo.source == :rock) {
+    @mark = route.nearest_mark(@flight.at, @mark)
+    @intent.way = route.way(@flight.at, @mark, F32(now) * tick_seconds)
+  }
+
+  @intent.tactic = if @picture.is_stale(now) { @cope(sounding.crowding, now) } else { :cruise }
+}
+
+// A bat with a stale picture looks for a quieter band. If there's none, half of the colony would
+// rather follow the one ahead, and the other half would rather find some room.
+fn Bat.cope(edit self, crowding: Crowding, now: Tick) -> Tactic {
+  before = replace(edit @band, pitch.shift(@band, crowding))
+  if @band != before { return :shift_pitch }
+  has_leader = @picture.recall(:wing, now) is not none
+  if has_leader and @index % 2 == 0 { :follow } else { :spread_out }
+}
+
+pub fn Bat.fly(edit self, ground: Land, now: Tick) {
+  @flight.fly(@picture, @intent, now)
+  @flight.at = ground.keep_out(@flight.at)
+  if not land.is_in_sight(@flight.at) { @errand = :afield }
+}
