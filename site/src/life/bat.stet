@@ -55,7 +55,9 @@ pub fn Bat.wake(edit self, route: Flyway) {
   @errand = :leaving
   @flight = Flight { at: @perch, heading: (land.chamber - @perch).normalize_or_zero() }
   @band = 0
-  @mark = route.nearest_mark(@perch, 6)
+
+  // One bat in three circles the chamber before it makes for the throat.
+  @mark = route.nearest_mark(@perch, if @index % 3 == 0 { 6 } else { 6 + flyway.marks_per_lap })
 }
 
 // Calls, if it's time to and the bat can pay.

@@ -25,6 +25,7 @@ const waves: List<Vec2> = [
 ]
 
 const marks_per_bend = 6
+pub const marks_per_lap = 4 * marks_per_bend
 
 // How many marks either side of its last one a bat searches. It's few enough that a route can cross
 // itself.

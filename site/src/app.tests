@@ -1,0 +1,30 @@
+import test_tabs { open_tab, wait }
+import ./looking { develop, light_at, lights_down, open_world }
+
+with test_tabs
+
+// Nothing that's unlit is brighter than this.
+const dark = 25
+
+test "the first screen shows the bats, and the rock and the trees that they hear" {
+  set_time_limit(3m)
+  tab = open_world()
+  develop(tab)
+
+  stream = [84.0, 88.0, 92.0, 96.0].flat_map(x => lights_down(tab, x, 76, 84))
+  expect stream.count(light => light > 150) >= 2
+  cave_floor = lights_down(tab, 60, 83, 86)
+  expect cave_floor.any(light => light > 100)
+  treetop = lights_down(tab, 106, 95, 98)
+  expect treetop.any(light => light > 70)
+
+  // No echo comes from the empty sky, or from deep in the hill.
+  expect light_at(tab, 110, 25) < dark
+  expect light_at(tab, 30, 112) < dark
+}
+
+test "a browser with no GPU is told so" {
+  tab = open_tab("/")
+  wait(1s)
+  expect tab.is_visible("This page needs WebGPU.")
+}

@@ -1,0 +1,40 @@
+// What the viewer is shown. Each echo that a bat receives becomes a brief light where it bounced.
+import shading { Rgb, Vec2, black }
+import ../life/air { Sounding }
+import ../rules/calls { Tick }
+import ./colors
+
+// A patch of surface is lit for this many ticks.
+pub const glimmer_ticks = 14
+
+// A patch of surface at `at`, lit by a call that came `from` somewhere. Its age is in ticks.
+pub data Glimmer { at: Vec2, from: Vec2, color: Rgb, age: F32 = 0 }
+
+// The last time that a creature was heard.
+pub data Glint { color: Rgb = black, tick: Tick = 0 }
+
+pub fn Glint.light(self, now: Tick) -> Rgb { @color * shading.smoothstep(24, 0, F32(now - @tick)) }
+
+// `wings` has a glint for each bat of the colony.
+pub type Sight { pub readonly glimmers: List<Glimmer> = [], pub readonly wings: List<Glint> }
+
+pub fn Sight.new(colony_size: Size) -> Sight { Sight { wings: List.filled(colony_size, Glint {}) } }
+
+// Call this once for each tick.
+pub fn Sight.take_in(edit self, soundings: [Sounding], now: Tick) {
+  for edit glimmer in @glimmers { glimmer.age += 1 }
+  @glimmers.retain(glimmer => glimmer.age < glimmer_ticks)
+  for sounding in soundings { @light_up(sounding, now) }
+}
+
+fn Sight.light_up(edit self, sounding: Sounding, now: Tick) {
+  color = colors.of_band(sounding.call.band)
+  for received in sounding.received {
+    echo = received.echo
+    match echo.source {
+      :rock | :branch => @glimmers.push(Glimmer { at: echo.at, from: sounding.call.from, color })
+      :wing => @wings[echo.index] = Glint { color, tick: now }
+      :moth => {}
+    }
+  }
+}

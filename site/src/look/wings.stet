@@ -1,0 +1,61 @@
+// Draws the bats.
+import math
+import shading { Quad, Rgb, Rgba, Vec2, abs, exp, sin, smoothstep, vec2 }
+import ../life/bat { Bat }
+import ../life/shapes { taper }
+import ../rules/calls { Tick }
+import ./colors
+
+// From the middle of the body to a wingtip.
+const half_span: F32 = 1.15
+
+// `beat` is the angle that the wings have reached in their stroke.
+pub data Figure { at: Vec2, velocity: Vec2, beat: F32, color: Rgb }
+
+// A bat glows in its own pitch while it hears, and glints in another's when it's heard. One that
+// does neither can't be seen.
+pub fn Figure.new(bat: Bat, glint: Rgb, now: Tick) -> Figure {
+  hearing: F32 = if bat.picture.is_blank(now) {
+    0
+  } else if bat.picture.is_stale(now) {
+    0.35
+  } else {
+    1
+  }
+
+  Figure {
+    at: bat.flight.at,
+    velocity: bat.flight.velocity(),
+    beat: F32((now + bat.index * 5) % (17 + bat.index % 5)) / F32(17 + bat.index % 5) * math.tau,
+    color: colors.of_band(bat.band) * hearing + glint * 0.16,
+  }
+}
+
+pub fn Figure.quad(self) -> Quad {
+  forward = @velocity.normalize_or_zero() * half_span
+  Quad { center: @at, across: forward * 0.6, down: forward.perpendicular() }
+}
+
+// `grain` is the width of a pixel, in the world's units.
+pub fn Figure.color_at(self, uv: Vec2, grain: F32) -> Rgba {
+  // x runs toward the nose, and y out along either wing.
+  at = vec2((uv.x * 2 - 1) * 0.6, abs(uv.y * 2 - 1))
+  trunk = taper(at, vec2(-0.2, 0), 0.07, vec2(0.17, 0), 0.1)
+  body = min(trunk, taper(at, vec2(0.2, 0.05), 0.04, vec2(0.36, 0.09), 0.005))
+  wing = wing_distance(at, @beat)
+  blur = grain / half_span * 0.7
+  glow = 0.75 + exp(-abs(wing) * 30) * 0.7 + smoothstep(blur, -blur, body) * 1.2
+  (@color * glow).with_alpha(
+    smoothstep(blur, -blur, min(body, wing)) * smoothstep(0, 0.05, colors.brightness(@color))
+  )
+}
+
+// A wing's front edge bends at the wrist, and its back edge is scalloped between the fingers.
+fn wing_distance(at: Vec2, beat: F32) -> F32 {
+  reach = 0.7 + sin(beat) * 0.26
+  out = at.y / reach
+  x = at.x - shading.cos(beat) * 0.16 * out * out
+  front = min(0.1 + out * 0.5, 0.68 - out * 0.8)
+  back = -0.32 + out * 0.2 + abs(sin(out * 9.4)) * 0.11
+  max(max(x - front, back - x) * 0.75, at.y - reach)
+}
