@@ -41,7 +41,7 @@ task play {
     for _ in 0..ticks.to_int_clamped() { world.step() }
 
     graphics.resize_to_display(canvas)
-    scene.draw(canvas, scenery, world.colony, world.sight, light.whole_world, F32(ticks))
+    scene.draw(canvas, scenery, world, light.whole_world, F32(ticks))
   }
 }
 

@@ -18,6 +18,12 @@ test "the first screen shows the bats, and the rock and the trees that they hear
   treetop = lights_down(tab, 106, 95, 98)
   expect treetop.any(light => light > 70)
 
+  roost = lights_down(tab, 30, 42, 46)
+  expect roost.any(light => light > 100)
+
+  // The ribbon glows between the bats too, so it has no gaps.
+  expect [82.0, 86.0, 90.0, 94.0].all(x => light_at(tab, x, 80) > 60)
+
   // No echo comes from the empty sky, or from deep in the hill.
   expect light_at(tab, 110, 25) < dark
   expect light_at(tab, 30, 112) < dark

@@ -1,7 +1,7 @@
 // Gathers the glimmers into maps of the light that falls on the land.
 import gpu
 import graphics { Frame, Texture }
-import shading { Camera2d, Quad, Rgb, Rgba, Vec2, black, direction, exp, smoothstep, transparent }
+import shading { Camera2d, Quad, Rgb, Vec2, black, direction, exp, rgb, smoothstep, transparent }
 import ../life/land
 import ./colors { brightness }
 import ./sight { Glimmer, glimmer_ticks }
@@ -11,12 +11,15 @@ pub const whole_world = Camera2d { top_left: Vec2.zero(), size: land.size }
 // `direct` is where echoes came from, and `spill` is the same light scattered over what's nearby.
 pub type Light { direct: Texture, spill: Texture }
 
+// Scattered light is bluer, as it is in air.
+pub const scattering = rgb(0.42, 0.9, 1.6)
+
 const afterglow_layer = 0
 
 // `ticks` is how many have passed since the last frame.
 pub fn Light.new(edit frame: Frame, glimmers: [Glimmer], ticks: F32) -> Light {
   kept = exp(-ticks / 5)
-  direct = frame.render_to_persistent_texture(afterglow_layer, 624, 390, (edit pass, before) => {
+  gathered = frame.render_to_persistent_texture(afterglow_layer, 624, 390, (edit pass, before) => {
     pass.camera = whole_world
     pass.fill(pixel => pixel.sample(before, pixel.uv).rgb() * kept)
     pass.draw_quads(
@@ -29,12 +32,12 @@ pub fn Light.new(edit frame: Frame, glimmers: [Glimmer], ticks: F32) -> Light {
     )
   })
 
-  spill = frame.render_to_texture(208, 130, transparent, (edit pass) => {
-    pass.camera = whole_world
-    pass.fill(pixel => scattered(direct, pixel.position_2d()))
+  direct = frame.render_to_texture(624, 390, transparent, (edit pass) => {
+    pass.fill(pixel => softened(pixel.sample(gathered, pixel.uv).rgb()))
   })
 
-  Light { direct, spill }
+  near = blurred(edit frame, direct, 4)
+  Light { direct, spill: blurred(edit frame, near, 22) }
 }
 
 // A call spreads as it goes, so a distant patch is wider and dimmer.
@@ -48,24 +51,43 @@ fn strength(glimmer: Glimmer, at: Vec2) -> F32 {
   smoothstep(reach, 0, (at - glimmer.at).length()) * (0.35 + front * 1.6) * (1 - life) * 3 / reach
 }
 
-const scatter_samples = 96
-
-// Turning by this much each time spreads samples evenly over a disk.
-pub const golden_angle: F32 = 2.39996
-
-fn scattered(direct: Texture, at: Vec2) -> Rgb {
-  var sum = black
-  for k in 0..scatter_samples {
-    offset = direction(F32(k) * golden_angle) * (F32(k) / scatter_samples * 20)
-    sum += softened(direct.sample((at + offset) / land.size))
-  }
-
-  sum / scatter_samples
+// The cave's mouth gets a hundred times the echoes of a far tree, and both have to be seen. Many
+// pitches together would make gray, so this also brings out whichever is strongest.
+fn softened(light: Rgb) -> Rgb {
+  level = brightness(light)
+  light * light / (level + 0.001) / (1 + level).pow(0.62) * 0.75
 }
 
-// The cave's mouth gets a hundred times the echoes of a far tree, and both have to be seen.
-fn softened(light: Rgba) -> Rgb { light.rgb() / (1 + brightness(light.rgb())).pow(0.65) }
+const blur_samples = 40
 
-pub fn Light.at(self, at: Vec2) -> Rgb { softened(@direct.sample(at / land.size)) }
+// Turning by this much each time spreads samples evenly round a point.
+const golden_angle: F32 = 2.39996
 
-pub fn Light.around(self, at: Vec2) -> Rgb { @spill.sample(at / land.size).rgb() }
+// Blurs a texture that covers the whole world. The radius is in the world's units.
+pub fn blurred(
+  edit frame: Frame,
+  sharp: Texture,
+  radius: F32,
+  pixels_per_unit: Int = 1,
+) -> Texture {
+  frame.render_to_texture(
+    208 * pixels_per_unit,
+    130 * pixels_per_unit,
+    transparent,
+    (edit pass) => {
+      pass.fill(pixel => {
+        var sum = black
+        for k in 0..blur_samples {
+          offset = direction(F32(k) * golden_angle) * (F32(k) / blur_samples * radius)
+          sum += sharp.sample(pixel.uv + offset / land.size).rgb()
+        }
+
+        sum / blur_samples
+      })
+    },
+  )
+}
+
+pub fn Light.at(self, at: Vec2) -> Rgb { @direct.sample(at / land.size).rgb() }
+
+pub fn Light.around(self, at: Vec2) -> Rgb { @spill.sample(at / land.size).rgb() * scattering }

@@ -1,33 +1,45 @@
 // Draws one frame.
 import browser
 import gpu
-import graphics { Frame }
-import shading { Camera2d, Rgb, exp, rgb }
-import ../life/colony { Colony }
+import graphics { Frame, RenderPass }
+import shading { Camera2d, Rgb, exp, rgb, transparent }
+import ../world { World }
+import ./colors
 import ./light { Light }
+import ./ribbon { Ribbon }
 import ./scenery { Scenery }
-import ./sight { Sight }
 import ./wings { Figure }
 
 // The color of wherever nothing is heard.
-const darkness = rgb(0.0012, 0.0012, 0.004)
+const darkness = rgb(0.001, 0.0012, 0.0045)
 
 // `ticks` is how many have passed since the last frame.
 pub fn draw(
   canvas: HTMLCanvasElement,
   scenery: Scenery,
-  colony: Colony,
-  sight: Sight,
+  world: World,
   camera: Camera2d,
   ticks: F32,
 ) {
   var frame = Frame.new(canvas)
   grain = camera.size.y / F32(frame.height)
-  lit = Light(edit frame, sight.glimmers, ticks)
-  flyers = gpu.Buffer.of(figures(colony, sight))
-  frame.render_to_screen(darkness, (edit pass) => {
+  flyers = gpu.Buffer.of(figures(world))
+  lit = Light(edit frame, world.sight.glimmers, ticks)
+  ribbon = Ribbon(edit frame, flyers, ticks)
+  picture = frame.render_to_texture(frame.width, frame.height, transparent, (edit pass) => {
     pass.camera = camera
-    pass.fill(pixel => darkness + scenery.color_at(pixel.position_2d(), lit, grain))
+    pass.fill(pixel => {
+      at = pixel.position_2d()
+      scenery.color_at(at, lit, grain) + ribbon.color_at(at)
+    })
+
+    draw_sleepers(edit pass, world, scenery, lit, grain)
+    pass.draw_quads(
+      gpu.Buffer.of(world.sight.rings),
+      :add,
+      ring => ring.quad(),
+      (pixel, ring) => ring.color_at(pixel.position_2d(), grain),
+    )
     pass.draw_quads(
       flyers,
       :alpha,
@@ -35,11 +47,36 @@ pub fn draw(
       (pixel, bat) => bat.color_at(pixel.uv, grain),
     )
   })
+
+  frame.render_to_screen(darkness, (edit pass) => {
+    pass.fill(pixel => darkness + exposed(pixel.sample(picture, pixel.uv).rgb()))
+  })
 }
 
-fn figures(colony: Colony, sight: Sight) -> List<Figure> {
-  colony.bats.filter_map(bat => {
+// Lets bright light roll off toward white, as it does on film.
+fn exposed(color: Rgb) -> Rgb {
+  overflow = colors.brightness(color).powi(2) * 0.12
+  color.map(channel => 1 - exp(-(channel + overflow) * 1.3))
+}
+
+fn figures(world: World) -> List<Figure> {
+  now = world.colony.now
+  world.colony.bats.filter_map(bat => {
     if not bat.is_flying() { return none }
-    Figure(bat, sight.wings[bat.index].light(colony.now), colony.now)
+    Figure(bat, world.sight.wings[bat.index].light(now), now)
   })
+}
+
+fn draw_sleepers(edit pass: RenderPass, world: World, scenery: Scenery, lit: Light, grain: F32) {
+  perches =
+    world.colony.bats.filter_map(bat => if bat.errand == :roosting { bat.perch } else { none })
+  pass.draw_quads(
+    gpu.Buffer.of(perches),
+    :alpha,
+    perch => wings.sleeper_quad(perch),
+    (pixel, perch) => {
+      if scenery.is_rock(pixel.position_2d()) { return none }
+      wings.sleeper_color(pixel.position_2d() - perch, lit.at(perch) + lit.around(perch), grain)
+    },
+  )
 }

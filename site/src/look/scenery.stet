@@ -29,6 +29,8 @@ pub fn Scenery.new() -> Scenery {
   Scenery { distances }
 }
 
+pub fn Scenery.is_rock(self, at: Vec2) -> Bool { @distances.sample(at / land.size).r < 0 }
+
 // `grain` is the width of a pixel, in the world's units.
 pub fn Scenery.color_at(self, at: Vec2, lit: Light, grain: F32) -> Rgb {
   distances = @distances.sample(at / land.size)
@@ -46,7 +48,7 @@ fn mist(at: Vec2) -> F32 { 0.015 + noise(at * vec2(0.04, 0.22)) * 0.06 }
 
 fn rock_color(stone: F32, depth: F32, direct: Rgb, spill: Rgb) -> Rgb {
   rim = exp(-abs(depth) * 4.5)
-  direct * (rim * 0.8 + stone * 0.42) + spill * (stone * 0.3)
+  direct * (rim * 0.8 + stone * 0.42) + spill * (stone * 0.22)
 }
 
 // How much light the stone gives back. It lies in tilted beds, which are cracked into blocks.

@@ -3,6 +3,10 @@ import shading { Rgb, Vec2, black }
 import ../life/air { Sounding }
 import ../rules/calls { Tick }
 import ./colors
+import ./rings { Ring, ring_ticks }
+
+// There are thousands of calls a second, so only one in this many is drawn as a ring.
+const calls_per_ring = 23
 
 // A patch of surface is lit for this many ticks.
 pub const glimmer_ticks = 14
@@ -16,7 +20,11 @@ pub data Glint { color: Rgb = black, tick: Tick = 0 }
 pub fn Glint.light(self, now: Tick) -> Rgb { @color * shading.smoothstep(24, 0, F32(now - @tick)) }
 
 // `wings` has a glint for each bat of the colony.
-pub type Sight { pub readonly glimmers: List<Glimmer> = [], pub readonly wings: List<Glint> }
+pub type Sight {
+  pub readonly glimmers: List<Glimmer> = [],
+  pub readonly rings: List<Ring> = [],
+  pub readonly wings: List<Glint>,
+}
 
 pub fn Sight.new(colony_size: Size) -> Sight { Sight { wings: List.filled(colony_size, Glint {}) } }
 
@@ -24,15 +32,23 @@ pub fn Sight.new(colony_size: Size) -> Sight { Sight { wings: List.filled(colony
 pub fn Sight.take_in(edit self, soundings: [Sounding], now: Tick) {
   for edit glimmer in @glimmers { glimmer.age += 1 }
   @glimmers.retain(glimmer => glimmer.age < glimmer_ticks)
+  for edit ring in @rings { ring.age += 1 }
+  @rings.retain(ring => ring.age < ring_ticks)
   for sounding in soundings { @light_up(sounding, now) }
 }
 
 fn Sight.light_up(edit self, sounding: Sounding, now: Tick) {
-  color = colors.of_band(sounding.call.band)
+  if sounding.received.is_empty() { return }
+  call = sounding.call
+  color = colors.of_band(call.band)
+  if (call.caller + call.tick) % calls_per_ring == 0 {
+    @rings.push(Ring { center: call.from, heading: sounding.heading, color })
+  }
+
   for received in sounding.received {
     echo = received.echo
     match echo.source {
-      :rock | :branch => @glimmers.push(Glimmer { at: echo.at, from: sounding.call.from, color })
+      :rock | :branch => @glimmers.push(Glimmer { at: echo.at, from: call.from, color })
       :wing => @wings[echo.index] = Glint { color, tick: now }
       :moth => {}
     }

@@ -7,7 +7,7 @@ import ../rules/calls { Tick }
 import ./colors
 
 // From the middle of the body to a wingtip.
-const half_span: F32 = 1.15
+const half_span: F32 = 1.2
 
 // `beat` is the angle that the wings have reached in their stroke.
 pub data Figure { at: Vec2, velocity: Vec2, beat: F32, color: Rgb }
@@ -44,7 +44,7 @@ pub fn Figure.color_at(self, uv: Vec2, grain: F32) -> Rgba {
   body = min(trunk, taper(at, vec2(0.2, 0.05), 0.04, vec2(0.36, 0.09), 0.005))
   wing = wing_distance(at, @beat)
   blur = grain / half_span * 0.7
-  glow = 0.75 + exp(-abs(wing) * 30) * 0.7 + smoothstep(blur, -blur, body) * 1.2
+  glow = 0.9 + exp(-abs(wing) * 30) * 1.2 + smoothstep(blur, -blur, body) * 2.5
   (@color * glow).with_alpha(
     smoothstep(blur, -blur, min(body, wing)) * smoothstep(0, 0.05, colors.brightness(@color))
   )
@@ -52,10 +52,20 @@ pub fn Figure.color_at(self, uv: Vec2, grain: F32) -> Rgba {
 
 // A wing's front edge bends at the wrist, and its back edge is scalloped between the fingers.
 fn wing_distance(at: Vec2, beat: F32) -> F32 {
-  reach = 0.7 + sin(beat) * 0.26
+  reach = 0.76 + sin(beat) * 0.22
   out = at.y / reach
   x = at.x - shading.cos(beat) * 0.16 * out * out
-  front = min(0.1 + out * 0.5, 0.68 - out * 0.8)
-  back = -0.32 + out * 0.2 + abs(sin(out * 9.4)) * 0.11
+  front = min(0.03 + out * 0.55, 0.66 - out * 0.74)
+  back = -0.24 + min(out * 0.4, 0.16) + abs(sin(out * 9.4)) * 0.1
   max(max(x - front, back - x) * 0.75, at.y - reach)
+}
+
+pub fn sleeper_quad(perch: Vec2) -> Quad { Quad.rectangle(perch, vec2(0.8, 1.5), 0) }
+
+// A roosting bat hangs head down, wrapped in its wings. `offset` is from its middle.
+pub fn sleeper_color(offset: Vec2, lit: Rgb, grain: F32) -> Rgba {
+  at = vec2(abs(offset.x), offset.y)
+  cloak = taper(at, vec2(0, -0.6), 0.03, vec2(0, 0.12), 0.27)
+  distance = min(cloak, taper(at, vec2(0.09, 0.35), 0.09, vec2(0.17, 0.62), 0.01))
+  (lit * (0.03 + exp(-abs(distance) * 16) * 0.45)).with_alpha(smoothstep(grain, -grain, distance))
 }
