@@ -13,7 +13,9 @@ import ./land { Land }
 // With less energy than this, a bat only whispers.
 const weary_level = 60
 
-pub type Errand = roosting | leaving | afield
+const beetle_energy = 100
+
+pub type Errand = roosting | leaving | afield | returning
 
 // `mark` is how far along its route the bat believes it is, and `awaited` is the call whose echoes
 // it's listening for.
@@ -44,7 +46,7 @@ fn perch_of(index: Int) -> Vec2 {
   land.chamber + direction(angle) * (23.2 - random(index * 3 + 1).powi(2) * thickness)
 }
 
-pub fn Bat.is_flying(self) -> Bool { @errand == :leaving }
+pub fn Bat.is_flying(self) -> Bool { @errand is :leaving | :returning }
 
 pub fn Bat.body(self) -> Body {
   Body { index: @index, at: @flight.at, heading: @flight.heading }
@@ -55,9 +57,17 @@ pub fn Bat.wake(edit self, route: Flyway) {
   @errand = :leaving
   @flight = Flight { at: @perch, heading: (land.chamber - @perch).normalize_or_zero() }
   @band = 0
+  @mark = route.nearest_mark(@perch, @mark_of_roost())
+}
 
-  // One bat in three circles the chamber before it makes for the throat.
-  @mark = route.nearest_mark(@perch, if @index % 3 == 0 { 6 } else { 6 + flyway.marks_per_lap })
+// A bat comes back from the far fields fed, and sets off along the route home.
+pub fn Bat.come_back(edit self, route: Flyway, now: Tick) {
+  @errand = :returning
+  at = vec2(land.size.x + 3, route.marks[0].y + @luck(now) * 10 - 3)
+  @flight = Flight { at, heading: vec2(-1, 0), pace: steering.fastest }
+  @mark = 0
+  fed_level = (800 + @luck(now + 1) * 200).to_int_clamped()
+  @store.eat(max(fed_level - @store.level, 0))
 }
 
 // Calls, if it's time to and the bat can pay.
@@ -100,19 +110,27 @@ pub fn Bat.listen(edit self, sounding: Sounding, route: Flyway, now: Tick) {
     == if @picture.is_stale(now) { pitch.shift(old @band, sounding.crowding) } else { old @band }
 
   for received in sounding.received { @picture.note(received, now) }
-  if sounding.received.any(received => received.echo.source == :rock) {
-    @mark = route.nearest_mark(@flight.at, @mark)
-    @intent.way = route.way(@flight.at, @mark, F32(now) * tick_seconds)
-  }
-
+  if sounding.received.any(received => received.echo.source == :rock) { @find_way(route, now) }
   @intent.tactic = if @picture.is_stale(now) { @cope(sounding.crowding, now) } else { :cruise }
 }
 
-// A bat with a stale picture looks for a quieter band. If there's none, half of the colony would
-// rather follow the one ahead, and the other half would rather find some room.
+// A bat knows every rock of its valley, so an echo from one tells it where it is.
+fn Bat.find_way(edit self, route: Flyway, now: Tick) {
+  if @is_near_home(route) {
+    @intent.way = (@perch - @flight.at).normalize_or_zero()
+  } else if route.has_missed_mouth(@flight.at, @mark) {
+    @intent.way = (land.mouth + vec2(8, 0) - @flight.at).normalize_or_zero()
+  } else {
+    @mark = route.nearest_mark(@flight.at, @mark)
+    @intent.way = route.way(@flight.at, @mark, F32(now) * tick_seconds)
+  }
+}
+
+// A bat with a stale picture always makes for a quieter band. If there's none, or that wasn't
+// enough the last time, half of the colony follow the one ahead, and the rest look for some room.
 fn Bat.cope(edit self, crowding: Crowding, now: Tick) -> Tactic {
   before = replace(edit @band, pitch.shift(@band, crowding))
-  if @band != before { return :shift_pitch }
+  if @band != before and @intent.tactic == :cruise { return :shift_pitch }
   has_leader = @picture.recall(:wing, now) is not none
   if has_leader and @index % 2 == 0 { :follow } else { :spread_out }
 }
@@ -121,4 +139,21 @@ pub fn Bat.fly(edit self, ground: Land, now: Tick) {
   @flight.fly(@picture, @intent, now)
   @flight.at = ground.keep_out(@flight.at)
   if not land.is_in_sight(@flight.at) { @errand = :afield }
+
+  // A bat with an empty store can't call, so it blunders on until it touches something. There it
+  // finds a beetle by feel.
+  if @store.level == 0 and ground.clearance(@flight.at) < 0.6 { @store.eat(beetle_energy) }
+}
+
+pub fn Bat.land_if_home(edit self, route: Flyway) {
+  if @is_near_home(route) and (@perch - @flight.at).length() < 7 { @errand = :roosting }
+}
+
+fn Bat.is_near_home(self, route: Flyway) -> Bool {
+  @errand == :returning and route.marks_left(@mark) < @mark_of_roost()
+}
+
+// One bat in three goes right round the chamber between its perch and the throat.
+fn Bat.mark_of_roost(self) -> Int {
+  if @index % 3 == 0 { 6 } else { 6 + flyway.marks_per_lap }
 }

@@ -1,8 +1,9 @@
 // The whole colony, and the air that it shares.
-import ../rules/calls { Tick, ticks_per_second }
+import ../rules/calls { Tick, tick_seconds }
 import ./air { Air, Sounding }
 import ./bat { Bat }
 import ./flyway { Flyway }
+import ./night { Census, Night }
 
 pub const usual_size = 3000
 
@@ -14,9 +15,11 @@ pub type Colony {
   pub readonly bats: List<Bat>,
   pub readonly air: Air,
   pub readonly now: Tick = 0,
+  pub readonly night: Night = Night(),
   pub readonly soundings: List<Sounding> = [],
   outward: Flyway = Flyway.outward(0),
-  woken: Int = 0,
+  homeward: Flyway = Flyway.homeward(0),
+  departures_due: F32 = 0,
 }
 
 pub fn Colony.new(size: Size = usual_size) -> Colony {
@@ -25,16 +28,50 @@ pub fn Colony.new(size: Size = usual_size) -> Colony {
 
 pub fn Colony.step(edit self) {
   @now += 1
-  @wake()
+  @keep_time()
+  @set_off()
   @fly()
   @listen()
   @call()
 }
 
-fn Colony.wake(edit self) {
-  while @woken < min(@now * rush / ticks_per_second, @bats.size) {
-    @bats[@woken].wake(@outward)
-    @woken += 1
+pub fn Colony.census(self) -> Census {
+  claim result.roosting + result.flying + result.afield == @bats.size
+
+  var census = Census {}
+  for counted, bat in @bats {
+    invariant census.roosting + census.flying + census.afield == counted
+
+    match bat.errand {
+      :roosting => census.roosting += 1
+      :leaving | :returning => census.flying += 1
+      :afield => census.afield += 1
+    }
+  }
+
+  census
+}
+
+fn Colony.keep_time(edit self) {
+  last_number = @night.number
+  @night.step(@census())
+  if @night.number == last_number { return }
+  (@outward, @homeward) = (Flyway.outward(@night.number), Flyway.homeward(@night.number))
+}
+
+// Bats set off in surges, so the river has crowded reaches and quiet ones.
+fn Colony.set_off(edit self) {
+  surge = 1 + (F32(@now) * tick_seconds * 0.55).sin() * 0.45
+  @departures_due += F32(rush) * surge * tick_seconds
+  while @departures_due >= 1 {
+    @departures_due -= 1
+    if @night.hour == :dusk and @bats.find_where(bat => bat.errand == :roosting) is some(index) {
+      @bats[index].wake(@outward)
+    }
+
+    if @night.hour == :dawn and @bats.find_where(bat => bat.errand == :afield) is some(index) {
+      @bats[index].come_back(@homeward, @now)
+    }
   }
 }
 
@@ -43,6 +80,7 @@ fn Colony.fly(edit self) {
   for edit bat in @bats {
     if not bat.is_flying() { continue }
     bat.fly(@air.land, @now)
+    bat.land_if_home(@homeward)
     @air.add_wing(bat.body())
   }
 }
@@ -53,7 +91,7 @@ fn Colony.listen(edit self) {
     if not bat.is_flying() { continue }
     call = bat.finished_call(@now) else continue
     sounding = @air.sound(call, bat.body())
-    bat.listen(sounding, @outward, @now)
+    bat.listen(sounding, if bat.errand == :leaving { @outward } else { @homeward }, @now)
     @soundings.push(sounding)
   }
 }

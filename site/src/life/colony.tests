@@ -1,23 +1,22 @@
+import ../rules/calls { ticks_per_second }
 import ./land
-
-fn Colony.run(edit self, seconds: Int) {
-  for _ in 0..seconds * ticks_per_second { @step() }
-}
+import ./night { Hour }
 
 test "a lone bat finds its way out by ear, and has no reason to change pitch" {
   var colony = Colony(size: 1)
-  colony.run(35)
+  while colony.census().afield == 0 and colony.now < 35 * ticks_per_second { colony.step() }
   bat = colony.bats[0]
   expect (bat.errand, bat.band) == (:afield, 0)
   expect bat.flight.at.x > land.size.x
 }
 
 test "a crowd jams itself, takes up every band, pays for every call, and all gets out" {
-  var colony = Colony(size: 150), masked = 0, bill = 0
+  var colony = Colony(size: 150), masked = 0, bill = 0, got_out = Set<Int>()
   for _ in 0..45 * ticks_per_second {
     colony.step()
     masked += colony.soundings.sum(sounding => sounding.masked)
     for bat in colony.bats {
+      if bat.errand == :afield { got_out.add(bat.index) }
       if bat.awaited is some(call) and call.tick == colony.now { bill += call.voice.cost }
     }
   }
@@ -25,5 +24,17 @@ test "a crowd jams itself, takes up every band, pays for every call, and all get
   expect masked > 1000
   expect Set.of(colony.bats.map(bat => bat.band)).size == 6
   expect colony.bats.sum(bat => bat.store.spent) == bill
-  expect colony.bats.count(bat => bat.errand == :afield) == 150
+  expect got_out.size == 150
+}
+
+test "night after night, by every route, the whole colony comes home" {
+  var colony = Colony(size: 150), hours: List<Hour> = [:dusk]
+  while colony.night.number < 3 {
+    colony.step()
+    if hours.last() == colony.night.hour { continue }
+    hours.push(colony.night.hour)
+    if colony.night.hour == :day { expect colony.census() == Census { roosting: 150 } }
+  }
+
+  expect hours[..5] == [:dusk, :midnight, :dawn, :day, :dusk]
 }

@@ -71,6 +71,11 @@ pub fn Flyway.nearest_mark(self, at: Vec2, last_mark: Int) -> Int {
 
 pub fn Flyway.marks_left(self, mark: Int) -> Int { @marks.size - 1 - mark }
 
+// Whether the route has gone into the cave while the bat is still outside.
+pub fn Flyway.has_missed_mouth(self, at: Vec2, mark: Int) -> Bool {
+  @marks[mark].x < land.mouth.x + 4 and land.cave_distance(at) > 2.5
+}
+
 // The direction to fly from a place near a mark. In the open, a route holds bats only loosely, so
 // the width of the stream is up to them.
 pub fn Flyway.way(self, at: Vec2, mark: Int, seconds: F32) -> Vec2 {

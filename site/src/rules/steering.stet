@@ -89,7 +89,7 @@ fn Flight.among(self, wing: Echo, tactic: Tactic) -> Vec2 {
   if is_oncoming { return elbow_room }
 
   match tactic {
-    :spread_out => aside * 0.5
+    :spread_out => aside * 0.3
     // The leader has flown on since it was heard, so the follower aims ahead of the echo.
     :follow => (offset + wing.facing * 12).normalize_or_zero() * 1.2
     :cruise | :shift_pitch => wing.facing * 0.25 + elbow_room

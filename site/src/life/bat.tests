@@ -1,0 +1,66 @@
+import ../rules/hearing { Received }
+import ../rules/samples { received }
+import ./air { Air }
+
+// The bat hears these echoes, and finds the top band the least crowded.
+fn Bat.hear(edit self, echoes: List<Received>, now: Tick) {
+  crowding = [9, 9, 9, 9, 9, 0]
+  sounding = Sounding {
+    call: samples.call(@band, now),
+    heading: vec2(1, 0),
+    received: echoes,
+    masked: 0,
+    crowding,
+  }
+
+  @listen(sounding, Flyway.outward(0), now)
+}
+
+fn Bat.fly_alone(edit self, route: Flyway, ticks: Int) {
+  quiet = Air()
+  for now in 0..ticks {
+    if not @is_flying() { return }
+    @fly(quiet.land, now)
+    @land_if_home(route)
+    if @finished_call(now) is some(call) { @listen(quiet.sound(call, @body()), route, now) }
+    _ = @call(now)
+  }
+}
+
+test "a stale bat tries a new pitch, then follows or spreads out, until it hears far again" {
+  (index, second_resort) = each((0, Tactic.follow), (1, Tactic.spread_out))
+  var bat = Bat(index)
+  bat.hear([received(:wing, vec2(2, 0))], 10)
+  expect (bat.band, bat.intent.tactic) == (1, :shift_pitch)
+  bat.hear([], 20)
+  expect (bat.band, bat.intent.tactic) == (2, second_resort)
+  bat.hear([received(:rock, vec2(40, 0))], 30)
+  expect (bat.band, bat.intent.tactic) == (2, :cruise)
+}
+
+test "a bat shouts when it hears nothing, and whispers when it's weary" {
+  var bat = Bat(0)
+  expect bat.call(0)?.voice == :shout
+  bat.hear([received(:rock, vec2(40, 0))], 20)
+  expect bat.call(20)?.voice == :search
+  bat.store = Store(59)
+  expect bat.call(40)?.voice == :whisper
+}
+
+test "a bat with an empty store is silent until it blunders into something to eat" {
+  var bat = Bat { ..Bat(0), errand: :leaving, store: Store(0) }
+  bat.flight = Flight { at: vec2(118, 90), heading: vec2(0, 1) }
+  bat.fly_alone(Flyway.outward(0), 120)
+  expect (bat.store.spent, bat.flight.heading) == (0, vec2(0, 1))
+  bat.fly_alone(Flyway.outward(0), 120)
+  expect bat.store.eaten == 100 and bat.store.spent > 0
+}
+
+test "a bat that misses the mouth and strays over the hill still gets home" {
+  route = Flyway.homeward(0)
+  mark = route.marks.find_where(at => at.x < 70) else panic("the route enters the cave")
+  var bat = Bat { ..Bat(1), errand: :returning, mark }
+  bat.flight = Flight { at: vec2(55, 28), heading: vec2(-1, 0) }
+  bat.fly_alone(route, 1500)
+  expect bat.errand == :roosting
+}
