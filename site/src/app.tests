@@ -1,4 +1,4 @@
-import test_tabs { open_tab, wait }
+import test_tabs { css, open_tab, wait }
 import ./looking { develop, light_at, lights_down, open_world }
 
 with test_tabs
@@ -33,4 +33,18 @@ test "a browser with no GPU is told so" {
   tab = open_tab("/")
   wait(1s)
   expect tab.is_visible("This page needs WebGPU.")
+}
+
+test "the wheel zooms in, and the view outlasts the loss of the GPU" {
+  set_time_limit(3m)
+  tab = open_world()
+  develop(tab)
+  expect light_at(tab, 104, 122) < 60
+
+  // Zoomed in on the middle of the world, the ribbon runs along the bottom of the window.
+  for _ in 0..20 { tab.scroll_by(css("canvas"), 0, -200) }
+  tab.lose_gpu(missing_for: 1s)
+  wait(2200ms)
+  develop(tab)
+  expect lights_down(tab, 104, 110, 129).count(light => light > 70) >= 8
 }

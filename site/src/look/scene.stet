@@ -2,7 +2,7 @@
 import browser
 import gpu
 import graphics { Frame, RenderPass }
-import shading { Camera2d, Rgb, exp, rgb, transparent }
+import shading { Rgb, exp, rgb, transparent }
 import ../world { World }
 import ./colors
 import ./light { Light }
@@ -14,14 +14,9 @@ import ./wings { Figure }
 const darkness = rgb(0.001, 0.0012, 0.0045)
 
 // `ticks` is how many have passed since the last frame.
-pub fn draw(
-  canvas: HTMLCanvasElement,
-  scenery: Scenery,
-  world: World,
-  camera: Camera2d,
-  ticks: F32,
-) {
+pub fn draw(canvas: HTMLCanvasElement, scenery: Scenery, world: World, ticks: F32) {
   var frame = Frame.new(canvas)
+  camera = world.camera.view()
   grain = camera.size.y / F32(frame.height)
   flyers = gpu.Buffer.of(figures(world))
   lit = Light(edit frame, world.sight.glimmers, ticks)

@@ -1,0 +1,31 @@
+// The part of the world that's in the window. Places in the window run from (0, 0) to (1, 1).
+import shading { Camera2d, Vec2, clamp, vec2 }
+import ../life/land
+
+const most_zoom: F32 = 4
+
+// At a `zoom` of 1 the world just covers the window, whose width over its height is `aspect`.
+pub type Camera { focus: Vec2, zoom: F32 = 1, aspect: F32 = 1.6 }
+
+// A narrow window starts on the cave's mouth.
+pub fn Camera.new() -> Camera { Camera { focus: vec2(land.mouth.x + 4, 64) } }
+
+pub fn Camera.resize(edit self, aspect: F32) { @aspect = aspect }
+
+// It's as nearly centered on the focus as it can be without passing the world's edge.
+pub fn Camera.view(self) -> Camera2d {
+  size = vec2(@aspect, 1) * (min(land.size.y, land.size.x / @aspect) / @zoom)
+  Camera2d { top_left: (@focus - size / 2).min(land.size - size).max(Vec2.zero()), size }
+}
+
+pub fn Camera.to_world(self, in_window: Vec2) -> Vec2 {
+  view = @view()
+  view.top_left + in_window * view.size
+}
+
+// Keeps what was under a gesture under it, as it moves and zooms.
+pub fn Camera.follow_gesture(edit self, from: Vec2, to: Vec2, scale: F32) {
+  held = @to_world(from)
+  @zoom = clamp(@zoom * scale, 1, most_zoom)
+  @focus = held - (to - 0.5) * @view().size
+}

@@ -1,0 +1,56 @@
+// Runs the world. Handlers can't reach it, so they leave their input here for the next frame.
+import browser
+import gpu
+import graphics
+import ../look/scene
+import ../look/scenery { Scenery }
+import ../rules/calls { ticks_per_second }
+import ../world { Input, World }
+
+// A hidden tab gets no frames, and a slow machine too few, so no frame catches up on more than
+// this.
+const most_ticks_per_frame = 4
+
+pub var lacks_gpu = false
+
+var scenery: Scenery? = none
+var inputs: List<Input> = []
+
+pub fn send(input: Input) { @inputs.push(input) }
+
+// A browser may take its GPU away, as after a long sleep. The world waits until it's back.
+task find_gpu {
+  loop {
+    @lacks_gpu = not await gpu.start()
+    if not @lacks_gpu {
+      @scenery = Scenery()
+      await gpu.lost()
+      @scenery = none
+    }
+
+    await sleep(2s)
+  }
+}
+
+pub fn play(canvas: HTMLCanvasElement) {
+  while @scenery is none { _ = await Window.next_frame() }
+  var world = World()
+
+  // Starting part of the way through a tick keeps a frame's jitter from skipping one.
+  var last_frame = await Window.next_frame(), ticks_due = 0.25
+  loop {
+    now = await Window.next_frame()
+    seconds = (now - replace(edit last_frame, now)) / 1000.0
+    for input in replace(edit @inputs, []) { world.obey(input) }
+    backdrop = @scenery else continue
+
+    ticks_due = min(ticks_due + seconds * ticks_per_second, most_ticks_per_frame + 0.25)
+    ticks = ticks_due.to_int_clamped()
+    ticks_due -= F64(ticks)
+    for _ in 0..ticks { world.step() }
+
+    graphics.resize_to_display(canvas, most_pixels: 3_000_000)
+    world.camera.resize(F32(canvas.width) / F32(max(canvas.height, 1)))
+    scene.draw(canvas, backdrop, world, F32(ticks))
+  }
+}
