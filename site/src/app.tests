@@ -1,5 +1,5 @@
 import test_tabs { css, open_tab, wait }
-import ./looking { develop, light_at, lights_down, open_world }
+import ./looking { colors_around, develop, light_at, lights_down, open_world, tap }
 
 with test_tabs
 
@@ -47,4 +47,15 @@ test "the wheel zooms in, and the view outlasts the loss of the GPU" {
   wait(2200ms)
   develop(tab)
   expect lights_down(tab, 104, 110, 129).count(light => light > 70) >= 8
+}
+
+test "a branch that's hung by the stream shows green" {
+  set_time_limit(3m)
+  tab = open_world()
+  develop(tab)
+  expect colors_around(tab, 100, 66, 1.2).all(color => color.g < 80)
+  tap(tab, 100, 66)
+  wait(600ms)
+  develop(tab)
+  expect colors_around(tab, 100, 66, 1.2).count(color => color.g > 80 and color.g > color.r) >= 5
 }

@@ -1,5 +1,5 @@
 // Helpers for tests that look at the picture. Places are in the world's units.
-import test_tabs { BrowserTab, css, open_blank_tab, wait }
+import test_tabs { BrowserTab, TestColor, css, open_blank_tab, wait }
 
 const pixels_per_unit = 4.0
 
@@ -30,4 +30,18 @@ pub fn light_at(tab: BrowserTab, x: F64, y: F64) -> Int {
 // The light at each whole unit down a line.
 pub fn lights_down(tab: BrowserTab, x: F64, top: Int, bottom: Int) -> List<Int> {
   List.filled_by(bottom - top + 1, k => light_at(tab, x, F64(top + k)))
+}
+
+pub fn tap(tab: BrowserTab, x: F64, y: F64) {
+  tab.point_at(css("canvas"), x * pixels_per_unit, y * pixels_per_unit)
+  tab.pointer_down()
+  tab.pointer_up()
+}
+
+// The colors at 25 places in a square, `gap` apart.
+pub fn colors_around(tab: BrowserTab, x: F64, y: F64, gap: F64) -> List<TestColor> {
+  List.filled_by(25, k => {
+    (across, down) = (x + F64(k % 5 - 2) * gap, y + F64(k / 5 - 2) * gap)
+    tab.color_at(css("canvas"), across * pixels_per_unit, down * pixels_per_unit)
+  })
 }

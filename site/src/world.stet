@@ -1,6 +1,7 @@
 // The colony, together with what the viewer sees of it.
 import shading { Vec2 }
 import ./life/colony { Colony }
+import ./life/land
 import ./look/camera { Camera }
 import ./look/sight { Sight }
 import ./rules/calls { ticks_per_second }
@@ -9,12 +10,13 @@ import ./rules/calls { ticks_per_second }
 const head_start = 10
 
 // What the viewer does. Places run from (0, 0) to (1, 1) across the window.
-pub type Input = | drag(from: Vec2, to: Vec2, scale: F32)
+pub type Input = press(Vec2) | drag(from: Vec2, to: Vec2, scale: F32) | release | tap(Vec2)
 
 pub type World {
   pub readonly colony: Colony,
   pub readonly sight: Sight,
   pub camera: Camera = Camera(),
+  held_branch: Int? = none,
 }
 
 pub fn World.new(colony_size: Size = colony.usual_size) -> World {
@@ -30,6 +32,30 @@ pub fn World.step(edit self) {
 
 pub fn World.obey(edit self, input: Input) {
   match input {
-    :drag(from, to, scale) => @camera.follow_gesture(from, to, scale)
+    :press(at) => @held_branch = @colony.air.thicket.number_at(@camera.to_world(at))
+    :drag(from, to, scale) => @drag(from, to, scale)
+    :release => @held_branch = none
+    :tap(at) => @hang_or_take_down(@camera.to_world(at))
   }
+}
+
+fn World.drag(edit self, from: Vec2, to: Vec2, scale: F32) {
+  if @held_branch is some(number) {
+    at = @camera.to_world(to)
+    if @is_open_air(at) { @colony.air.thicket.move(number, at) }
+  } else {
+    @camera.follow_gesture(from, to, scale)
+  }
+}
+
+fn World.hang_or_take_down(edit self, at: Vec2) {
+  if @colony.air.thicket.number_at(at) is some(number) {
+    @colony.air.thicket.take_down(number)
+  } else if @is_open_air(at) {
+    @colony.air.thicket.hang(at)
+  }
+}
+
+fn World.is_open_air(self, at: Vec2) -> Bool {
+  land.is_in_sight(at) and @colony.air.land.clearance(at) > 0
 }

@@ -1,19 +1,17 @@
 // How sound travels: what a call bounces off, and whose calls arrive on top of its echoes.
-import math { tau }
-import shading { Vec2, direction, random }
+import shading { Vec2 }
 import ../rules/calls { Call, Tick }
-import ../rules/hearing { Din, Echo, Loudness, Received, Source, call_ticks, listening_ticks }
+import ../rules/hearing { Din, Echo, Received, Source, call_ticks, listening_ticks }
 import ../rules/pitch { Crowding }
+import ./acoustics
+import ./branches { Thicket }
 import ./buckets { Buckets }
 import ./land { Land }
+import ./surfaces
 
-// Rock can be heard from much farther away than a wing.
-const rock_range: F32 = 100
+// How far away a wing's echo can be heard, and another bat's call.
 const wing_range: F32 = 6
 const earshot: F32 = 13
-
-// A call is traced as rays in all directions, so that a climbing bat can still hear the ground.
-const ray_count = 10
 
 // Something small that's flying.
 pub data Body { index: Int, at: Vec2, heading: Vec2 }
@@ -27,7 +25,12 @@ pub data Sounding {
   crowding: Crowding,
 }
 
-pub type Air { pub readonly land: Land, wings: Buckets<Body>, calls: Buckets<Call> }
+pub type Air {
+  pub readonly land: Land,
+  pub thicket: Thicket = Thicket(),
+  wings: Buckets<Body>,
+  calls: Buckets<Call>,
+}
 
 pub fn Air.new() -> Air {
   Air { land: Land(), wings: Buckets.new(), calls: Buckets.new() }
@@ -45,7 +48,7 @@ pub fn Air.carry(edit self, call: Call) { @calls.add(call.from, call) }
 
 // Call this once the bat has finished listening, when all the calls that overlap its own are known.
 pub fn Air.sound(self, call: Call, body: Body) -> Sounding {
-  var echoes = @surface_echoes(call, body)
+  var echoes = surfaces.echoes(call, body.at, body.heading, @land, @thicket.branches)
   @add_wing_echoes(edit echoes, call, body)
   din = @din(call)
   received = echoes.filter_map(echo => din.receive(echo))
@@ -56,52 +59,13 @@ pub fn Air.sound(self, call: Call, body: Body) -> Sounding {
 fn Air.din(self, own: Call) -> Din {
   var din = Din(own)
   @calls.visit_near(own.from, earshot, other => {
-    squared = (other.from - own.from).length_squared()
-    if other.caller != own.caller and squared < earshot * earshot {
-      din.overhear(other, loudness(other, 9000 / (4 + squared)))
+    distance = (other.from - own.from).length()
+    if other.caller != own.caller and distance < earshot {
+      din.overhear(other, acoustics.overheard(other, distance))
     }
   })
 
   din
-}
-
-fn loudness(call: Call, at_unit_power: F32) -> Loudness {
-  (call.voice.power * at_unit_power).to_int_clamped(1, hearing.loudest)
-}
-
-// The rays are turned a little for each call, so that no spot is always missed.
-fn Air.surface_echoes(self, call: Call, body: Body) -> List<Echo> {
-  var echoes = List<Echo>()
-  turn = random(call.tick + call.caller * 7919)
-  for k in 0..ray_count {
-    ray = body.heading.rotate(direction((F32(k) + turn) / F32(ray_count) * tau))
-    if @trace(call, body.at, ray) is some(echo) { echoes.push(echo) }
-  }
-
-  echoes
-}
-
-fn Air.trace(self, call: Call, from: Vec2, ray: Vec2) -> Echo? {
-  distance = try march(from, ray, rock_range, at => @land.clearance(at))
-  at = from + ray * distance
-  strength = loudness(call, 5000 / (4 + distance))
-  Echo { source: :rock, at, facing: @land.facing(at), distance, delay: delay(distance), strength }
-}
-
-// How far a ray goes before it touches a surface. It's always safe to go on by the clearance.
-fn march(from: Vec2, ray: Vec2, range: F32, clearance: fn(Vec2) -> F32) -> F32? {
-  var distance: F32 = 0
-  while distance < range and land.is_in_sight(from + ray * distance) {
-    gap = clearance(from + ray * distance)
-    if gap < 0.35 { return max(distance + gap, 0) }
-    distance += max(gap, 1)
-  }
-
-  none
-}
-
-fn delay(distance: F32) -> hearing.Delay {
-  (distance / rock_range * F32(listening_ticks)).to_int_clamped(0, listening_ticks - 1)
 }
 
 fn Air.add_wing_echoes(self, edit echoes: List<Echo>, call: Call, body: Body) {
@@ -119,14 +83,5 @@ fn Air.is_in_beam(self, body: Body, at: Vec2, range: F32) -> Bool {
 }
 
 fn echo_from(source: Source, target: Body, call: Call, ear: Vec2) -> Echo {
-  distance = (target.at - ear).length()
-  Echo {
-    source,
-    index: target.index,
-    at: target.at,
-    facing: target.heading,
-    distance,
-    delay: delay(distance),
-    strength: loudness(call, 2000 / (1 + distance * distance)),
-  }
+  acoustics.echo(call, source, target.at, target.heading, (target.at - ear).length(), target.index)
 }

@@ -7,6 +7,7 @@ import ../rules/picture { Picture }
 import ../rules/pitch { Band, Crowding }
 import ../rules/steering { Flight, Intent, Tactic }
 import ./air { Body, Sounding }
+import ./branches { Thicket }
 import ./flyway { Flyway }
 import ./land { Land }
 
@@ -135,8 +136,11 @@ fn Bat.cope(edit self, crowding: Crowding, now: Tick) -> Tactic {
   if has_leader and @index % 2 == 0 { :follow } else { :spread_out }
 }
 
-pub fn Bat.fly(edit self, ground: Land, now: Tick) {
+// Rock stops a bat and leaves drag at it, whether it heard them or not, but neither turns it.
+pub fn Bat.fly(edit self, ground: Land, edit thicket: Thicket, now: Tick) {
+  from = @flight.at
   @flight.fly(@picture, @intent, now)
+  if thicket.brush(@flight.at, @flight.heading) { @flight.at = from.mix(@flight.at, 0.5) }
   @flight.at = ground.keep_out(@flight.at)
   if not land.is_in_sight(@flight.at) { @errand = :afield }
 

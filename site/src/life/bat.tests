@@ -17,10 +17,10 @@ fn Bat.hear(edit self, echoes: List<Received>, now: Tick) {
 }
 
 fn Bat.fly_alone(edit self, route: Flyway, ticks: Int) {
-  quiet = Air()
+  var quiet = Air()
   for now in 0..ticks {
     if not @is_flying() { return }
-    @fly(quiet.land, now)
+    @fly(quiet.land, edit quiet.thicket, now)
     @land_if_home(route)
     if @finished_call(now) is some(call) { @listen(quiet.sound(call, @body()), route, now) }
     _ = @call(now)

@@ -7,13 +7,16 @@ import ./night { Census, Night }
 
 pub const usual_size = 3000
 
+// If the way is blocked and this many are in the air, the rest wait.
+const most_flying = 1500
+
 // How many bats set off each second.
 const rush = 45
 
 // `soundings` has the calls whose echoes came in during the last tick.
 pub type Colony {
   pub readonly bats: List<Bat>,
-  pub readonly air: Air,
+  pub air: Air,
   pub readonly now: Tick = 0,
   pub readonly night: Night = Night(),
   pub readonly soundings: List<Sounding> = [],
@@ -28,8 +31,10 @@ pub fn Colony.new(size: Size = usual_size) -> Colony {
 
 pub fn Colony.step(edit self) {
   @now += 1
-  @keep_time()
-  @set_off()
+  census = @census()
+  @keep_time(census)
+  if census.flying < most_flying { @set_off() }
+  @air.thicket.swing(@now)
   @fly()
   @listen()
   @call()
@@ -52,9 +57,9 @@ pub fn Colony.census(self) -> Census {
   census
 }
 
-fn Colony.keep_time(edit self) {
+fn Colony.keep_time(edit self, census: Census) {
   last_number = @night.number
-  @night.step(@census())
+  @night.step(census)
   if @night.number == last_number { return }
   (@outward, @homeward) = (Flyway.outward(@night.number), Flyway.homeward(@night.number))
 }
@@ -79,7 +84,7 @@ fn Colony.fly(edit self) {
   @air.begin_tick(@now)
   for edit bat in @bats {
     if not bat.is_flying() { continue }
-    bat.fly(@air.land, @now)
+    bat.fly(@air.land, edit @air.thicket, @now)
     bat.land_if_home(@homeward)
     @air.add_wing(bat.body())
   }

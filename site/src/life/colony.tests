@@ -1,3 +1,4 @@
+import shading { vec2 }
 import ../rules/calls { ticks_per_second }
 import ./land
 import ./night { Hour }
@@ -37,4 +38,24 @@ test "night after night, by every route, the whole colony comes home" {
   }
 
   expect hours[..5] == [:dusk, :midnight, :dawn, :day, :dusk]
+}
+
+// How many of 300 bats fly through the place where a branch would hang, on their way out.
+fn crossings(is_hung: Bool) -> Int {
+  var colony = Colony(size: 300), crossed = Set<Int>()
+  place = vec2(96, 79)
+  if is_hung { colony.air.thicket.hang(place) }
+  for _ in 0..20 * ticks_per_second {
+    colony.step()
+    for bat in colony.bats {
+      if (bat.flight.at - place).length() < 2.5 { crossed.add(bat.index) }
+    }
+  }
+
+  crossed.size
+}
+
+test "the stream parts round a branch" {
+  expect crossings(false) > 150
+  expect crossings(true) < 5
 }

@@ -1,5 +1,5 @@
 // Light takes its color from the pitch of the call that it stands for.
-import shading { Rgb, srgb }
+import shading { Rgb, rgb, srgb }
 import ../rules/pitch { Band, band_count }
 
 // From ember for the lowest band to ice for the highest.
@@ -12,3 +12,6 @@ const band_colors = band_hexes.map(hex => srgb(hex))
 pub fn of_band(band: Band) -> Rgb { band_colors[band] }
 
 pub fn brightness(color: Rgb) -> F32 { (color.r + color.g + color.b) / 3 }
+
+// Leaves give back green, whatever pitch falls on them.
+pub fn on_leaves(light: Rgb) -> Rgb { rgb(0.04, 0.9, 0.62) * brightness(light) + light * 0.15 }

@@ -5,6 +5,7 @@ import graphics { Frame, RenderPass }
 import shading { Rgb, exp, rgb, transparent }
 import ../world { World }
 import ./colors
+import ./foliage
 import ./light { Light }
 import ./ribbon { Ribbon }
 import ./scenery { Scenery }
@@ -29,6 +30,7 @@ pub fn draw(canvas: HTMLCanvasElement, scenery: Scenery, world: World, ticks: F3
     })
 
     draw_sleepers(edit pass, world, scenery, lit, grain)
+    draw_branches(edit pass, world, lit, grain)
     pass.draw_quads(
       gpu.Buffer.of(world.sight.rings),
       :add,
@@ -72,6 +74,19 @@ fn draw_sleepers(edit pass: RenderPass, world: World, scenery: Scenery, lit: Lig
     (pixel, perch) => {
       if scenery.is_rock(pixel.position_2d()) { return none }
       wings.sleeper_color(pixel.position_2d() - perch, lit.at(perch) + lit.around(perch), grain)
+    },
+  )
+}
+
+fn draw_branches(edit pass: RenderPass, world: World, lit: Light, grain: F32) {
+  hung = gpu.Buffer.of(world.colony.air.thicket.branches)
+  pass.draw_quads(
+    hung,
+    :alpha,
+    branch => foliage.quad(branch),
+    (pixel, branch) => {
+      at = pixel.position_2d()
+      foliage.color_at(branch, at, lit.at(at) + lit.around(at), grain)
     },
   )
 }

@@ -1,10 +1,9 @@
 // Draws the rock and the trees. Every color here is multiplied by the light of echoes, so whatever
 // isn't heard is black.
 import graphics { Texture }
-import shading {
-  Rgb, Vec2, abs, black, exp, floor, fract, noise, rgb, rgba, sin, smoothstep, transparent, vec2,
-}
+import shading { Rgb, Vec2, abs, exp, floor, fract, noise, rgba, smoothstep, transparent, vec2 }
 import ../life/land
+import ./colors
 import ./light { Light }
 
 // The texture holds the distances to the rock, the trees and the cave, in that order.
@@ -64,7 +63,7 @@ fn stone_at(at: Vec2) -> F32 {
 fn tree_color(at: Vec2, depth: F32, lit: Rgb) -> Rgb {
   leaf = cell(at * vec2(1.1, 1.7))
   foliage = smoothstep(0.05, 0.3, leaf.edge) * (0.1 + leaf.shade.powi(2))
-  lit * rgb(0.6, 1.3, 0.8) * (foliage * 0.6 + exp(-abs(depth) * 6) * 0.3)
+  colors.on_leaves(lit) * (foliage * 0.6 + exp(-abs(depth) * 6) * 0.3)
 }
 
 // One tile of a crazy paving. `edge` is roughly how far it is to the next tile.

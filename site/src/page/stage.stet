@@ -15,15 +15,33 @@ fn drag(event: PointerEvent, motion: Motion) {
   session.send(:drag(from, in_window(event, motion.x, motion.y), F32(motion.scale)))
 }
 
+fn press(event: PointerEvent) {
+  @pointers.press(event)
+
+  // A second finger makes a pinch, which lets go of any branch.
+  at = in_window(event, event.x, event.y)
+  session.send(if @pointers.count() == 1 { :press(at) } else { :release })
+}
+
+fn lift(event: PointerEvent) {
+  session.send(:release)
+  if @pointers.lift(event) { session.send(:tap(in_window(event, event.x, event.y))) }
+}
+
+fn cancel(event: PointerEvent) {
+  session.send(:release)
+  @pointers.cancel(event)
+}
+
 pub view Stage() {
   <canvas
     role="img"
     aria-label="A ribbon of bats pours from a cave, lit only by the echoes that they hear."
     on.mount={await session.play(element)}
-    on.pointerdown={@pointers.press(event)}
+    on.pointerdown={press(event)}
     on.pointermove={if @pointers.move(event) is some(motion) { drag(event, motion) }}
-    on.pointerup={@pointers.lift(event)}
-    on.pointercancel={@pointers.cancel(event)}
+    on.pointerup={lift(event)}
+    on.pointercancel={cancel(event)}
     on.wheel.prevent={drag(event, gestures.wheel(event, always_zooms: true))}
   ></canvas>
 }

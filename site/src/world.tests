@@ -1,0 +1,32 @@
+import shading { vec2 }
+
+// Where a place in the world is in the window, before any zoom.
+fn spot(x: F32, y: F32) -> Vec2 { vec2(x, y) / land.size }
+
+fn World.branch_places(self) -> List<Vec2> {
+  @colony.air.thicket.branches.map(branch => branch.rest.map(shading.round))
+}
+
+test "a tap hangs a branch, a drag moves it, and another tap takes it down" {
+  var world = World(colony_size: 0)
+  world.obey(:tap(spot(120, 70)))
+  expect world.branch_places() == [vec2(120, 70)]
+
+  world.obey(:press(spot(120, 70)))
+  world.obey(:drag(spot(120, 70), spot(150, 40), 1))
+  for _ in 0..180 { world.step() }
+  expect world.branch_places() == [vec2(150, 40)]
+
+  world.obey(:tap(spot(150, 40)))
+  expect world.branch_places().is_empty()
+}
+
+test "a branch can't be hung in the rock, or dragged into it or out of the world" {
+  var world = World(colony_size: 0)
+  world.obey(:tap(spot(30, 112)))
+  world.obey(:tap(spot(120, 70)))
+  world.obey(:press(spot(120, 70)))
+  world.obey(:drag(spot(120, 70), spot(30, 112), 1))
+  world.obey(:drag(spot(30, 112), spot(120, -30), 1))
+  expect world.branch_places() == [vec2(120, 70)]
+}
