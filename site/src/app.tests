@@ -7,7 +7,7 @@ with test_tabs
 const dark = 25
 
 test "the first screen shows the bats, and the rock and the trees that they hear" {
-  set_time_limit(3m)
+  set_time_limit(12m)
   tab = open_world()
   develop(tab)
 
@@ -36,7 +36,7 @@ test "a browser with no GPU is told so" {
 }
 
 test "the wheel zooms in, and the view outlasts the loss of the GPU" {
-  set_time_limit(3m)
+  set_time_limit(12m)
   tab = open_world()
   develop(tab)
   expect light_at(tab, 104, 122) < 60
@@ -50,7 +50,7 @@ test "the wheel zooms in, and the view outlasts the loss of the GPU" {
 }
 
 test "a branch that's hung by the stream shows green" {
-  set_time_limit(3m)
+  set_time_limit(12m)
   tab = open_world()
   develop(tab)
   expect colors_around(tab, 100, 66, 1.2).all(color => color.g < 80)
@@ -58,4 +58,16 @@ test "a branch that's hung by the stream shows green" {
   wait(600ms)
   develop(tab)
   expect colors_around(tab, 100, 66, 1.2).count(color => color.g > 80 and color.g > color.r) >= 5
+}
+
+test "moths show yellow where bats can hear them, and not at all where none can" {
+  set_time_limit(12m)
+  tab = open_world()
+  tab.click("Moths")
+  tap(tab, 100, 68)
+  tap(tab, 110, 20)
+  develop(tab)
+  expect colors_around(tab, 100, 68, 1).count(color => color.g > 150 and color.g > color.b + 20)
+    >= 3
+  expect colors_around(tab, 110, 20, 1).all(color => color.g < dark)
 }

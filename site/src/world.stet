@@ -9,8 +9,12 @@ import ./rules/calls { ticks_per_second }
 // The viewer arrives this many seconds after dusk, when the first bats are over the valley.
 const head_start = 10
 
+const moths_per_tap = 20
+
+pub type Tool = branch | moths
+
 // What the viewer does. Places run from (0, 0) to (1, 1) across the window.
-pub type Input = press(Vec2) | drag(from: Vec2, to: Vec2, scale: F32) | release | tap(Vec2)
+pub type Input = press(Vec2) | drag(from: Vec2, to: Vec2, scale: F32) | release | tap(Tool, Vec2)
 
 pub type World {
   pub readonly colony: Colony,
@@ -27,7 +31,7 @@ pub fn World.new(colony_size: Size = colony.usual_size) -> World {
 
 pub fn World.step(edit self) {
   @colony.step()
-  @sight.take_in(@colony.soundings, @colony.now)
+  @sight.take_in(@colony.soundings, @colony.catches, @colony.now)
 }
 
 pub fn World.obey(edit self, input: Input) {
@@ -35,7 +39,8 @@ pub fn World.obey(edit self, input: Input) {
     :press(at) => @held_branch = @colony.air.thicket.number_at(@camera.to_world(at))
     :drag(from, to, scale) => @drag(from, to, scale)
     :release => @held_branch = none
-    :tap(at) => @hang_or_take_down(@camera.to_world(at))
+    :tap(:branch, at) => @hang_or_take_down(@camera.to_world(at))
+    :tap(:moths, at) => @release_moths(@camera.to_world(at))
   }
 }
 
@@ -54,6 +59,10 @@ fn World.hang_or_take_down(edit self, at: Vec2) {
   } else if @is_open_air(at) {
     @colony.air.thicket.hang(at)
   }
+}
+
+fn World.release_moths(edit self, at: Vec2) {
+  if @is_open_air(at) { @colony.air.swarm.release(at, moths_per_tap) }
 }
 
 fn World.is_open_air(self, at: Vec2) -> Bool {

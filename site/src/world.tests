@@ -9,7 +9,7 @@ fn World.branch_places(self) -> List<Vec2> {
 
 test "a tap hangs a branch, a drag moves it, and another tap takes it down" {
   var world = World(colony_size: 0)
-  world.obey(:tap(spot(120, 70)))
+  world.obey(:tap(:branch, spot(120, 70)))
   expect world.branch_places() == [vec2(120, 70)]
 
   world.obey(:press(spot(120, 70)))
@@ -17,14 +17,14 @@ test "a tap hangs a branch, a drag moves it, and another tap takes it down" {
   for _ in 0..180 { world.step() }
   expect world.branch_places() == [vec2(150, 40)]
 
-  world.obey(:tap(spot(150, 40)))
+  world.obey(:tap(:branch, spot(150, 40)))
   expect world.branch_places().is_empty()
 }
 
 test "a branch can't be hung in the rock, or dragged into it or out of the world" {
   var world = World(colony_size: 0)
-  world.obey(:tap(spot(30, 112)))
-  world.obey(:tap(spot(120, 70)))
+  world.obey(:tap(:branch, spot(30, 112)))
+  world.obey(:tap(:branch, spot(120, 70)))
   world.obey(:press(spot(120, 70)))
   world.obey(:drag(spot(120, 70), spot(30, 112), 1))
   world.obey(:drag(spot(30, 112), spot(120, -30), 1))

@@ -7,10 +7,12 @@ import ./acoustics
 import ./branches { Thicket }
 import ./buckets { Buckets }
 import ./land { Land }
+import ./moths { Swarm }
 import ./surfaces
 
-// How far away a wing's echo can be heard, and another bat's call.
+// How far away a bat can hear a wing, a moth and another bat's call.
 const wing_range: F32 = 6
+const moth_range: F32 = 30
 const earshot: F32 = 13
 
 // Something small that's flying.
@@ -28,6 +30,7 @@ pub data Sounding {
 pub type Air {
   pub readonly land: Land,
   pub thicket: Thicket = Thicket(),
+  pub swarm: Swarm = Swarm(),
   wings: Buckets<Body>,
   calls: Buckets<Call>,
 }
@@ -46,10 +49,16 @@ pub fn Air.add_wing(edit self, wing: Body) { @wings.add(wing.at, wing) }
 
 pub fn Air.carry(edit self, call: Call) { @calls.add(call.from, call) }
 
+pub fn Air.stir(edit self, now: Tick) {
+  @thicket.swing(now)
+  @swarm.flutter(@land)
+}
+
 // Call this once the bat has finished listening, when all the calls that overlap its own are known.
 pub fn Air.sound(self, call: Call, body: Body) -> Sounding {
   var echoes = surfaces.echoes(call, body.at, body.heading, @land, @thicket.branches)
   @add_wing_echoes(edit echoes, call, body)
+  @add_moth_echoes(edit echoes, call, body)
   din = @din(call)
   received = echoes.filter_map(echo => din.receive(echo))
   masked = echoes.size - received.size
@@ -74,12 +83,21 @@ fn Air.add_wing_echoes(self, edit echoes: List<Echo>, call: Call, body: Body) {
   })
 }
 
+fn Air.add_moth_echoes(self, edit echoes: List<Echo>, call: Call, body: Body) {
+  for index, slot in @swarm.slots {
+    if slot is some(moth) and @is_in_beam(body, moth.at, moth_range) {
+      target = Body { index, at: moth.at, heading: moth.velocity.normalize_or_zero() }
+      echoes.push(echo_from(:moth, target, call, body.at))
+    }
+  }
+}
+
 // Something small echoes only if it's ahead, within range, and not behind rock.
 fn Air.is_in_beam(self, body: Body, at: Vec2, range: F32) -> Bool {
   offset = at - body.at
   offset.dot(body.heading) > 0
     and offset.length_squared() < range * range
-    and @land.clearance(body.at + offset / 2) > 0
+    and surfaces.is_open_between(body.at, at, @land)
 }
 
 fn echo_from(source: Source, target: Body, call: Call, ear: Vec2) -> Echo {

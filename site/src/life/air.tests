@@ -33,3 +33,12 @@ test "neighbors drown out a bat's echoes in their own band, and not in a distant
   expect jammed.received.is_empty() and jammed.masked >= 2
   expect air.sound(call_from(0, 3, 0), flyer).received.size == jammed.masked
 }
+
+test "a moth behind a rock gives no echo" {
+  var air = Air()
+  air.swarm.release(vec2(138, 102), 1)
+  air.swarm.release(vec2(124, 84), 1)
+  sounding = air.sound(call_from(0, 0, 0), Body { ..flyer, at: vec2(118, 102) })
+  heard = sounding.received.filter(received => received.echo.source == :moth)
+  expect heard.map(received => received.echo.index) == [1]
+}

@@ -10,10 +10,15 @@ import ./air { Body, Sounding }
 import ./branches { Thicket }
 import ./flyway { Flyway }
 import ./land { Land }
+import ./moths { Swarm }
 
 // With less energy than this, a bat only whispers.
 const weary_level = 60
 
+// With less than this, it chases moths.
+const hungry_level = 750
+
+const moth_energy = 250
 const beetle_energy = 100
 
 pub type Errand = roosting | leaving | afield | returning
@@ -92,6 +97,7 @@ fn Bat.luck(self, now: Tick) -> F32 { random(@index * 104_729 + now) }
 
 fn Bat.voice(self, now: Tick) -> Voice {
   if @store.level < weary_level { return :whisper }
+  if @quarry(now) is not none { return :buzz }
   if @picture.is_blank(now) { :shout } else { :search }
 }
 
@@ -139,6 +145,7 @@ fn Bat.cope(edit self, crowding: Crowding, now: Tick) -> Tactic {
 // Rock stops a bat and leaves drag at it, whether it heard them or not, but neither turns it.
 pub fn Bat.fly(edit self, ground: Land, edit thicket: Thicket, now: Tick) {
   from = @flight.at
+  @intent.is_hungry = @store.level < hungry_level
   @flight.fly(@picture, @intent, now)
   if thicket.brush(@flight.at, @flight.heading) { @flight.at = from.mix(@flight.at, 0.5) }
   @flight.at = ground.keep_out(@flight.at)
@@ -147,6 +154,23 @@ pub fn Bat.fly(edit self, ground: Land, edit thicket: Thicket, now: Tick) {
   // A bat with an empty store can't call, so it blunders on until it touches something. There it
   // finds a beetle by feel.
   if @store.level == 0 and ground.clearance(@flight.at) < 0.6 { @store.eat(beetle_energy) }
+}
+
+// The slot of the moth that the bat is chasing.
+pub fn Bat.quarry(self, now: Tick) -> Int? {
+  if @intent.is_hungry { @picture.recall(:moth, now)?.index } else { none }
+}
+
+// Returns whether it caught a moth.
+pub fn Bat.hunt(edit self, edit swarm: Swarm, now: Tick) -> Bool {
+  // A bat can't catch what it hasn't heard, and gains nothing from a miss.
+  claim if result { not @picture.is_blank(now) } else { identical(@store, old @store) }
+  claim swarm.eaten == old swarm.eaten + (if result { 1 } else { 0 })
+
+  slot = @quarry(now) else return false
+  if not swarm.snatch(slot, @flight.at) { return false }
+  @store.eat(moth_energy)
+  true
 }
 
 pub fn Bat.land_if_home(edit self, route: Flyway) {

@@ -1,4 +1,5 @@
 // The whole colony, and the air that it shares.
+import shading { Vec2 }
 import ../rules/calls { Tick, tick_seconds }
 import ./air { Air, Sounding }
 import ./bat { Bat }
@@ -13,13 +14,16 @@ const most_flying = 1500
 // How many bats set off each second.
 const rush = 45
 
-// `soundings` has the calls whose echoes came in during the last tick.
+pub data Catch { hunter: Int, at: Vec2 }
+
+// `soundings` and `catches` are those of the last tick.
 pub type Colony {
   pub readonly bats: List<Bat>,
   pub air: Air,
   pub readonly now: Tick = 0,
   pub readonly night: Night = Night(),
   pub readonly soundings: List<Sounding> = [],
+  pub readonly catches: List<Catch> = [],
   outward: Flyway = Flyway.outward(0),
   homeward: Flyway = Flyway.homeward(0),
   departures_due: F32 = 0,
@@ -34,7 +38,7 @@ pub fn Colony.step(edit self) {
   census = @census()
   @keep_time(census)
   if census.flying < most_flying { @set_off() }
-  @air.thicket.swing(@now)
+  @air.stir(@now)
   @fly()
   @listen()
   @call()
@@ -82,9 +86,14 @@ fn Colony.set_off(edit self) {
 
 fn Colony.fly(edit self) {
   @air.begin_tick(@now)
+  @catches.clear()
   for edit bat in @bats {
     if not bat.is_flying() { continue }
     bat.fly(@air.land, edit @air.thicket, @now)
+    if bat.hunt(edit @air.swarm, @now) {
+      @catches.push(Catch { hunter: bat.index, at: bat.flight.at })
+    }
+
     bat.land_if_home(@homeward)
     @air.add_wing(bat.body())
   }

@@ -59,3 +59,17 @@ test "the stream parts round a branch" {
   expect crossings(false) > 150
   expect crossings(true) < 5
 }
+
+test "moths draw bats out of the stream, and feed the ones that catch them" {
+  var colony = Colony(size: 300), caught = 0
+  for _ in 0..10 * ticks_per_second { colony.step() }
+  fed_before = colony.bats.sum(bat => bat.store.eaten)
+  colony.air.swarm.release(vec2(118, 94), 20)
+  for _ in 0..15 * ticks_per_second {
+    colony.step()
+    caught += colony.catches.size
+  }
+
+  expect caught >= 10 and caught == colony.air.swarm.eaten
+  expect caught * 150 < colony.bats.sum(bat => bat.store.eaten) - fed_before <= caught * 250
+}

@@ -51,6 +51,11 @@ fn first_echo(call: Call, ear: Vec2, ray: Vec2, ground: Land, hung: [Branch]) ->
   first
 }
 
+pub fn is_open_between(from: Vec2, to: Vec2, ground: Land) -> Bool {
+  offset = to - from
+  march(from, offset.normalize_or_zero(), offset.length(), at => ground.clearance(at)) is none
+}
+
 // How far a ray goes before it touches a surface. It's always safe to go on by the clearance.
 fn march(from: Vec2, ray: Vec2, range: F32, clearance: fn(Vec2) -> F32) -> F32? {
   var distance: F32 = 0

@@ -7,6 +7,7 @@ import ../world { World }
 import ./colors
 import ./foliage
 import ./light { Light }
+import ./prey { LitMoth }
 import ./ribbon { Ribbon }
 import ./scenery { Scenery }
 import ./wings { Figure }
@@ -31,18 +32,8 @@ pub fn draw(canvas: HTMLCanvasElement, scenery: Scenery, world: World, ticks: F3
 
     draw_sleepers(edit pass, world, scenery, lit, grain)
     draw_branches(edit pass, world, lit, grain)
-    pass.draw_quads(
-      gpu.Buffer.of(world.sight.rings),
-      :add,
-      ring => ring.quad(),
-      (pixel, ring) => ring.color_at(pixel.position_2d(), grain),
-    )
-    pass.draw_quads(
-      flyers,
-      :alpha,
-      bat => bat.quad(),
-      (pixel, bat) => bat.color_at(pixel.uv, grain),
-    )
+    draw_bats(edit pass, world, flyers, grain)
+    draw_moths(edit pass, world, grain)
   })
 
   frame.render_to_screen(darkness, (edit pass) => {
@@ -88,5 +79,36 @@ fn draw_branches(edit pass: RenderPass, world: World, lit: Light, grain: F32) {
       at = pixel.position_2d()
       foliage.color_at(branch, at, lit.at(at) + lit.around(at), grain)
     },
+  )
+}
+
+fn draw_bats(edit pass: RenderPass, world: World, flyers: gpu.Buffer<Figure>, grain: F32) {
+  pass.draw_quads(
+    gpu.Buffer.of(world.sight.rings),
+    :add,
+    ring => ring.quad(),
+    (pixel, ring) => ring.color_at(pixel.position_2d(), grain),
+  )
+  pass.draw_quads(flyers, :alpha, bat => bat.quad(), (pixel, bat) => bat.color_at(pixel.uv, grain))
+}
+
+fn draw_moths(edit pass: RenderPass, world: World, grain: F32) {
+  var heard = List<LitMoth>()
+  for index, slot in world.colony.air.swarm.slots {
+    glint = colors.brightness(world.sight.moths[index].light(world.colony.now))
+    if slot is some(moth) and glint > 0 { heard.push(LitMoth { moth, glint }) }
+  }
+
+  pass.draw_quads(
+    gpu.Buffer.of(heard),
+    :add,
+    moth => moth.quad(),
+    (pixel, moth) => moth.color_at(pixel.position_2d(), grain),
+  )
+  pass.draw_quads(
+    gpu.Buffer.of(world.sight.puffs),
+    :add,
+    puff => puff.quad(),
+    (pixel, puff) => puff.color_at(pixel.position_2d()),
   )
 }

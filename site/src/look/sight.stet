@@ -1,8 +1,11 @@
 // What the viewer is shown. Each echo that a bat receives becomes a brief light where it bounced.
-import shading { Rgb, Vec2, black }
+import shading { Rgb, Vec2, black, smoothstep, white }
 import ../life/air { Sounding }
+import ../life/colony { Catch }
+import ../life/moths { most_moths }
 import ../rules/calls { Tick }
 import ./colors
+import ./prey { Puff, puff_ticks }
 import ./rings { Ring, ring_ticks }
 
 // There are thousands of calls a second, so only one in this many is drawn as a ring.
@@ -17,24 +20,33 @@ pub data Glimmer { at: Vec2, from: Vec2, color: Rgb, age: F32 = 0 }
 // The last time that a creature was heard.
 pub data Glint { color: Rgb = black, tick: Tick = 0 }
 
-pub fn Glint.light(self, now: Tick) -> Rgb { @color * shading.smoothstep(24, 0, F32(now - @tick)) }
+pub fn Glint.light(self, now: Tick) -> Rgb { @color * smoothstep(30, 0, F32(now - @tick)) }
 
-// `wings` has a glint for each bat of the colony.
+// `wings` has a glint for each bat of the colony, and `moths` for each slot of the swarm.
 pub type Sight {
   pub readonly glimmers: List<Glimmer> = [],
   pub readonly rings: List<Ring> = [],
+  pub readonly puffs: List<Puff> = [],
   pub readonly wings: List<Glint>,
+  pub readonly moths: List<Glint> = List.filled(most_moths, Glint {}),
 }
 
 pub fn Sight.new(colony_size: Size) -> Sight { Sight { wings: List.filled(colony_size, Glint {}) } }
 
 // Call this once for each tick.
-pub fn Sight.take_in(edit self, soundings: [Sounding], now: Tick) {
+pub fn Sight.take_in(edit self, soundings: [Sounding], catches: [Catch], now: Tick) {
+  @fade()
+  for sounding in soundings { @light_up(sounding, now) }
+  for caught in catches { @puffs.push(Puff { at: caught.at }) }
+}
+
+fn Sight.fade(edit self) {
   for edit glimmer in @glimmers { glimmer.age += 1 }
   @glimmers.retain(glimmer => glimmer.age < glimmer_ticks)
   for edit ring in @rings { ring.age += 1 }
   @rings.retain(ring => ring.age < ring_ticks)
-  for sounding in soundings { @light_up(sounding, now) }
+  for edit puff in @puffs { puff.age += 1 }
+  @puffs.retain(puff => puff.age < puff_ticks)
 }
 
 fn Sight.light_up(edit self, sounding: Sounding, now: Tick) {
@@ -50,7 +62,7 @@ fn Sight.light_up(edit self, sounding: Sounding, now: Tick) {
     match echo.source {
       :rock | :branch => @glimmers.push(Glimmer { at: echo.at, from: call.from, color })
       :wing => @wings[echo.index] = Glint { color, tick: now }
-      :moth => {}
+      :moth => @moths[echo.index] = Glint { color: white, tick: now }
     }
   }
 }

@@ -9,7 +9,7 @@ fn sounding(received: List<Received>) -> Sounding {
 
 test "a call whose echoes were all masked lights nothing" {
   var sight = Sight(1)
-  sight.take_in([sounding([])], 8)
+  sight.take_in([sounding([])], [], 8)
   expect sight == Sight(1)
 }
 
@@ -17,6 +17,7 @@ test "a received echo lights where it came from, in the caller's pitch, and brie
   var sight = Sight(1)
   sight.take_in(
     [sounding([samples.received(:rock, vec2(9, 3)), samples.received(:wing, vec2(2, 0))])],
+    [],
     8,
   )
   expect sight.glimmers.map(glimmer => (glimmer.at, glimmer.color))
@@ -24,7 +25,7 @@ test "a received echo lights where it came from, in the caller's pitch, and brie
   expect sight.wings[0].light(8) == colors.of_band(4)
   expect sight.rings.size == 1
 
-  for now in 9..=38 { sight.take_in([], now) }
+  for now in 9..=38 { sight.take_in([], [], now) }
   expect sight.glimmers.is_empty() and sight.rings.is_empty()
   expect sight.wings[0].light(38) == black
 }

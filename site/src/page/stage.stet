@@ -3,6 +3,7 @@ import browser
 import shading { Vec2, vec2 }
 import extra/gestures { Motion, Pointers }
 import ./session
+import ./toolbar
 
 var pointers = Pointers.new()
 
@@ -25,7 +26,9 @@ fn press(event: PointerEvent) {
 
 fn lift(event: PointerEvent) {
   session.send(:release)
-  if @pointers.lift(event) { session.send(:tap(in_window(event, event.x, event.y))) }
+  if @pointers.lift(event) {
+    session.send(:tap(toolbar.tool, in_window(event, event.x, event.y)))
+  }
 }
 
 fn cancel(event: PointerEvent) {
