@@ -4,7 +4,7 @@
 html, body { height: 100%; overflow: hidden; background: #03040f; }
 canvas { position: fixed; inset: 0; width: 100%; height: 100%; touch-action: none; cursor: crosshair; }
 
-.no-gpu { position: fixed; inset: 45% 0 auto; text-align: center; }
+.notice { position: fixed; inset: 45% 0 auto; text-align: center; }
 
 /* The words float over the picture, and taps go through them. */
 main > footer {
@@ -26,3 +26,55 @@ main > footer {
   background: #0b0a1cd9;
   pointer-events: auto;
 }
+
+.rush { display: flex; align-items: center; gap: 0.5rem; margin-inline: 0.4rem; font-weight: normal; }
+.rush input { width: 6rem; }
+
+main > header {
+  position: fixed;
+  inset: 1rem 1.25rem auto;
+  display: flex;
+  flex-wrap: wrap;
+  justify-content: space-between;
+  align-items: start;
+  gap: 0.5rem 2rem;
+  color: #b9b4d6;
+  text-shadow: 0 0 6px black;
+  pointer-events: none;
+}
+
+h1 { color: #f1e9ff; font: italic 1.9rem/1.2 Georgia, "Times New Roman", serif; }
+hgroup p { margin: 0; color: inherit; font-size: 0.85rem; }
+hgroup [role="status"] { color: #ffb877; }
+
+.figures, .figures dl { display: flex; flex-wrap: wrap; align-items: end; gap: 0.4rem 1.25rem; margin: 0; }
+.figures dl div { display: flex; flex-direction: column-reverse; min-width: 2.8rem; }
+.figures dt, .spectrum { color: inherit; font-size: 0.7rem; font-weight: normal; }
+.figures dd { margin: 0; color: #f1e9ff; font-size: 1.1rem; font-variant-numeric: tabular-nums; }
+
+.spectrum { display: flex; align-items: end; gap: 4px; height: 2.7rem; margin: 0; padding: 0; pointer-events: auto; }
+.spectrum li { display: grid; margin: 0; }
+.spectrum span { border-radius: 2px; background: currentColor; transition: height 0.25s; }
+
+/* These match the colors in src/look/colors.stet. */
+.band-0 { color: #ff9430; }
+.band-1 { color: #ff5a54; }
+.band-2 { color: #e650b4; }
+.band-3 { color: #9560ff; }
+.band-4 { color: #4088ff; }
+.band-5 { color: #30dcf0; }
+
+/* A tap in the dark may light nothing, so this shows that it landed. */
+.ripple {
+  position: fixed;
+  width: 3rem;
+  height: 3rem;
+  margin: -1.5rem;
+  border: 1px solid white;
+  border-radius: 50%;
+  opacity: 0;
+  animation: ripple 0.6s ease-out;
+  pointer-events: none;
+}
+
+@keyframes ripple { from { scale: 0.2; opacity: 0.8; } }

@@ -1,4 +1,4 @@
-import test_tabs { css, open_tab, wait }
+import test_tabs { BrowserTab, css, open_tab, wait }
 import ./looking { colors_around, develop, light_at, lights_down, open_world, tap }
 
 with test_tabs
@@ -70,4 +70,40 @@ test "moths show yellow where bats can hear them, and not at all where none can"
   expect colors_around(tab, 100, 68, 1).count(color => color.g > 150 and color.g > color.b + 20)
     >= 3
   expect colors_around(tab, 110, 20, 1).all(color => color.g < dark)
+}
+
+fn figures(tab: BrowserTab) -> List<Int> {
+  tab.texts(css(".figures dd")).filter_map(text => text.replace(",", "").replace("%", "").to_int())
+}
+
+test "the figures say where the bats are, and follow the controls" {
+  set_time_limit(12m)
+  tab = open_world()
+  wait(300ms)
+  expect tab.is_visible("Night 1, dusk. The colony pours out.")
+  expect tab.texts(css(".figures dt")) == ["Roosting", "Flying", "Afield", "Echoes lost"]
+  expect tab.texts(css(".spectrum li")) == ["25", "30", "35", "40", "45", "50", "kHz"]
+
+  // About 45 bats a second have set off for ten seconds, and none has reached the fields.
+  [roosting, flying, afield, lost] = figures(tab) else panic("there are four figures")
+  expect 440 < flying < 490 and roosting == 3000 - flying and afield == 0
+  expect 50 < lost < 80
+
+  tab.click("Pause")
+  wait(300ms)
+  paused = figures(tab)
+  tab.press("m")
+  tab.press("t")
+  wait(1s)
+  expect figures(tab) == paused + [20, 0]
+
+  tab.type("Rush", "2")
+  tab.click("Play")
+  wait(2s)
+  expect 1 <= paused[0] - figures(tab)[0] <= 6
+
+  tab.click("About")
+  expect tab.is_visible("What you're seeing")
+  tab.click("Back to the bats")
+  expect not tab.is_visible("What you're seeing")
 }

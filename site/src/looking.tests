@@ -11,6 +11,7 @@ pub fn open_world() -> BrowserTab {
   tab.set_frame_rate(15)
   tab.set_gpu_drawing(false)
   tab.visit("/")
+  wait(200ms)
   tab
 }
 

@@ -1,9 +1,10 @@
 // The colony, together with what the viewer sees of it.
-import shading { Vec2 }
+import shading { Vec2, random }
 import ./life/colony { Colony }
 import ./life/land
 import ./look/camera { Camera }
 import ./look/sight { Sight }
+import ./report { EchoTally, Report }
 import ./rules/calls { ticks_per_second }
 
 // The viewer arrives this many seconds after dusk, when the first bats are over the valley.
@@ -14,12 +15,19 @@ const moths_per_tap = 20
 pub type Tool = branch | moths
 
 // What the viewer does. Places run from (0, 0) to (1, 1) across the window.
-pub type Input = press(Vec2) | drag(from: Vec2, to: Vec2, scale: F32) | release | tap(Tool, Vec2)
+pub type Input =
+  | press(Vec2)
+  | drag(from: Vec2, to: Vec2, scale: F32)
+  | release
+  | tap(Tool, Vec2)
+  | tap_stream(Tool)
+  | set_rush(Int)
 
 pub type World {
   pub readonly colony: Colony,
   pub readonly sight: Sight,
   pub camera: Camera = Camera(),
+  tally: EchoTally = EchoTally(),
   held_branch: Int? = none,
 }
 
@@ -32,16 +40,37 @@ pub fn World.new(colony_size: Size = colony.usual_size) -> World {
 pub fn World.step(edit self) {
   @colony.step()
   @sight.take_in(@colony.soundings, @colony.catches, @colony.now)
+  received = @colony.soundings.sum(sounding => sounding.received.size)
+  @tally.add_tick(received, @colony.soundings.sum(sounding => sounding.masked))
 }
+
+pub fn World.report(self) -> Report { Report(@colony, @tally) }
 
 pub fn World.obey(edit self, input: Input) {
   match input {
     :press(at) => @held_branch = @colony.air.thicket.number_at(@camera.to_world(at))
     :drag(from, to, scale) => @drag(from, to, scale)
     :release => @held_branch = none
-    :tap(:branch, at) => @hang_or_take_down(@camera.to_world(at))
-    :tap(:moths, at) => @release_moths(@camera.to_world(at))
+    :tap(tool, at) => @use_tool(tool, @camera.to_world(at))
+    :tap_stream(tool) => if @place_on_stream() is some(at) { @use_tool(tool, at) }
+    :set_rush(rush) => @colony.rush = rush
   }
+}
+
+fn World.use_tool(edit self, tool: Tool, at: Vec2) {
+  match tool {
+    :branch => @hang_or_take_down(at)
+    :moths => @release_moths(at)
+  }
+}
+
+// For a viewer with no pointer, this picks where some bat is flying outside the cave.
+fn World.place_on_stream(self) -> Vec2? {
+  places = @colony.bats.filter_map(bat => {
+    if bat.is_flying() and bat.flight.at.x > land.mouth.x { bat.flight.at } else { none }
+  })
+
+  places.get((random(@colony.now) * F32(places.size)).to_int_clamped())
 }
 
 fn World.drag(edit self, from: Vec2, to: Vec2, scale: F32) {

@@ -12,7 +12,7 @@ pub const usual_size = 3000
 const most_flying = 1500
 
 // How many bats set off each second.
-const rush = 45
+pub const usual_rush = 45
 
 pub data Catch { hunter: Int, at: Vec2 }
 
@@ -20,6 +20,7 @@ pub data Catch { hunter: Int, at: Vec2 }
 pub type Colony {
   pub readonly bats: List<Bat>,
   pub air: Air,
+  pub rush: Int = usual_rush,
   pub readonly now: Tick = 0,
   pub readonly night: Night = Night(),
   pub readonly soundings: List<Sounding> = [],
@@ -71,7 +72,7 @@ fn Colony.keep_time(edit self, census: Census) {
 // Bats set off in surges, so the river has crowded reaches and quiet ones.
 fn Colony.set_off(edit self) {
   surge = 1 + (F32(@now) * tick_seconds * 0.55).sin() * 0.45
-  @departures_due += F32(rush) * surge * tick_seconds
+  @departures_due += F32(@rush) * surge * tick_seconds
   while @departures_due >= 1 {
     @departures_due -= 1
     if @night.hour == :dusk and @bats.find_where(bat => bat.errand == :roosting) is some(index) {

@@ -2,10 +2,8 @@
 import shading { Rgb, rgb, srgb }
 import ../rules/pitch { Band, band_count }
 
-// From ember for the lowest band to ice for the highest.
-pub const band_hexes: [u32; band_count] = [
-  0xff9430, 0xff5a54, 0xe650b4, 0x9560ff, 0x4088ff, 0x30dcf0,
-]
+// From ember for the lowest band to ice for the highest. style.css has the same colors.
+const band_hexes: [u32; band_count] = [0xff9430, 0xff5a54, 0xe650b4, 0x9560ff, 0x4088ff, 0x30dcf0]
 
 const band_colors = band_hexes.map(hex => srgb(hex))
 

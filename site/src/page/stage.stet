@@ -5,7 +5,10 @@ import extra/gestures { Motion, Pointers }
 import ./session
 import ./toolbar
 
+data Ripple { number: Int, x: F64, y: F64 }
+
 var pointers = Pointers.new()
+var ripple: Ripple? = none
 
 fn in_window(event: PointerEvent, x: F64, y: F64) -> Vec2 {
   vec2(F32(x / max(event.width, 1.0)), F32(y / max(event.height, 1.0)))
@@ -26,9 +29,9 @@ fn press(event: PointerEvent) {
 
 fn lift(event: PointerEvent) {
   session.send(:release)
-  if @pointers.lift(event) {
-    session.send(:tap(toolbar.tool, in_window(event, event.x, event.y)))
-  }
+  if not @pointers.lift(event) { return }
+  session.send(:tap(toolbar.tool, in_window(event, event.x, event.y)))
+  @ripple = Ripple { number: (@ripple?.number else 0) + 1, x: event.x, y: event.y }
 }
 
 fn cancel(event: PointerEvent) {
@@ -47,4 +50,12 @@ pub view Stage() {
     on.pointercancel={cancel(event)}
     on.wheel.prevent={drag(event, gestures.wheel(event, always_zooms: true))}
   ></canvas>
+  if @ripple is some(ripple) {
+    <div
+      key={ripple.number}
+      class="ripple"
+      style.left="{ripple.x}px"
+      style.top="{ripple.y}px"
+    ></div>
+  }
 }

@@ -1,8 +1,34 @@
-// The viewer's choice of what a tap does.
+// The controls, and their keys.
 import icons { Icon }
+import widgets/shortcuts { Command, Listener }
+import ../life/colony
 import ../world { Tool }
+import ./about { About }
+import ./session
+
+type Action = choose(Tool) | tap_stream | pause | explain
+
+const commands: List<Command<Action>> = [
+  Command { id: :choose(:branch), label: "Hang branches", keys: "b" },
+  Command { id: :choose(:moths), label: "Release moths", keys: "m" },
+  Command { id: :tap_stream, label: "Tap somewhere on the stream", keys: "t" },
+  Command { id: :pause, label: "Pause or play", keys: "p" },
+  Command { id: :explain, label: "Show this help", keys: "?" },
+]
 
 pub var tool = Tool.branch
+var is_explaining = false
+var keyboard = Listener()
+
+pub fn press_key(event: KeyEvent) {
+  chosen = @keyboard.press(event, commands) else return
+  match chosen {
+    :choose(choice) => @tool = choice
+    :tap_stream => session.send(:tap_stream(@tool))
+    :pause => session.toggle_pause()
+    :explain => @is_explaining = true
+  }
+}
 
 table label(choice: Tool) -> Str {
   :branch => "Branch"
@@ -30,6 +56,38 @@ pub view Toolbar() {
           </button>
         }
       </div>
+      <RushSlider/>
+      <IconButton
+        words={if session.is_paused { "Play" } else { "Pause" }}
+        drawing={if session.is_paused { icons.play } else { icons.pause }}
+        on.click={session.toggle_pause()}
+      />
+      <IconButton words="About" drawing={icons.info} on.click={@is_explaining = true}/>
     </div>
   </footer>
+  if @is_explaining {
+    <About on.close={@is_explaining = false}><shortcuts.Sheet commands={commands}/></About>
+  }
+}
+
+view RushSlider() {
+  var rush: Int = colony.usual_rush
+
+  <label class="rush" data-tip="{@rush} bats set off each second">
+    "Rush"
+    <input
+      type="range"
+      min="2"
+      max="70"
+      value={@rush}
+      on.input={
+        @rush = value
+        session.send(:set_rush(value))
+      }
+    />
+  </label>
+}
+
+view IconButton(words: Str, drawing: icons.Drawing, ...button) {
+  <button class="ghost icon" aria-label={words} data-tip={words} ...><Icon name={drawing}/></button>
 }

@@ -1,0 +1,23 @@
+// Explains the picture.
+import widgets/dialog { Dialog }
+
+pub view About(on.close, children: view()) {
+  <Dialog aria-label="About the river" on.close={on.close()}>
+    <div class="stack">
+      <h2>"What you're seeing"</h2>
+      <p>
+        "Each bat calls, and steers by the echoes that come back. Those echoes are the only light, "
+        "and their color is the caller's pitch. A neighbor's call at the same pitch drowns out the "
+        "faint ones."
+      </p>
+      <p>
+        "A bat dims when its picture goes stale. It moves toward the quietest pitch, and then "
+        "spreads out or follows the one ahead. With no echo at all it flies straight, slows down "
+        "and shouts. Every call costs energy, and moths give it back."
+      </p>
+      <p>"Scroll or pinch to zoom, and drag the sky to look around."</p>
+      children()
+      <button class="primary" on.click={on.close()}>"Back to the bats"</button>
+    </div>
+  </Dialog>
+}
