@@ -27,7 +27,7 @@ main > footer {
   pointer-events: auto;
 }
 
-.rush { display: flex; align-items: center; gap: 0.5rem; margin-inline: 0.4rem; font-weight: normal; }
+.rush { display: flex; align-self: center; align-items: center; gap: 0.5rem; margin-inline: 0.4rem; font-weight: normal; }
 .rush input { width: 6rem; }
 
 main > header {
@@ -78,3 +78,23 @@ hgroup [role="status"] { color: #ffb877; }
 }
 
 @keyframes ripple { from { scale: 0.2; opacity: 0.8; } }
+
+.bat-card {
+  display: grid;
+  gap: 0.4rem;
+  width: 17rem;
+  padding: 0.8rem 1rem;
+  border: 1px solid #ffffff1a;
+  border-radius: 0.9rem;
+  background: #0b0a1cd9;
+  font-size: 0.85rem;
+  font-variant-numeric: tabular-nums;
+  pointer-events: auto;
+}
+
+.bat-card h2, .bat-card p { margin: 0; }
+.bat-card h2 { font-size: 1rem; }
+
+@media (width >= 70rem) {
+  .bat-card { position: fixed; right: 1.25rem; bottom: 1rem; }
+}

@@ -107,3 +107,28 @@ test "the figures say where the bats are, and follow the controls" {
   tab.click("Back to the bats")
   expect not tab.is_visible("What you're seeing")
 }
+
+test "with one bat the cave goes dark, and that bat and its card show" {
+  set_time_limit(12m)
+  tab = open_world()
+  tab.click("Be a bat")
+  tap(tab, 110, 77)
+  wait(300ms)
+  expect tab.has_text(css(".bat-card h2"), "kHz")
+  expect tab.has_text(css(".bat-card label"), "Energy")
+  develop(tab)
+
+  // While it's paused, zooming right out puts everything back in its usual place.
+  tab.click("Pause")
+  for _ in 0..8 { tab.scroll_by(css("canvas"), 0, 200) }
+  develop(tab)
+  expect lights_down(tab, 17, 55, 72).all(light => light < dark)
+
+  // Its thread is a pixel wide, so this looks at every pixel across its path.
+  across_path = List.filled_by(64, k => light_at(tab, 118, 68 + F64(k) / 4))
+  expect across_path.any(light => light > 60)
+
+  tab.click("Rejoin the colony")
+  wait(300ms)
+  expect not tab.is_visible("Rejoin the colony")
+}

@@ -1,7 +1,28 @@
 // The figures that the page shows.
+import ./life/bat { Bat }
 import ./life/colony { Colony }
 import ./life/night { Census, Hour }
-import ./rules/pitch { band_count }
+import ./rules/calls { Tick }
+import ./rules/pitch { Band, band_count }
+import ./rules/steering { Tactic }
+
+pub type Doing = groping | hunting | flying(Tactic)
+
+pub data BatReport { number: Int, band: Band, energy: Int, doing: Doing }
+
+fn BatReport.new(bat: Bat, now: Tick) -> BatReport {
+  BatReport {
+    number: bat.index + 1,
+    band: bat.band,
+    energy: bat.store.level,
+    doing: doing(bat, now),
+  }
+}
+
+fn doing(bat: Bat, now: Tick) -> Doing {
+  if bat.picture.is_blank(now) { return :groping }
+  if bat.quarry(now) is none { :flying(bat.intent.tactic) } else { :hunting }
+}
 
 // `night` counts from 1, and `bands` has how many flying bats call in each.
 pub data Report {
@@ -12,6 +33,7 @@ pub data Report {
   percent_masked: Int?,
   moths_aloft: Int,
   moths_eaten: Int,
+  companion: BatReport?,
 }
 
 // A running count of echoes, in which those of the last second count most.
@@ -28,7 +50,7 @@ fn EchoTally.percent_masked(self) -> Int? {
   if @all < 1.0 { none } else { (100.0 * @masked / @all).round().to_int() }
 }
 
-pub fn Report.new(colony: Colony, tally: EchoTally) -> Report {
+pub fn Report.new(colony: Colony, tally: EchoTally, companion: Int?) -> Report {
   var bands = [0; band_count]
   for bat in colony.bats {
     if bat.is_flying() { bands[bat.band] += 1 }
@@ -42,5 +64,6 @@ pub fn Report.new(colony: Colony, tally: EchoTally) -> Report {
     percent_masked: tally.percent_masked(),
     moths_aloft: colony.air.swarm.aloft(),
     moths_eaten: colony.air.swarm.eaten,
+    companion: companion.map(index => BatReport(colony.bats[index], colony.now)),
   }
 }

@@ -12,7 +12,10 @@ const head_start = 10
 
 const moths_per_tap = 20
 
-pub type Tool = branch | moths
+// Bats are small and quick, so a tap picks one from this far away.
+const picking_range: F32 = 15
+
+pub type Tool = branch | moths | listen
 
 // What the viewer does. Places run from (0, 0) to (1, 1) across the window.
 pub type Input =
@@ -21,6 +24,7 @@ pub type Input =
   | release
   | tap(Tool, Vec2)
   | tap_stream(Tool)
+  | rejoin
   | set_rush(Int)
 
 pub type World {
@@ -42,9 +46,10 @@ pub fn World.step(edit self) {
   @sight.take_in(@colony.soundings, @colony.catches, @colony.now)
   received = @colony.soundings.sum(sounding => sounding.received.size)
   @tally.add_tick(received, @colony.soundings.sum(sounding => sounding.masked))
+  @keep_up()
 }
 
-pub fn World.report(self) -> Report { Report(@colony, @tally) }
+pub fn World.report(self) -> Report { Report(@colony, @tally, @sight.companion) }
 
 pub fn World.obey(edit self, input: Input) {
   match input {
@@ -53,6 +58,7 @@ pub fn World.obey(edit self, input: Input) {
     :release => @held_branch = none
     :tap(tool, at) => @use_tool(tool, @camera.to_world(at))
     :tap_stream(tool) => if @place_on_stream() is some(at) { @use_tool(tool, at) }
+    :rejoin => @rejoin()
     :set_rush(rush) => @colony.rush = rush
   }
 }
@@ -61,6 +67,7 @@ fn World.use_tool(edit self, tool: Tool, at: Vec2) {
   match tool {
     :branch => @hang_or_take_down(at)
     :moths => @release_moths(at)
+    :listen => @join_bat_near(at)
   }
 }
 
@@ -96,4 +103,29 @@ fn World.release_moths(edit self, at: Vec2) {
 
 fn World.is_open_air(self, at: Vec2) -> Bool {
   land.is_in_sight(at) and @colony.air.land.clearance(at) > 0
+}
+
+fn World.join_bat_near(edit self, at: Vec2) {
+  var chosen: Int? = none, nearest = picking_range
+  for bat in @colony.bats {
+    distance = (bat.flight.at - at).length()
+    if bat.is_flying() and distance < nearest { (chosen, nearest) = (bat.index, distance) }
+  }
+
+  @rejoin()
+  if chosen is none { return }
+  @sight.listen_with(chosen)
+  @camera.close_in(at)
+}
+
+fn World.rejoin(edit self) {
+  if @sight.companion is none { return }
+  @sight.listen_with(none)
+  @camera.head_home()
+}
+
+// The viewer stays with a bat until it lands or leaves the valley.
+fn World.keep_up(edit self) {
+  bat = @colony.bats[@sight.companion else return]
+  if bat.is_flying() { @camera.head_for(bat.flight.at + bat.flight.heading * 8) } else { @rejoin() }
 }

@@ -30,3 +30,14 @@ test "a branch can't be hung in the rock, or dragged into it or out of the world
   world.obey(:drag(spot(30, 112), spot(120, -30), 1))
   expect world.branch_places() == [vec2(120, 70)]
 }
+
+test "the viewer joins the bat that's tapped, and rejoins the colony when it leaves" {
+  var world = World(colony_size: 1)
+  at = world.colony.bats[0].flight.at
+  world.obey(:tap(:listen, spot(at.x + 40, at.y)))
+  expect world.report().companion is none
+  world.obey(:tap(:listen, spot(at.x + 4, at.y)))
+  expect world.report().companion?.energy == world.colony.bats[0].store.level
+  while world.colony.bats[0].is_flying() { world.step() }
+  expect world.report().companion is none
+}

@@ -1,14 +1,18 @@
 // The part of the world that's in the window. Places in the window run from (0, 0) to (1, 1).
-import shading { Camera2d, Vec2, clamp, vec2 }
+import shading { Camera2d, Vec2, clamp, exp, mix, vec2 }
 import ../life/land
 
 const most_zoom: F32 = 4
 
-// At a `zoom` of 1 the world just covers the window, whose width over its height is `aspect`.
-pub type Camera { focus: Vec2, zoom: F32 = 1, aspect: F32 = 1.6 }
+data Goal { focus: Vec2, zoom: F32 }
 
 // A narrow window starts on the cave's mouth.
-pub fn Camera.new() -> Camera { Camera { focus: vec2(land.mouth.x + 4, 64) } }
+const home = Goal { focus: vec2(land.mouth.x + 4, 68), zoom: 1 }
+
+// At a `zoom` of 1 the world just covers the window, whose width over its height is `aspect`.
+pub type Camera { focus: Vec2, zoom: F32 = 1, aspect: F32 = 1.6, goal: Goal? = none }
+
+pub fn Camera.new() -> Camera { Camera { focus: home.focus } }
 
 pub fn Camera.resize(edit self, aspect: F32) { @aspect = aspect }
 
@@ -25,7 +29,23 @@ pub fn Camera.to_world(self, in_window: Vec2) -> Vec2 {
 
 // Keeps what was under a gesture under it, as it moves and zooms.
 pub fn Camera.follow_gesture(edit self, from: Vec2, to: Vec2, scale: F32) {
+  @goal = none
   held = @to_world(from)
   @zoom = clamp(@zoom * scale, 1, most_zoom)
   @focus = held - (to - 0.5) * @view().size
+}
+
+pub fn Camera.close_in(edit self, focus: Vec2) { @goal = Goal { focus, zoom: 1.9 } }
+
+// This leaves the zoom to the viewer.
+pub fn Camera.head_for(edit self, focus: Vec2) {
+  @goal = Goal { focus, zoom: @goal?.zoom else @zoom }
+}
+
+pub fn Camera.head_home(edit self) { @goal = home }
+
+pub fn Camera.glide(edit self, seconds: F32) {
+  goal = @goal else return
+  share = 1 - exp(-seconds * 2.5)
+  (@focus, @zoom) = (@focus.mix(goal.focus, share), mix(@zoom, goal.zoom, share))
 }

@@ -4,7 +4,7 @@ import graphics { Frame, Texture }
 import shading { Camera2d, Quad, Rgb, Vec2, black, direction, exp, rgb, smoothstep, transparent }
 import ../life/land
 import ./colors { brightness }
-import ./sight { Glimmer, glimmer_ticks }
+import ./sight { Glimmer, Sight, glimmer_ticks }
 
 pub const whole_world = Camera2d { top_left: Vec2.zero(), size: land.size }
 
@@ -17,18 +17,19 @@ pub const scattering = rgb(0.42, 0.9, 1.6)
 const afterglow_layer = 0
 
 // `ticks` is how many have passed since the last frame.
-pub fn Light.new(edit frame: Frame, glimmers: [Glimmer], ticks: F32) -> Light {
-  kept = exp(-ticks / 5)
+pub fn Light.new(edit frame: Frame, sight: Sight, ticks: F32) -> Light {
+  // One bat's echoes are few, so each is shown brighter and for longer.
+  is_alone = sight.companion is not none
+  kept = exp(-ticks / (if is_alone { 22 } else { 5 }))
+  gain = (1 - kept) * (if is_alone { 30 } else { 1 })
   gathered = frame.render_to_persistent_texture(afterglow_layer, 624, 390, (edit pass, before) => {
     pass.camera = whole_world
     pass.fill(pixel => pixel.sample(before, pixel.uv).rgb() * kept)
     pass.draw_quads(
-      gpu.Buffer.of(glimmers),
+      gpu.Buffer.of(sight.glimmers),
       :add,
       glimmer => Quad.square(glimmer.at, radius(glimmer)),
-      (pixel, glimmer) => glimmer.color.with_alpha(
-        strength(glimmer, pixel.position_2d()) * (1 - kept)
-      ),
+      (pixel, glimmer) => glimmer.color.with_alpha(strength(glimmer, pixel.position_2d()) * gain),
     )
   })
 

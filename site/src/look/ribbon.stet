@@ -28,7 +28,7 @@ pub fn Ribbon.new(edit frame: Frame, flyers: gpu.Buffer<Figure>, ticks: F32) -> 
       bat => Quad.stroke(bat.at - bat.velocity * seconds, bat.at, thread_radius),
       (pixel, bat) => {
         distance = taper(pixel.position_2d(), bat.at - bat.velocity * seconds, 0, bat.at, 0)
-        (bat.color * smoothstep(thread_radius, 0, distance)).opaque()
+        (bat.glow * smoothstep(thread_radius, 0, distance)).opaque()
       },
     )
   })

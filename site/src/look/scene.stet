@@ -2,13 +2,14 @@
 import browser
 import gpu
 import graphics { Frame, RenderPass }
-import shading { Rgb, exp, rgb, transparent }
+import shading { Quad, Rgb, exp, rgb, transparent }
 import ../world { World }
 import ./colors
 import ./foliage
 import ./light { Light }
 import ./prey { LitMoth }
 import ./ribbon { Ribbon }
+import ./rings
 import ./scenery { Scenery }
 import ./wings { Figure }
 
@@ -21,7 +22,7 @@ pub fn draw(canvas: HTMLCanvasElement, scenery: Scenery, world: World, ticks: F3
   camera = world.camera.view()
   grain = camera.size.y / F32(frame.height)
   flyers = gpu.Buffer.of(figures(world))
-  lit = Light(edit frame, world.sight.glimmers, ticks)
+  lit = Light(edit frame, world.sight, ticks)
   ribbon = Ribbon(edit frame, flyers, ticks)
   picture = frame.render_to_texture(frame.width, frame.height, transparent, (edit pass) => {
     pass.camera = camera
@@ -32,6 +33,7 @@ pub fn draw(canvas: HTMLCanvasElement, scenery: Scenery, world: World, ticks: F3
 
     draw_sleepers(edit pass, world, scenery, lit, grain)
     draw_branches(edit pass, world, lit, grain)
+    draw_returns(edit pass, world, grain)
     draw_bats(edit pass, world, flyers, grain)
     draw_moths(edit pass, world, grain)
   })
@@ -48,10 +50,9 @@ fn exposed(color: Rgb) -> Rgb {
 }
 
 fn figures(world: World) -> List<Figure> {
-  now = world.colony.now
   world.colony.bats.filter_map(bat => {
     if not bat.is_flying() { return none }
-    Figure(bat, world.sight.wings[bat.index].light(now), now)
+    Figure(bat, world.sight, world.colony.now)
   })
 }
 
@@ -110,5 +111,16 @@ fn draw_moths(edit pass: RenderPass, world: World, grain: F32) {
     :add,
     puff => puff.quad(),
     (pixel, puff) => puff.color_at(pixel.position_2d()),
+  )
+}
+
+// With one bat, there's room to show each echo on its way back.
+fn draw_returns(edit pass: RenderPass, world: World, grain: F32) {
+  ear = world.colony.bats[world.sight.companion else return].flight.at
+  pass.draw_quads(
+    gpu.Buffer.of(world.sight.glimmers),
+    :add,
+    glimmer => Quad.stroke(glimmer.at, ear, 1.2),
+    (pixel, glimmer) => rings.return_color(glimmer, ear, pixel.position_2d(), grain),
   )
 }

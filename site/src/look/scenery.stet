@@ -34,9 +34,12 @@ pub fn Scenery.is_rock(self, at: Vec2) -> Bool { @distances.sample(at / land.siz
 pub fn Scenery.color_at(self, at: Vec2, lit: Light, grain: F32) -> Rgb {
   distances = @distances.sample(at / land.size)
   (direct, spill) = (lit.at(at), lit.around(at))
+  is_cave = smoothstep(4, 2, distances.b) * smoothstep(land.mouth.x + 3, land.mouth.x - 6, at.x)
+
+  // Most of the picture is open air, which is much cheaper to draw.
+  if is_cave <= 0 and distances.r > 1 and distances.g > 1 { return spill * mist(at) }
   stone = stone_at(at)
   rock_depth = noise(at * 1.7) * 0.4 - 0.2 - distances.r
-  is_cave = smoothstep(4, 2, distances.b) * smoothstep(land.mouth.x + 3, land.mouth.x - 6, at.x)
   behind = (spill * mist(at)).mix(spill * (0.015 + stone * 0.1), is_cave)
   behind
     .mix(tree_color(at, -distances.g, direct + spill), smoothstep(grain, -grain, distances.g))

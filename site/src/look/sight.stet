@@ -22,8 +22,10 @@ pub data Glint { color: Rgb = black, tick: Tick = 0 }
 
 pub fn Glint.light(self, now: Tick) -> Rgb { @color * smoothstep(30, 0, F32(now - @tick)) }
 
-// `wings` has a glint for each bat of the colony, and `moths` for each slot of the swarm.
+// `wings` has a glint for each bat of the colony, and `moths` for each slot of the swarm. If the
+// viewer has a `companion`, only that bat's echoes give any light.
 pub type Sight {
+  pub readonly companion: Int? = none,
   pub readonly glimmers: List<Glimmer> = [],
   pub readonly rings: List<Ring> = [],
   pub readonly puffs: List<Puff> = [],
@@ -33,11 +35,20 @@ pub type Sight {
 
 pub fn Sight.new(colony_size: Size) -> Sight { Sight { wings: List.filled(colony_size, Glint {}) } }
 
+pub fn Sight.listen_with(edit self, companion: Int?) { @companion = companion }
+
+pub fn Sight.hears_with(self, bat: Int) -> Bool { @companion is none or @companion == bat }
+
 // Call this once for each tick.
 pub fn Sight.take_in(edit self, soundings: [Sounding], catches: [Catch], now: Tick) {
   @fade()
-  for sounding in soundings { @light_up(sounding, now) }
-  for caught in catches { @puffs.push(Puff { at: caught.at }) }
+  for sounding in soundings {
+    if @hears_with(sounding.call.caller) { @light_up(sounding, now) }
+  }
+
+  for caught in catches {
+    if @hears_with(caught.hunter) { @puffs.push(Puff { at: caught.at }) }
+  }
 }
 
 fn Sight.fade(edit self) {
@@ -53,7 +64,7 @@ fn Sight.light_up(edit self, sounding: Sounding, now: Tick) {
   if sounding.received.is_empty() { return }
   call = sounding.call
   color = colors.of_band(call.band)
-  if (call.caller + call.tick) % calls_per_ring == 0 {
+  if @companion is not none or (call.caller + call.tick) % calls_per_ring == 0 {
     @rings.push(Ring { center: call.from, heading: sounding.heading, color })
   }
 

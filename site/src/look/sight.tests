@@ -29,3 +29,13 @@ test "a received echo lights where it came from, in the caller's pitch, and brie
   expect sight.glimmers.is_empty() and sight.rings.is_empty()
   expect sight.wings[0].light(38) == black
 }
+
+test "with a companion, no other bat's echoes give light" {
+  var sight = Sight(2)
+  sight.listen_with(1)
+  sight.take_in([sounding([samples.received(:rock, vec2(9, 3))])], [], 8)
+  expect sight.glimmers.is_empty()
+  sight.listen_with(0)
+  sight.take_in([sounding([samples.received(:rock, vec2(9, 3))])], [], 9)
+  expect sight.glimmers.size == 1
+}

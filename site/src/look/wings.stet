@@ -1,34 +1,45 @@
 // Draws the bats.
 import math
-import shading { Quad, Rgb, Rgba, Vec2, abs, exp, sin, smoothstep, vec2 }
+import shading { Quad, Rgb, Rgba, Vec2, abs, black, exp, sin, smoothstep, vec2 }
 import ../life/bat { Bat }
 import ../life/shapes { taper }
 import ../rules/calls { Tick }
+import ../rules/picture { Picture }
 import ./colors
+import ./sight { Sight }
 
 // From the middle of the body to a wingtip.
 const half_span: F32 = 1.2
 
-// `beat` is the angle that the wings have reached in their stroke.
-pub data Figure { at: Vec2, velocity: Vec2, beat: F32, color: Rgb }
+// `beat` is the angle that the wings have reached in their stroke, and `glow` is the part of the
+// color that's the bat's own.
+pub data Figure { at: Vec2, velocity: Vec2, beat: F32, glow: Rgb, color: Rgb }
 
 // A bat glows in its own pitch while it hears, and glints in another's when it's heard. One that
-// does neither can't be seen.
-pub fn Figure.new(bat: Bat, glint: Rgb, now: Tick) -> Figure {
-  hearing: F32 = if bat.picture.is_blank(now) {
-    0
-  } else if bat.picture.is_stale(now) {
-    0.35
+// does neither can't be seen, unless it's the viewer's companion, which is marked in white.
+pub fn Figure.new(bat: Bat, sight: Sight, now: Tick) -> Figure {
+  glow = if sight.hears_with(bat.index) {
+    colors.of_band(bat.band) * clarity(bat.picture, now)
   } else {
-    1
+    black
   }
 
+  glint = sight.wings[bat.index].light(now) * 0.16
+  mark = shading.gray(if sight.companion == bat.index { 0.7 } else { 0 })
+  beat_ticks = 17 + bat.index % 5
+  beat = F32((now + bat.index * 7) % beat_ticks) / F32(beat_ticks) * math.tau
   Figure {
     at: bat.flight.at,
     velocity: bat.flight.velocity(),
-    beat: F32((now + bat.index * 5) % (17 + bat.index % 5)) / F32(17 + bat.index % 5) * math.tau,
-    color: colors.of_band(bat.band) * hearing + glint * 0.16,
+    beat,
+    glow,
+    color: glow + glint + mark,
   }
+}
+
+fn clarity(picture: Picture, now: Tick) -> F32 {
+  if picture.is_blank(now) { return 0 }
+  if picture.is_stale(now) { 0.45 } else { 1.1 }
 }
 
 pub fn Figure.quad(self) -> Quad {

@@ -62,6 +62,7 @@ pub fn play(canvas: HTMLCanvasElement) {
 
     graphics.resize_to_display(canvas, most_pixels: 3_000_000)
     world.camera.resize(F32(canvas.width) / F32(max(canvas.height, 1)))
+    world.camera.glide(F32(seconds))
     scene.draw(canvas, backdrop, world, F32(ticks))
     if now >= report_due {
       @latest = world.report()

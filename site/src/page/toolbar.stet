@@ -4,14 +4,17 @@ import widgets/shortcuts { Command, Listener }
 import ../life/colony
 import ../world { Tool }
 import ./about { About }
+import ./bat_card { BatCard }
 import ./session
 
-type Action = choose(Tool) | tap_stream | pause | explain
+type Action = choose(Tool) | tap_stream | rejoin | pause | explain
 
 const commands: List<Command<Action>> = [
   Command { id: :choose(:branch), label: "Hang branches", keys: "b" },
   Command { id: :choose(:moths), label: "Release moths", keys: "m" },
+  Command { id: :choose(:listen), label: "Be a bat", keys: "l" },
   Command { id: :tap_stream, label: "Tap somewhere on the stream", keys: "t" },
+  Command { id: :rejoin, label: "Rejoin the colony", keys: "escape" },
   Command { id: :pause, label: "Pause or play", keys: "p" },
   Command { id: :explain, label: "Show this help", keys: "?" },
 ]
@@ -25,6 +28,7 @@ pub fn press_key(event: KeyEvent) {
   match chosen {
     :choose(choice) => @tool = choice
     :tap_stream => session.send(:tap_stream(@tool))
+    :rejoin => session.send(:rejoin)
     :pause => session.toggle_pause()
     :explain => @is_explaining = true
   }
@@ -33,20 +37,24 @@ pub fn press_key(event: KeyEvent) {
 table label(choice: Tool) -> Str {
   :branch => "Branch"
   :moths  => "Moths"
+  :listen => "Be a bat"
 }
 
 table icon(choice: Tool) -> icons.Drawing {
   :branch => icons.leaf
   :moths  => icons.bug
+  :listen => icons.ear
 }
 
 table hint(choice: Tool) -> Str {
   :branch => "Tap the stream to hang a branch. Drag one to move it, or tap it to take it down."
   :moths  => "Tap beside the stream to release moths. They show only when a bat hears them."
+  :listen => "Tap a bat to fly with it, and see by its echoes alone."
 }
 
 pub view Toolbar() {
   <footer>
+    if session.latest?.companion is some(bat) { <BatCard bat={bat}/> }
     <p class="hint">{hint(@tool)}</p>
     <div class="tools row">
       <div class="segmented" role="group" aria-label="What a tap does">
