@@ -98,6 +98,8 @@ test "the figures say where the bats are, and follow the controls" {
   expect figures(tab) == paused + [20, 0]
 
   tab.type("Rush", "2")
+  tab.click("Hear the calls")
+  expect tab.is_visible("Mute")
   tab.click("Play")
   wait(2s)
   expect 1 <= paused[0] - figures(tab)[0] <= 6

@@ -5,7 +5,7 @@ import ./life/land
 import ./look/camera { Camera }
 import ./look/sight { Sight }
 import ./report { EchoTally, Report }
-import ./rules/calls { ticks_per_second }
+import ./rules/calls { Call, ticks_per_second }
 
 // The viewer arrives this many seconds after dusk, when the first bats are over the valley.
 const head_start = 10
@@ -47,6 +47,16 @@ pub fn World.step(edit self) {
   received = @colony.soundings.sum(sounding => sounding.received.size)
   @tally.add_tick(received, @colony.soundings.sum(sounding => sounding.masked))
   @keep_up()
+}
+
+// The call to play aloud for this tick. It's any of the companion's, or a sample of the colony's.
+pub fn World.audible_call(self) -> Call? {
+  if @sight.companion is none and random(@colony.now) > 0.2 { return none }
+  heard = @colony.soundings.filter_map(sounding => {
+    if @sight.hears_with(sounding.call.caller) { sounding.call } else { none }
+  })
+
+  heard.get(@colony.now % max(heard.size, 1))
 }
 
 pub fn World.report(self) -> Report { Report(@colony, @tally, @sight.companion) }

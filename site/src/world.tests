@@ -41,3 +41,14 @@ test "the viewer joins the bat that's tapped, and rejoins the colony when it lea
   while world.colony.bats[0].is_flying() { world.step() }
   expect world.report().companion is none
 }
+
+test "with a companion, the detector plays that bat's calls and no others" {
+  var world = World(colony_size: 50), callers = List<Int?>()
+  world.obey(:tap_stream(:listen))
+  for _ in 0..2 * ticks_per_second {
+    world.step()
+    if world.audible_call() is some(call) { callers.push(call.caller) }
+  }
+
+  expect 7 <= callers.size <= 11 and callers.all(caller => caller == world.sight.companion)
+}

@@ -7,6 +7,7 @@ import ../look/scenery { Scenery }
 import ../report { Report }
 import ../rules/calls { ticks_per_second }
 import ../world { Input, World }
+import ./detector
 
 // A hidden tab gets no frames, and a slow machine too few, so no frame catches up on more than
 // this.
@@ -58,7 +59,10 @@ pub fn play(canvas: HTMLCanvasElement) {
 
     ticks = ticks_due.to_int_clamped()
     ticks_due -= F64(ticks)
-    for _ in 0..ticks { world.step() }
+    for _ in 0..ticks {
+      world.step()
+      if world.audible_call() is some(call) { detector.chirp(call) }
+    }
 
     graphics.resize_to_display(canvas, most_pixels: 3_000_000)
     world.camera.resize(F32(canvas.width) / F32(max(canvas.height, 1)))

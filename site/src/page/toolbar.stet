@@ -5,9 +5,10 @@ import ../life/colony
 import ../world { Tool }
 import ./about { About }
 import ./bat_card { BatCard }
+import ./detector
 import ./session
 
-type Action = choose(Tool) | tap_stream | rejoin | pause | explain
+type Action = choose(Tool) | tap_stream | rejoin | pause | sound | explain
 
 const commands: List<Command<Action>> = [
   Command { id: :choose(:branch), label: "Hang branches", keys: "b" },
@@ -16,6 +17,7 @@ const commands: List<Command<Action>> = [
   Command { id: :tap_stream, label: "Tap somewhere on the stream", keys: "t" },
   Command { id: :rejoin, label: "Rejoin the colony", keys: "escape" },
   Command { id: :pause, label: "Pause or play", keys: "p" },
+  Command { id: :sound, label: "Turn the sound on or off", keys: "s" },
   Command { id: :explain, label: "Show this help", keys: "?" },
 ]
 
@@ -30,6 +32,7 @@ pub fn press_key(event: KeyEvent) {
     :tap_stream => session.send(:tap_stream(@tool))
     :rejoin => session.send(:rejoin)
     :pause => session.toggle_pause()
+    :sound => detector.toggle()
     :explain => @is_explaining = true
   }
 }
@@ -69,6 +72,11 @@ pub view Toolbar() {
         words={if session.is_paused { "Play" } else { "Pause" }}
         drawing={if session.is_paused { icons.play } else { icons.pause }}
         on.click={session.toggle_pause()}
+      />
+      <IconButton
+        words={if detector.is_on { "Mute" } else { "Hear the calls" }}
+        drawing={if detector.is_on { icons.volume_2 } else { icons.volume_x }}
+        on.click={detector.toggle()}
       />
       <IconButton words="About" drawing={icons.info} on.click={@is_explaining = true}/>
     </div>

@@ -1,0 +1,40 @@
+// A bat detector, which plays some of the calls at a pitch that people can hear.
+import browser
+import ../life/land
+import ../rules/calls { Call }
+import ../rules/pitch { band_count }
+
+// The bands are tuned to a pentatonic scale, so that any crowd of them sounds well together.
+const hertz: [F64; band_count] = [523.25, 587.33, 659.26, 783.99, 880.0, 1046.5]
+const chirp_seconds = 0.3
+
+pub var is_on = false
+
+// A browser allows sound only after a click or a key press, so this is made when it's turned on.
+var audio: AudioContext? = none
+
+pub fn toggle() {
+  if @audio is none and window.supports("AudioContext") { @audio = AudioContext() }
+  @is_on = not @is_on
+}
+
+// Like a real call, a chirp sweeps down to its note.
+pub fn chirp(call: Call) {
+  if not @is_on { return }
+  context = @audio else return
+  (now, note) = (context.current_time, hertz[call.band])
+  tone = OscillatorNode(context)
+  tone.frequency.set_value_at_time(note * 2.0, now)
+  tone.frequency.exponential_ramp_to_value_at_time(note, now + 0.02)
+
+  volume = GainNode(context)
+  volume.gain.set_value_at_time(0.03 * F64(call.voice.power), now)
+  volume.gain.exponential_ramp_to_value_at_time(0.0001, now + chirp_seconds)
+  side = StereoPannerNode(context, pan: F64(call.from.x / land.size.x - 0.5) * 1.6)
+
+  tone.connect(volume)
+  volume.connect(side)
+  side.connect(context.destination)
+  tone.start(now)
+  tone.stop(now + chirp_seconds)
+}
