@@ -54,7 +54,7 @@ hgroup [role="status"] { color: #ffb877; }
 
 .spectrum { display: flex; align-items: end; gap: 4px; height: 2.7rem; margin: 0; padding: 0; pointer-events: auto; }
 .spectrum li { display: grid; margin: 0; }
-.spectrum span { border-radius: 2px; background: currentColor; transition: height 0.25s; }
+.spectrum span { border-radius: 2px; background: currentColor; }
 
 /* These match the colors in src/look/colors.stet. */
 .band-0 { color: #ff9430; }
