@@ -1,6 +1,7 @@
 // One bat, which calls, listens and flies.
+import math
 import shading { Vec2, direction, random, vec2 }
-import ../rules/calls { Call, Tick, Voice, tick_seconds }
+import ../rules/calls { Call, Tick, Voice, tick_seconds, ticks_per_second }
 import ../rules/energy { Store }
 import ../rules/hearing { listening_ticks }
 import ../rules/picture { Picture }
@@ -23,6 +24,12 @@ const beetle_energy = 100
 
 pub type Errand = roosting | leaving | afield | returning
 
+// A bat is cornered if it has stayed this near to one spot for this long.
+const haunt_radius: F32 = 14
+const patience_ticks = 3 * ticks_per_second
+
+data Haunt { at: Vec2 = Vec2.zero(), since: Tick = 0 }
+
 // `mark` is how far along its route the bat believes it is, and `awaited` is the call whose echoes
 // it's listening for.
 pub type Bat {
@@ -36,6 +43,7 @@ pub type Bat {
   pub readonly intent: Intent = Intent { way: vec2(0, 1) },
   pub readonly awaited: Call? = none,
   mark: Int = 0,
+  haunt: Haunt = Haunt {},
   next_call: Int = 0,
 }
 
@@ -62,8 +70,11 @@ pub fn Bat.body(self) -> Body {
 pub fn Bat.wake(edit self, route: Flyway) {
   @errand = :leaving
   @flight = Flight { at: @perch, heading: (land.chamber - @perch).normalize_or_zero() }
-  @band = 0
-  @mark = route.nearest_mark(@perch, @mark_of_roost())
+  (@band, @haunt) = (0, Haunt {})
+
+  // One bat in three goes right round the chamber before it makes for the throat.
+  @mark =
+    route.nearest_mark(@perch, if @index % 3 == 0 { flyway.inner_lap } else { flyway.outer_lap })
 }
 
 // A bat comes back from the far fields fed, and sets off along the route home.
@@ -71,7 +82,7 @@ pub fn Bat.come_back(edit self, route: Flyway, now: Tick) {
   @errand = :returning
   at = vec2(land.size.x + 3, route.marks[0].y + @luck(now) * 10 - 3)
   @flight = Flight { at, heading: vec2(-1, 0), pace: steering.fastest }
-  @mark = 0
+  (@mark, @haunt) = (0, Haunt {})
   fed_level = (800 + @luck(now + 1) * 200).to_int_clamped()
   @store.eat(max(fed_level - @store.level, 0))
 }
@@ -123,13 +134,27 @@ pub fn Bat.listen(edit self, sounding: Sounding, route: Flyway, now: Tick) {
 
 // A bat knows every rock of its valley, so an echo from one tells it where it is.
 fn Bat.find_way(edit self, route: Flyway, now: Tick) {
-  if @is_near_home(route) {
-    @intent.way = (@perch - @flight.at).normalize_or_zero()
-  } else if route.has_missed_mouth(@flight.at, @mark) {
+  if @errand == :returning and route.has_missed_mouth(@flight.at, @mark) {
+    @mark = route.first_mark_in_cave()
     @intent.way = (land.mouth + vec2(8, 0) - @flight.at).normalize_or_zero()
+  } else if @is_near_home(route) {
+    @intent.way = (@perch - @flight.at).normalize_or_zero()
   } else {
     @mark = route.nearest_mark(@flight.at, @mark)
     @intent.way = route.way(@flight.at, @mark, F32(now) * tick_seconds)
+  }
+
+  @cast_about_if_cornered(now)
+}
+
+// Under a tree, the way that a bat wants is blocked, so it has to try others for a while.
+fn Bat.cast_about_if_cornered(edit self, now: Tick) {
+  if (@flight.at - @haunt.at).length() > haunt_radius {
+    @haunt = Haunt { at: @flight.at, since: now }
+  }
+
+  if now - @haunt.since > patience_ticks {
+    @intent.way = direction(@luck(now / ticks_per_second) * math.tau)
   }
 }
 
@@ -142,18 +167,33 @@ fn Bat.cope(edit self, crowding: Crowding, now: Tick) -> Tactic {
   if has_leader and @index % 2 == 0 { :follow } else { :spread_out }
 }
 
-// Rock stops a bat and leaves drag at it, whether it heard them or not, but neither turns it.
-pub fn Bat.fly(edit self, ground: Land, edit thicket: Thicket, now: Tick) {
+// Leaves drag at a bat and rock knocks it aside, whether it heard them or not. Returns whether it
+// hit the rock or a tree.
+pub fn Bat.fly(edit self, ground: Land, edit thicket: Thicket, now: Tick) -> ignorable Bool {
+  claim if @picture.is_blank(now) {
+    (result or identical(@flight.heading, old @flight.heading))
+      and (@flight.pace < old @flight.pace or @flight.pace == steering.slowest)
+  }
+
   from = @flight.at
   @intent.is_hungry = @store.level < hungry_level
   @flight.fly(@picture, @intent, now)
   if thicket.brush(@flight.at, @flight.heading) { @flight.at = from.mix(@flight.at, 0.5) }
-  @flight.at = ground.keep_out(@flight.at)
   if not land.is_in_sight(@flight.at) { @errand = :afield }
+  if not ground.touches(@flight.at) { return false }
+  @bump(ground)
+  true
+}
+
+fn Bat.bump(edit self, ground: Land) {
+  // If deafened bats didn't bounce, they'd pile up against the rock and keep each other deaf.
+  facing = ground.facing(@flight.at)
+  @flight.heading -= facing * (2 * min(@flight.heading.dot(facing), 0))
+  @flight.at = ground.keep_out(@flight.at)
 
   // A bat with an empty store can't call, so it blunders on until it touches something. There it
   // finds a beetle by feel.
-  if @store.level == 0 and ground.clearance(@flight.at) < 0.6 { @store.eat(beetle_energy) }
+  if @store.level == 0 { @store.eat(beetle_energy) }
 }
 
 // The slot of the moth that the bat is chasing.
@@ -174,14 +214,9 @@ pub fn Bat.hunt(edit self, edit swarm: Swarm, now: Tick) -> Bool {
 }
 
 pub fn Bat.land_if_home(edit self, route: Flyway) {
-  if @is_near_home(route) and (@perch - @flight.at).length() < 7 { @errand = :roosting }
+  if @is_near_home(route) and (@perch - @flight.at).length() < 9 { @errand = :roosting }
 }
 
 fn Bat.is_near_home(self, route: Flyway) -> Bool {
-  @errand == :returning and route.marks_left(@mark) < @mark_of_roost()
-}
-
-// One bat in three goes right round the chamber between its perch and the throat.
-fn Bat.mark_of_roost(self) -> Int {
-  if @index % 3 == 0 { 6 } else { 6 + flyway.marks_per_lap }
+  @errand == :returning and route.marks_left(@mark) < flyway.outer_lap
 }

@@ -73,3 +73,17 @@ test "moths draw bats out of the stream, and feed the ones that catch them" {
   expect caught >= 10 and caught == colony.air.swarm.eaten
   expect caught * 150 < colony.bats.sum(bat => bat.store.eaten) - fed_before <= caught * 250
 }
+
+// This once drove the stream into the trees, where the bats piled up and jammed each other for
+// good.
+test "branches across the mouth don't strand a crowd" {
+  set_time_limit(5m)
+  var colony = Colony(size: 1500)
+  colony.rush = 70
+  for x in [72, 79] { colony.air.thicket.hang(vec2(F32(x), 80)) }
+  colony.step()
+  while colony.night.hour == :dusk or colony.bats.any(bat => bat.errand == :leaving) {
+    colony.step()
+    expect colony.now < 130 * ticks_per_second
+  }
+}

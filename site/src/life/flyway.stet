@@ -25,7 +25,10 @@ const waves: List<Vec2> = [
 ]
 
 const marks_per_bend = 6
-pub const marks_per_lap = 4 * marks_per_bend
+
+// How many marks from the chamber's end of a route each of its laps passes under the roost.
+pub const inner_lap = marks_per_bend
+pub const outer_lap = 5 * marks_per_bend
 
 // How many marks either side of its last one a bat searches. It's few enough that a route can cross
 // itself.
@@ -73,8 +76,14 @@ pub fn Flyway.marks_left(self, mark: Int) -> Int { @marks.size - 1 - mark }
 
 // Whether the route has gone into the cave while the bat is still outside.
 pub fn Flyway.has_missed_mouth(self, at: Vec2, mark: Int) -> Bool {
-  @marks[mark].x < land.mouth.x + 4 and land.cave_distance(at) > 2.5
+  is_in_cave(@marks[mark]) and land.cave_distance(at) > 2.5
 }
+
+pub fn Flyway.first_mark_in_cave(self) -> Int {
+  @marks.find_where(is_in_cave) else panic("every route passes through the cave")
+}
+
+fn is_in_cave(mark: Vec2) -> Bool { mark.x < land.mouth.x + 4 }
 
 // The direction to fly from a place near a mark. In the open, a route holds bats only loosely, so
 // the width of the stream is up to them.

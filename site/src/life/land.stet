@@ -44,22 +44,34 @@ fn dripstone_distance(at: Vec2) -> F32 {
   nearest
 }
 
+data Tree { root: Vec2, scale: F32 }
+
+const trees = [
+  Tree { root: vec2(106, 110), scale: 0.8 },
+  Tree { root: vec2(153, 111), scale: 1.15 },
+  Tree { root: vec2(176, 108), scale: 0.9 },
+]
+
 pub fn tree_distance(at: Vec2) -> F32 {
-  min(
-    min(tree(at, vec2(106, 110), 0.8), tree(at, vec2(153, 111), 1.15)),
-    tree(at, vec2(176, 108), 0.9),
-  )
+  var nearest: F32 = 1000
+  for tree in trees { nearest = min(nearest, tree.distance(at)) }
+  nearest
+}
+
+// The gap between a tree's limbs is closed to anything that flies, or it would be a cage.
+fn Tree.gap_distance(self, place: Vec2) -> F32 {
+  taper((place - @root) / @scale, vec2(0.6, -7.5), 1.2, vec2(0, -13), 4.5) * @scale
 }
 
 // A forked trunk under three flat crowns.
-fn tree(place: Vec2, root: Vec2, scale: F32) -> F32 {
-  at = (place - root) / scale
+fn Tree.distance(self, place: Vec2) -> F32 {
+  at = (place - @root) / @scale
   fork = vec2(0.6, -6)
   trunk = taper(at, vec2(0, 2), 1.1, fork, 0.6)
   limbs = min(taper(at, fork, 0.5, vec2(-5, -11), 0.25), taper(at, fork, 0.5, vec2(5, -13), 0.25))
   sides = min(oval(at, vec2(-5.5, -11.5), vec2(4.6, 2.2)), oval(at, vec2(5, -13), vec2(4.8, 2.3)))
   crowns = min(sides, oval(at, vec2(-0.5, -15.5), vec2(5.5, 2.6)))
-  min(min(trunk, limbs), crowns + noise(place * 0.9) * 1.2 - 0.6) * scale
+  min(min(trunk, limbs), crowns + noise(place * 0.9) * 1.2 - 0.6) * @scale
 }
 
 // The land's distances, worked out once at each whole unit, since every call asks for dozens.
@@ -71,7 +83,9 @@ const rows = 131
 pub fn Land.new() -> Land {
   distances = List.filled_by(columns * rows, k => {
     at = vec2(F32(k % columns), F32(k / columns))
-    min(rock_distance(at), tree_distance(at))
+    var nearest = min(rock_distance(at), tree_distance(at))
+    for tree in trees { nearest = min(nearest, tree.gap_distance(at)) }
+    nearest
   })
 
   Land { distances }
@@ -98,6 +112,8 @@ pub fn Land.facing(self, at: Vec2) -> Vec2 {
 }
 
 const body_radius: F32 = 0.4
+
+pub fn Land.touches(self, at: Vec2) -> Bool { @clearance(at) < body_radius }
 
 // Where a creature ends up when it tries to be at this place. It slides along whatever it hits.
 pub fn Land.keep_out(self, at: Vec2) -> Vec2 {

@@ -19,9 +19,9 @@ pub fn Night.step(edit self, census: Census) {
     :dusk => if census.roosting == 0 { @begin(:midnight) }
     :midnight => if census.flying * 6 < colony_size or @has_lasted(40) { @begin(:dawn) }
     :dawn => {
-      // The wait for stragglers starts once nearly all have left the fields.
-      if census.afield * 50 > colony_size { @ticks = 0 }
-      if census.roosting == colony_size or @has_lasted(40) { @begin(:day) }
+      // The wait for stragglers starts once nine in ten are home.
+      if census.roosting * 10 < colony_size * 9 { @ticks = 0 }
+      if census.roosting == colony_size or @has_lasted(30) { @begin(:day) }
     }
     :day => if @has_lasted(3) { self = Night { number: @number + 1 } }
   }

@@ -1,8 +1,14 @@
-test "bats that never land don't hold up the next dusk" {
-  var night = Night()
+test "a few bats that never land don't hold up the next dusk" {
+  var night = Night { hour: :dawn }
   for _ in 0..90 * ticks_per_second {
-    if night.number == 0 { night.step(Census { flying: 100 }) }
+    if night.number == 0 { night.step(Census { roosting: 95, flying: 5 }) }
   }
 
   expect (night.number, night.hour) == (1, :dusk)
+}
+
+test "day doesn't come while much of the colony is kept from its roost" {
+  var night = Night { hour: :dawn }
+  for _ in 0..90 * ticks_per_second { night.step(Census { roosting: 50, flying: 50 }) }
+  expect night.hour == :dawn
 }

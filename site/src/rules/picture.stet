@@ -34,7 +34,7 @@ pub fn Picture.note(edit self, received: Received, now: Tick) {
 }
 
 // The echo from this kind of source, if there's a recent one.
-pub fn Picture.recall(self, source: Source, now: Tick) -> Echo? {
+pub fn Picture.recall(self, source: Source, now: Tick) -> read Echo? {
   claim if result is some(echo) {
     @memories[Int(source)] is some(kept)
       and identical(echo, kept.received.echo)
