@@ -1,13 +1,13 @@
 // One bat, which calls, listens and flies.
-import math
 import shading { Vec2, direction, random, vec2 }
-import ../rules/calls { Call, Tick, Voice, tick_seconds, ticks_per_second }
+import ../rules/calls { Call, Tick, Voice, ticks_per_second }
 import ../rules/energy { Store }
 import ../rules/hearing { listening_ticks }
 import ../rules/picture { Picture }
 import ../rules/pitch { Band, Crowding }
 import ../rules/steering { Flight, Intent, Tactic }
 import ./air { Body, Sounding }
+import ./bearings { Bearings }
 import ./branches { Thicket }
 import ./flyway { Flyway }
 import ./land { Land }
@@ -24,14 +24,7 @@ const beetle_energy = 100
 
 pub type Errand = roosting | leaving | afield | returning
 
-// A bat is cornered if it has stayed this near to one spot for this long.
-const haunt_radius: F32 = 14
-const patience_ticks = 3 * ticks_per_second
-
-data Haunt { at: Vec2 = Vec2.zero(), since: Tick = 0 }
-
-// `mark` is how far along its route the bat believes it is, and `awaited` is the call whose echoes
-// it's listening for.
+// `awaited` is the bat's last call, whose echoes it listens for.
 pub type Bat {
   pub readonly index: Int,
   pub readonly perch: Vec2,
@@ -42,8 +35,7 @@ pub type Bat {
   pub readonly picture: Picture = Picture(),
   pub readonly intent: Intent = Intent { way: vec2(0, 1) },
   pub readonly awaited: Call? = none,
-  mark: Int = 0,
-  haunt: Haunt = Haunt {},
+  bearings: Bearings = Bearings(),
   next_call: Int = 0,
 }
 
@@ -70,11 +62,10 @@ pub fn Bat.body(self) -> Body {
 pub fn Bat.wake(edit self, route: Flyway) {
   @errand = :leaving
   @flight = Flight { at: @perch, heading: (land.chamber - @perch).normalize_or_zero() }
-  (@band, @haunt) = (0, Haunt {})
+  @band = 0
 
   // One bat in three goes right round the chamber before it makes for the throat.
-  @mark =
-    route.nearest_mark(@perch, if @index % 3 == 0 { flyway.inner_lap } else { flyway.outer_lap })
+  @bearings = Bearings.outward(route, @perch, takes_extra_lap: @index % 3 == 0)
 }
 
 // A bat comes back from the far fields fed, and sets off along the route home.
@@ -82,7 +73,7 @@ pub fn Bat.come_back(edit self, route: Flyway, now: Tick) {
   @errand = :returning
   at = vec2(land.size.x + 3, route.marks[0].y + @luck(now) * 10 - 3)
   @flight = Flight { at, heading: vec2(-1, 0), pace: steering.fastest }
-  (@mark, @haunt) = (0, Haunt {})
+  @bearings = Bearings(home: @perch)
   fed_level = (800 + @luck(now + 1) * 200).to_int_clamped()
   @store.eat(max(fed_level - @store.level, 0))
 }
@@ -128,34 +119,11 @@ pub fn Bat.listen(edit self, sounding: Sounding, route: Flyway, now: Tick) {
     == if @picture.is_stale(now) { pitch.shift(old @band, sounding.crowding) } else { old @band }
 
   for received in sounding.received { @picture.note(received, now) }
-  if sounding.received.any(received => received.echo.source == :rock) { @find_way(route, now) }
+  if sounding.received.any(received => received.echo.source == :rock) {
+    @intent.way = @bearings.update(route, @flight.at, now, whim: @luck(now / ticks_per_second))
+  }
+
   @intent.tactic = if @picture.is_stale(now) { @cope(sounding.crowding, now) } else { :cruise }
-}
-
-// A bat knows every rock of its valley, so an echo from one tells it where it is.
-fn Bat.find_way(edit self, route: Flyway, now: Tick) {
-  if @errand == :returning and route.has_missed_mouth(@flight.at, @mark) {
-    @mark = route.first_mark_in_cave()
-    @intent.way = (land.mouth + vec2(8, 0) - @flight.at).normalize_or_zero()
-  } else if @is_near_home(route) {
-    @intent.way = (@perch - @flight.at).normalize_or_zero()
-  } else {
-    @mark = route.nearest_mark(@flight.at, @mark)
-    @intent.way = route.way(@flight.at, @mark, F32(now) * tick_seconds)
-  }
-
-  @cast_about_if_cornered(now)
-}
-
-// Under a tree, the way that a bat wants is blocked, so it has to try others for a while.
-fn Bat.cast_about_if_cornered(edit self, now: Tick) {
-  if (@flight.at - @haunt.at).length() > haunt_radius {
-    @haunt = Haunt { at: @flight.at, since: now }
-  }
-
-  if now - @haunt.since > patience_ticks {
-    @intent.way = direction(@luck(now / ticks_per_second) * math.tau)
-  }
 }
 
 // A bat with a stale picture always makes for a quieter band. If there's none, or that wasn't
@@ -214,9 +182,5 @@ pub fn Bat.hunt(edit self, edit swarm: Swarm, now: Tick) -> Bool {
 }
 
 pub fn Bat.land_if_home(edit self, route: Flyway) {
-  if @is_near_home(route) and (@perch - @flight.at).length() < 9 { @errand = :roosting }
-}
-
-fn Bat.is_near_home(self, route: Flyway) -> Bool {
-  @errand == :returning and route.marks_left(@mark) < flyway.outer_lap
+  if @bearings.is_near_home(route) and (@perch - @flight.at).length() < 9 { @errand = :roosting }
 }

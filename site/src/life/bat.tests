@@ -59,7 +59,7 @@ test "a bat with an empty store is silent until it blunders into something to ea
 test "a bat that misses the mouth and strays over the hill still gets home" {
   route = Flyway.homeward(0)
   mark = each(route.first_mark_in_cave(), route.marks.size - 1)
-  var bat = Bat { ..Bat(1), errand: :returning, mark }
+  var bat = Bat { ..Bat(1), errand: :returning, bearings: Bearings(mark: mark, home: perch_of(1)) }
   bat.flight = Flight { at: vec2(55, 28), heading: vec2(-1, 0) }
   bat.fly_alone(route, 1500)
   expect bat.errand == :roosting
@@ -69,7 +69,7 @@ test "a bat that's cornered under a tree finds its way out" {
   route = Flyway.outward(0)
   at = each(vec2(104, 104), vec2(108, 104), vec2(151, 102), vec2(156, 102), vec2(178, 100))
   mark = route.marks.find_where(place => place.x > at.x - 8) else panic("the route passes over")
-  var bat = Bat { ..Bat(each(0..4)), errand: :leaving, mark }
+  var bat = Bat { ..Bat(each(0..4)), errand: :leaving, bearings: Bearings(mark: mark) }
   bat.flight = Flight { at, heading: vec2(0, -1) }
   bat.fly_alone(route, 2700)
   expect bat.errand == :afield
