@@ -141,6 +141,8 @@ pub fn Bat.fly(edit self, ground: Land, edit thicket: Thicket, now: Tick) -> ign
   claim if @picture.is_blank(now) {
     (result or identical(@flight.heading, old @flight.heading))
       and (@flight.pace < old @flight.pace or @flight.pace == steering.slowest)
+  } else {
+    @flight.pace >= old @flight.pace
   }
 
   from = @flight.at

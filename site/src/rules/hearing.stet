@@ -44,6 +44,7 @@ pub type Din {
 
 pub fn Din.new(own: Call) -> Din {
   claim every delay in 0..listening_ticks { result.noise[delay] == 0 }
+  claim every band in 0..band_count { result.crowding[band] == 0 }
 
   Din { own, noise: [0; listening_ticks], crowding: [0; band_count] }
 }
@@ -54,6 +55,13 @@ pub fn Din.overhear(edit self, other: Call, loudness: Loudness) {
     is_ringing = other.tick <= @own.tick + delay < other.tick + call_ticks
     added = if is_ringing { masking(loudness, other.band, @own.band) } else { 0 }
     @noise[delay] == (old @noise)[delay] + added
+  }
+
+  // It crowds its own band, if any of it comes while the bat is listening.
+  claim every band in 0..band_count {
+    overlaps = @own.tick < other.tick + call_ticks and other.tick < @own.tick + listening_ticks
+    added = if overlaps and band == other.band { loudness } else { 0 }
+    @crowding[band] == (old @crowding)[band] + added
   }
 
   start = other.tick - @own.tick

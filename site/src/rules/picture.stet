@@ -24,6 +24,15 @@ pub fn Picture.new() -> Picture {
 pub fn Picture.note(edit self, received: Received, now: Tick) {
   claim not @is_blank(now)
 
+  // Nothing but this echo gets in, and no older one is made to seem recent.
+  claim every slot, memory in @memories {
+    identical(memory, (old @memories)[slot])
+      or (slot == Int(received.echo.source)
+        and memory is some(kept)
+        and identical(kept.received, received)
+        and kept.tick == now)
+  }
+
   echo = received.echo
   if echo.distance >= far_distance { @last_far_echo = now }
   if @memories[Int(echo.source)] is some(kept) and kept.tick == now {
