@@ -1,5 +1,9 @@
-import test_tabs { BrowserTab, css, open_tab, wait }
-import ./looking { colors_around, develop, light_at, lights_down, open_world, tap }
+import shading { vec2 }
+import test_tabs { css, open_tab, wait }
+import ./looking {
+  colors_around, develop, figures, light_at, light_near, lights_down, open_world, pause_with, tap,
+}
+import ./world { World }
 
 with test_tabs
 
@@ -11,15 +15,15 @@ test "the first screen shows the bats, and the rock and the trees that they hear
   tab = open_world()
   develop(tab)
 
-  stream = [84.0, 88.0, 92.0, 96.0].flat_map(x => lights_down(tab, x, 76, 84))
-  expect stream.count(light => light > 150) >= 2
   cave_floor = lights_down(tab, 60, 83, 86)
   expect cave_floor.any(light => light > 100)
-  treetop = lights_down(tab, 106, 95, 98)
-  expect treetop.any(light => light > 70)
+  treetop = colors_around(tab, 106, 98, 0.6)
+  expect treetop.count(color => color.g > 60 and color.g > color.r) >= 8
 
-  roost = lights_down(tab, 30, 42, 46)
-  expect roost.any(light => light > 100)
+  // The sleepers' outlines make the roost change from pixel to pixel, which the bare wall doesn't.
+  roost = List.filled_by(49, k => light_at(tab, 40, 40 + F64(k) / 4))
+  changes = List.filled_by(48, k => (roost[k + 1] - roost[k]).abs())
+  expect changes.count(change => change > 15) >= 24
 
   // The ribbon glows between the bats too, so it has no gaps.
   expect [82.0, 86.0, 90.0, 94.0].all(x => light_at(tab, x, 80) > 60)
@@ -27,6 +31,14 @@ test "the first screen shows the bats, and the rock and the trees that they hear
   // No echo comes from the empty sky, or from deep in the hill.
   expect light_at(tab, 110, 25) < dark
   expect light_at(tab, 30, 112) < dark
+
+  var twin = World()
+  pause_with(tab, edit twin)
+  develop(tab)
+  leaders = twin.colony.bats.filter(
+    bat => bat.flight.at.x > 140 and not bat.picture.is_stale(twin.colony.now)
+  )
+  expect leaders.size >= 5 and leaders[..5].all(bat => light_near(tab, bat.flight.at) > 230)
 }
 
 test "a browser with no GPU is told so" {
@@ -72,10 +84,6 @@ test "moths show yellow where bats can hear them, and not at all where none can"
   expect colors_around(tab, 110, 20, 1).all(color => color.g < dark)
 }
 
-fn figures(tab: BrowserTab) -> List<Int> {
-  tab.texts(css(".figures dd")).filter_map(text => text.replace(",", "").replace("%", "").to_int())
-}
-
 test "the figures say where the bats are, and follow the controls" {
   set_time_limit(12m)
   tab = open_world()
@@ -110,27 +118,55 @@ test "the figures say where the bats are, and follow the controls" {
   expect not tab.is_visible("What you're seeing")
 }
 
-test "with one bat the cave goes dark, and that bat and its card show" {
+test "with one bat the cave goes dark, and that bat shows with its call, its echoes and its card" {
   set_time_limit(12m)
   tab = open_world()
+  var twin = World()
+  pause_with(tab, edit twin)
   tab.click("Be a bat")
-  tap(tab, 110, 77)
-  wait(300ms)
-  expect tab.has_text(css(".bat-card h2"), "kHz")
-  expect tab.has_text(css(".bat-card label"), "Energy")
-  develop(tab)
+  tap(tab, 156, 78)
+  twin.obey(:tap(:listen, vec2(0.75, 0.6)))
+  tab.click("Play")
+  wait(600ms)
+  pause_with(tab, edit twin)
 
-  // While it's paused, zooming right out puts everything back in its usual place.
-  tab.click("Pause")
+  // Zooming right out puts everything back in its usual place.
   for _ in 0..8 { tab.scroll_by(css("canvas"), 0, 200) }
   develop(tab)
+  bat = twin.colony.bats[twin.sight.companion else panic("the tap was on the stream")]
+  ring = twin.sight.rings.last() else panic("the bat has just called")
+  echo = twin.sight.glimmers.last() else panic("the bat has just heard rock")
   expect lights_down(tab, 17, 55, 72).all(light => light < dark)
+  expect light_near(tab, bat.flight.at) > 240
+  expect light_near(tab, ring.quad().center + ring.quad().across - ring.heading * 0.4) > 60
+  expect light_near(tab, echo.at.mix(bat.flight.at, echo.age / 14 - 0.03)) > 40
 
-  // Its thread is a pixel wide, so this looks at every pixel across its path.
-  across_path = List.filled_by(64, k => light_at(tab, 118, 68 + F64(k) / 4))
-  expect across_path.any(light => light > 60)
-
+  expect tab.texts(css(".bat-card h2")) == ["Bat {bat.index + 1}, at {25 + bat.band * 5} kHz"]
+  expect tab.texts(css(".bat-card p")) == ["Hears far, and cruises"]
+  expect tab.texts(css(".bat-card label")) == ["Energy {bat.store.level}"]
   tab.click("Rejoin the colony")
   wait(300ms)
   expect not tab.is_visible("Rejoin the colony")
+}
+
+test "a catch flashes where it happened, and is counted" {
+  set_time_limit(12m)
+  tab = open_world()
+  var twin = World(), frames = 0
+  pause_with(tab, edit twin)
+  tab.click("Moths")
+  tap(tab, 104, 65)
+  twin.obey(:tap(:moths, vec2(0.5, 0.5)))
+  while twin.sight.puffs.is_empty() {
+    for _ in 0..4 { twin.step() }
+    frames += 1
+  }
+
+  tab.click("Play")
+  wait(1s * (frames + 1) / 15)
+  pause_with(tab, edit twin)
+  develop(tab)
+  at = twin.sight.puffs[0].at
+  expect colors_around(tab, F64(at.x), F64(at.y), 0.3).all(color => color.g > 150)
+  expect figures(tab)[4..] == [20 - twin.sight.puffs.size, twin.sight.puffs.size]
 }

@@ -1,5 +1,7 @@
 // Helpers for tests that look at the picture. Places are in the world's units.
+import shading { Vec2 }
 import test_tabs { BrowserTab, TestColor, css, open_blank_tab, wait }
+import ./world { World }
 
 const pixels_per_unit = 4.0
 
@@ -45,4 +47,29 @@ pub fn colors_around(tab: BrowserTab, x: F64, y: F64, gap: F64) -> List<TestColo
     (across, down) = (x + F64(k % 5 - 2) * gap, y + F64(k / 5 - 2) * gap)
     tab.color_at(css("canvas"), across * pixels_per_unit, down * pixels_per_unit)
   })
+}
+
+// The brightest light within a pixel of a place.
+pub fn light_near(tab: BrowserTab, at: Vec2) -> Int {
+  lights = List.filled_by(9, k => {
+    (right, down) = (F64(k % 3 - 1) / pixels_per_unit, F64(k / 3 - 1) / pixels_per_unit)
+    light_at(tab, F64(at.x) + right, F64(at.y) + down)
+  })
+
+  lights.max() else panic("there are nine")
+}
+
+pub fn figures(tab: BrowserTab) -> List<Int> {
+  tab.texts(css(".figures dd")).filter_map(text => text.replace(",", "").replace("%", "").to_int())
+}
+
+// Pauses the page, and brings a twin of its world up to the same tick. The twin then says where
+// everything should have been drawn. Each frame is four ticks, in which at least one bat wakes.
+pub fn pause_with(tab: BrowserTab, edit twin: World) {
+  tab.click("Pause")
+  wait(300ms)
+  roosting = figures(tab)[0]
+  while twin.colony.census().roosting > roosting {
+    for _ in 0..4 { twin.step() }
+  }
 }
