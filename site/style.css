@@ -16,7 +16,15 @@ main > footer {
   pointer-events: none;
 }
 
-.hint { margin: 0; color: #b9b4d6; font-size: 0.85rem; text-align: center; text-shadow: 0 0 6px black; }
+.hint {
+  margin: 0;
+  padding: 0.15rem 0.75rem;
+  border-radius: 0.9rem;
+  background: #0b0a1cb3;
+  color: #b9b4d6;
+  font-size: 0.85rem;
+  text-align: center;
+}
 
 .tools {
   justify-content: center;
