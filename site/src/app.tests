@@ -1,14 +1,11 @@
 import shading { vec2 }
 import test_tabs { css, open_tab, wait }
 import ./looking {
-  colors_around, develop, figures, light_at, light_near, lights_down, open_world, pause_with, tap,
+  colors_around, dark, develop, figures, light_at, light_near, lights_down, open_world, pause_with, tap, zoom_out,
 }
 import ./world { World }
 
 with test_tabs
-
-// Nothing that's unlit is brighter than this.
-const dark = 25
 
 test "the first screen shows the bats, and the rock and the trees that they hear" {
   set_time_limit(12m)
@@ -130,8 +127,7 @@ test "with one bat the cave goes dark, and that bat shows with its call, its ech
   wait(600ms)
   pause_with(tab, edit twin)
 
-  // Zooming right out puts everything back in its usual place.
-  for _ in 0..8 { tab.scroll_by(css("canvas"), 0, 200) }
+  zoom_out(tab)
   develop(tab)
   bat = twin.colony.bats[twin.sight.companion else panic("the tap was on the stream")]
   ring = twin.sight.rings.last() else panic("the bat has just called")

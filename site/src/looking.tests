@@ -5,6 +5,9 @@ import ./world { World }
 
 const pixels_per_unit = 4.0
 
+// Nothing that's unlit is brighter than this.
+pub const dark = 25
+
 // Drawing is slow in software, so it's off except while `develop` runs.
 pub fn open_world() -> BrowserTab {
   tab = open_blank_tab()
@@ -17,11 +20,15 @@ pub fn open_world() -> BrowserTab {
   tab
 }
 
-// Draws a few frames.
-pub fn develop(tab: BrowserTab) {
+pub fn develop(tab: BrowserTab, frames: Int = 4) {
   tab.set_gpu_drawing(true)
-  wait(270ms)
+  wait(67.5ms * frames)
   tab.set_gpu_drawing(false)
+}
+
+// Zooming right out puts everything back in its usual place.
+pub fn zoom_out(tab: BrowserTab) {
+  for _ in 0..8 { tab.scroll_by(css("canvas"), 0, 200) }
 }
 
 // The brightest channel at a place, from 0 to 255.

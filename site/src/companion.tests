@@ -1,0 +1,100 @@
+// What the page shows as the viewer joins a bat, changes to another, and rejoins the colony.
+import math
+import shading { Vec2, vec2 }
+import test_tabs { BrowserTab, css, wait }
+import ./life/bat { Bat }
+import ./looking {
+  dark, develop, light_at, light_near, lights_down, open_world, pause_with, tap, zoom_out,
+}
+import ./world { World }
+
+with test_tabs
+
+const mid_valley = vec2(126, 74)
+
+// The nearest bat to a place, of those that have just heard rock.
+fn hearing_bat(twin: World, near: Vec2) -> Bat {
+  hearing = twin.colony.bats.filter(bat => {
+    bat.is_flying() and bat.picture.recall(:rock, twin.colony.now + 30) is not none
+  })
+
+  hearing.min_by(bat => (bat.flight.at - near).length()) else panic("hundreds are hearing rock")
+}
+
+fn rock_heard_by(bat: Bat, twin: World) -> Vec2 {
+  bat.picture.recall(:rock, twin.colony.now)?.at else panic("the bat has just heard rock")
+}
+
+// Taps a bat in a paused page that's zoomed out, and keeps it zoomed out.
+fn join(tab: BrowserTab, bat: Bat) {
+  tab.click("Be a bat")
+  tap(tab, F64(bat.flight.at.x), F64(bat.flight.at.y))
+  zoom_out(tab)
+}
+
+fn back_wall(tab: BrowserTab) -> List<Int> { lights_down(tab, 6, 55, 70) }
+
+// A line from the chamber to the valley would have to cross this part of the hill.
+fn hill(tab: BrowserTab) -> List<Int> { lights_down(tab, 58, 50, 70) }
+
+fn is_dark(lights: [Int]) -> Bool { lights.all(light => light < dark) }
+
+test "a paused viewer sees what each bat has just heard, and nothing that another did" {
+  set_time_limit(12m)
+  tab = open_world()
+  var twin = World()
+  develop(tab, frames: 2)
+  pause_with(tab, edit twin)
+  expect back_wall(tab).all(light => light > 60) and light_at(tab, 90, 80) > 60
+  (outside, inside) = (hearing_bat(twin, mid_valley), hearing_bat(twin, vec2(14, 62)))
+
+  join(tab, outside)
+  develop(tab, frames: 1)
+  expect is_dark(hill(tab))
+  wait(900ms)
+  develop(tab, frames: 1)
+  expect is_dark(back_wall(tab)) and is_dark(lights_down(tab, 90, 78, 82))
+  expect light_near(tab, rock_heard_by(outside, twin)) > 60
+
+  join(tab, inside)
+  develop(tab, frames: 1)
+  expect light_near(tab, rock_heard_by(inside, twin)) > 60
+  join(tab, outside)
+  develop(tab, frames: 1)
+  expect is_dark(hill(tab)) and is_dark(back_wall(tab))
+  expect light_near(tab, rock_heard_by(inside, twin)) < dark
+
+  deaf = twin.colony.bats.first_where(
+    bat => bat.is_flying() and bat.picture.is_blank(twin.colony.now - 10)
+  ) else panic("some bat is jammed")
+  join(tab, deaf)
+  develop(tab, frames: 1)
+  expect light_near(tab, deaf.flight.at) > 240
+  expect is_dark(lights_round(tab, deaf.flight.at, 3))
+}
+
+// The light at each pixel of a circle, which any line to its center has to cross.
+fn lights_round(tab: BrowserTab, center: Vec2, radius: F32) -> List<Int> {
+  List.filled_by(80, k => {
+    at = center + shading.direction(F32(k) / 80 * math.tau) * radius
+    light_at(tab, F64(at.x), F64(at.y))
+  })
+}
+
+test "joining a bat in play doesn't make the rock flare" {
+  set_time_limit(12m)
+  tab = open_world()
+  tab.click("Be a bat")
+  develop(tab, frames: 2)
+  before = back_wall(tab)
+  tap(tab, 126, 74)
+  zoom_out(tab)
+  for _ in 0..2 {
+    develop(tab, frames: 1)
+    for k, light in back_wall(tab) { expect light <= before[k] }
+    expect is_dark(hill(tab))
+  }
+
+  wait(300ms)
+  expect tab.is_visible("Rejoin the colony")
+}
