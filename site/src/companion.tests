@@ -4,7 +4,7 @@ import shading { Vec2, vec2 }
 import test_tabs { BrowserTab, css, wait }
 import ./life/bat { Bat }
 import ./looking {
-  dark, develop, light_at, light_near, lights_down, open_world, pause_with, tap, zoom_out,
+  dark, develop, figures, light_at, light_near, lights_down, open_world, pause_with, tap, zoom_out,
 }
 import ./world { World }
 
@@ -97,4 +97,25 @@ test "joining a bat in play doesn't make the rock flare" {
 
   wait(300ms)
   expect tab.is_visible("Rejoin the colony")
+}
+
+test "rejoining the colony in a pause lights the cave, and leaves the figures as they were" {
+  set_time_limit(12m)
+  tab = open_world()
+  tab.click("Be a bat")
+  tap(tab, 126, 74)
+  wait(4s)
+  develop(tab, frames: 1)
+  tab.click("Pause")
+  wait(300ms)
+  expect tab.is_visible("Rejoin the colony")
+  paused = figures(tab)
+
+  tab.press("escape")
+  zoom_out(tab)
+  wait(900ms)
+  develop(tab, frames: 1)
+  (cave_floor, roost) = (lights_down(tab, 60, 83, 86), lights_down(tab, 40, 40, 52))
+  expect cave_floor.any(light => light > 100) and roost.count(light => light > 60) >= 6
+  expect figures(tab) == paused and not tab.is_visible("Rejoin the colony")
 }
