@@ -14,8 +14,9 @@ const calls_per_ring = 23
 // A patch of surface is lit for this many ticks.
 pub const glimmer_ticks = 14
 
-// A patch of surface at `at`, lit by a call that came `from` somewhere. Its age is in ticks.
-pub data Glimmer { at: Vec2, from: Vec2, color: Rgb, age: F32 = 0 }
+// A patch of surface at `at`, lit by a call that its `hearer` made `from` somewhere. Its age is in
+// ticks.
+pub data Glimmer { hearer: Int, at: Vec2, from: Vec2, color: Rgb, age: F32 = 0 }
 
 // The last time that a creature was heard.
 pub data Glint { color: Rgb = black, tick: Tick = 0 }
@@ -32,6 +33,8 @@ pub type Sight {
   pub readonly wings: List<Glint>,
   pub readonly moths: List<Glint> = List.filled(most_moths, Glint {}),
 }
+  // Each glimmer is drawn returning to the companion, so none may be another bat's.
+  claim every glimmer in @glimmers { @companion is none or @companion == glimmer.hearer }
 
 pub fn Sight.new(colony_size: Size) -> Sight { Sight { wings: List.filled(colony_size, Glint {}) } }
 
@@ -42,10 +45,7 @@ pub fn Sight.hears_with(self, bat: Int) -> Bool { @companion is none or @compani
 // Call this once for each tick.
 pub fn Sight.take_in(edit self, soundings: [Sounding], catches: [Catch], now: Tick) {
   @fade()
-  for sounding in soundings {
-    if @hears_with(sounding.call.caller) { @light_up(sounding, now) }
-  }
-
+  for sounding in soundings { @light_up(sounding, now) }
   for caught in catches {
     if @hears_with(caught.hunter) { @puffs.push(Puff { at: caught.at }) }
   }
@@ -61,8 +61,14 @@ fn Sight.fade(edit self) {
 }
 
 fn Sight.light_up(edit self, sounding: Sounding, now: Tick) {
-  if sounding.received.is_empty() { return }
+  // A new glimmer is an echo that its hearer received.
+  claim every glimmer in @glimmers[old @glimmers.size..] {
+    glimmer.hearer == sounding.call.caller
+      and (any received in sounding.received { identical(received.echo.at, glimmer.at) })
+  }
+
   call = sounding.call
+  if sounding.received.is_empty() or not @hears_with(call.caller) { return }
   color = colors.of_band(call.band)
   if @companion is not none or (call.caller + call.tick) % calls_per_ring == 0 {
     @rings.push(Ring { center: call.from, heading: sounding.heading, color })
@@ -71,7 +77,8 @@ fn Sight.light_up(edit self, sounding: Sounding, now: Tick) {
   for received in sounding.received {
     echo = received.echo
     match echo.source {
-      :rock | :branch => @glimmers.push(Glimmer { at: echo.at, from: call.from, color })
+      :rock | :branch =>
+        @glimmers.push(Glimmer { hearer: call.caller, at: echo.at, from: call.from, color })
       :wing => @wings[echo.index] = Glint { color, tick: now }
       :moth => @moths[echo.index] = Glint { color: white, tick: now }
     }

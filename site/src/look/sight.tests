@@ -1,5 +1,5 @@
 import shading { vec2 }
-import ../rules/hearing { Received }
+import ../rules/hearing { Received, Source }
 import ../rules/samples
 
 // A call by bat 0 in band 4, which is one of those that get a ring.
@@ -38,4 +38,53 @@ test "with a companion, no other bat's echoes give light" {
   sight.listen_with(0)
   sight.take_in([sounding([samples.received(:rock, vec2(9, 3))])], [], 9)
   expect sight.glimmers.size == 1
+}
+
+type Member = Int where 0 <= it < 3
+
+type Step =
+  | hear(hearer: Member, source: Source, target: Member)
+  | catch_moth(Member)
+  | wait(u8)
+  | listen_with(Member?)
+
+// Lets the step's ticks pass.
+fn Sight.live_through(edit self, step: Step, edit now: Tick) {
+  at = vec2(F32(now), 3)
+  var soundings = List<Sounding>(), catches = List<Catch>()
+  match step {
+    :hear(hearer, source, target) => {
+      received = [samples.received(source, at, index: target)]
+      soundings.push(Sounding { ..sounding(received), call: samples.call(hearer, now, hearer) })
+    }
+    :catch_moth(hunter) => catches.push(Catch { hunter, at })
+    :wait(ticks) => for _ in 0..ticks % 50 { @live_through_tick([], [], edit now) }
+    :listen_with(_) => return
+  }
+
+  @live_through_tick(soundings, catches, edit now)
+}
+
+fn Sight.live_through_tick(edit self, soundings: [Sounding], catches: [Catch], edit now: Tick) {
+  now += 1
+  @take_in(soundings, catches, now)
+}
+
+test "a viewer sees just what one would who had never been with anyone else" (steps: List<Step>) {
+  var sight = Sight(3), now: Tick = 0, companion: Int? = none
+  for taken, step in steps {
+    if step is :listen_with(choice) {
+      companion = choice
+      sight.listen_with(companion)
+    }
+
+    sight.live_through(step, edit now)
+    var loyal = Sight(3), then: Tick = 0
+    loyal.listen_with(companion)
+    for earlier in steps[..=taken] { loyal.live_through(earlier, edit then) }
+    expect sight.glimmers == loyal.glimmers
+    expect sight.rings == loyal.rings and sight.puffs == loyal.puffs
+    expect sight.wings.map(glint => glint.light(now)) == loyal.wings.map(glint => glint.light(now))
+    expect sight.moths.map(glint => glint.light(now)) == loyal.moths.map(glint => glint.light(now))
+  }
 }

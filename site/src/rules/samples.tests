@@ -5,9 +5,9 @@ import ./energy { Store }
 import ./hearing { Delay, Din, Echo, Loudness, Received, Source }
 import ./pitch { Band }
 
-pub fn call(band: Band, tick: Int) -> Call {
+pub fn call(band: Band, tick: Int, caller: Int = 0) -> Call {
   var store = Store(100)
-  calls.make(edit store, 0, :search, band, Vec2.zero(), tick) else panic("100 units pay for a call")
+  calls.make(edit store, caller, :search, band, Vec2.zero(), tick) else panic("100 units pay for a call")
 }
 
 pub fn echo(delay: Delay, strength: Loudness) -> Echo {
@@ -15,7 +15,7 @@ pub fn echo(delay: Delay, strength: Loudness) -> Echo {
 }
 
 // An echo that reached a bat at the origin, in silence.
-pub fn received(source: Source, at: Vec2, facing: Vec2 = vec2(-1, 0)) -> Received {
-  faint = Echo { source, at, facing, distance: at.length(), delay: 0, strength: 1 }
+pub fn received(source: Source, at: Vec2, facing: Vec2 = vec2(-1, 0), index: Int = 0) -> Received {
+  faint = Echo { source, index, at, facing, distance: at.length(), delay: 0, strength: 1 }
   Din(call(0, 0)).receive(faint) else panic("silence masks nothing")
 }
