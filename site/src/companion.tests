@@ -10,7 +10,7 @@ import ./world { World }
 
 with test_tabs
 
-const mid_valley = vec2(126, 74)
+const mid_valley = vec2(142, 75)
 
 // The nearest bat to a place, of those that have just heard rock.
 fn hearing_bat(twin: World, near: Vec2) -> Bat {
@@ -37,6 +37,8 @@ fn back_wall(tab: BrowserTab) -> List<Int> { lights_down(tab, 6, 55, 70) }
 // A line from the chamber to the valley would have to cross this part of the hill.
 fn hill(tab: BrowserTab) -> List<Int> { lights_down(tab, 58, 50, 70) }
 
+fn ribbon(tab: BrowserTab) -> List<Int> { lights_down(tab, 90, 78, 82) }
+
 fn is_dark(lights: [Int]) -> Bool { lights.all(light => light < dark) }
 
 test "a paused viewer sees what each bat has just heard, and nothing that another did" {
@@ -45,32 +47,37 @@ test "a paused viewer sees what each bat has just heard, and nothing that anothe
   var twin = World()
   develop(tab, frames: 2)
   pause_with(tab, edit twin)
-  expect back_wall(tab).all(light => light > 60) and light_at(tab, 90, 80) > 60
-  (outside, inside) = (hearing_bat(twin, mid_valley), hearing_bat(twin, vec2(14, 62)))
+  expect back_wall(tab).all(light => light > 60) and ribbon(tab).any(light => light > 60)
+  (outside, inside) = (hearing_bat(twin, mid_valley), hearing_bat(twin, vec2(14, 70)))
+
+  // This one has heard nothing for so long that no glow is left either.
+  deaf = twin.colony.bats.first_where(
+    bat => bat.is_flying() and bat.picture.is_blank(twin.colony.now - 10) and bat.flight.at.y > 70
+  ) else panic("some bat on the chamber's floor is jammed")
 
   join(tab, outside)
   develop(tab, frames: 1)
   expect is_dark(hill(tab))
   wait(900ms)
   develop(tab, frames: 1)
-  expect is_dark(back_wall(tab)) and is_dark(lights_down(tab, 90, 78, 82))
+  expect is_dark(back_wall(tab)) and is_dark(ribbon(tab))
   expect light_near(tab, rock_heard_by(outside, twin)) > 60
+  valley = lights_down(tab, 140, 60, 125)
 
-  join(tab, inside)
-  develop(tab, frames: 1)
-  expect light_near(tab, rock_heard_by(inside, twin)) > 60
-  join(tab, outside)
-  develop(tab, frames: 1)
-  expect is_dark(hill(tab)) and is_dark(back_wall(tab))
-  expect light_near(tab, rock_heard_by(inside, twin)) < dark
-
-  deaf = twin.colony.bats.first_where(
-    bat => bat.is_flying() and bat.picture.is_blank(twin.colony.now - 10)
-  ) else panic("some bat is jammed")
   join(tab, deaf)
   develop(tab, frames: 1)
   expect light_near(tab, deaf.flight.at) > 240
   expect is_dark(lights_round(tab, deaf.flight.at, 3))
+
+  join(tab, inside)
+  develop(tab, frames: 1)
+  expect light_near(tab, rock_heard_by(inside, twin)) > 60
+
+  // A bat's picture is the same, whichever was shown before it.
+  join(tab, outside)
+  develop(tab, frames: 1)
+  expect is_dark(hill(tab)) and light_near(tab, rock_heard_by(inside, twin)) < dark
+  expect lights_down(tab, 140, 60, 125) == valley
 }
 
 // The light at each pixel of a circle, which any line to its center has to cross.
@@ -87,7 +94,7 @@ test "joining a bat in play doesn't make the rock flare" {
   tab.click("Be a bat")
   develop(tab, frames: 2)
   before = back_wall(tab)
-  tap(tab, 126, 74)
+  tap(tab, 142, 75)
   zoom_out(tab)
   for _ in 0..2 {
     develop(tab, frames: 1)
@@ -103,7 +110,7 @@ test "rejoining the colony in a pause lights the cave, and leaves the figures as
   set_time_limit(12m)
   tab = open_world()
   tab.click("Be a bat")
-  tap(tab, 126, 74)
+  tap(tab, 142, 75)
   wait(4s)
   develop(tab, frames: 1)
   tab.click("Pause")

@@ -122,8 +122,7 @@ fn World.join_bat_near(edit self, at: Vec2) {
     if bat.is_flying() and distance < nearest { (chosen, nearest) = (bat.index, distance) }
   }
 
-  @rejoin()
-  if chosen is none { return }
+  if chosen is none { return @rejoin() }
   @sight.listen_with(chosen)
   @camera.close_in(at)
 }

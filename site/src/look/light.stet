@@ -1,6 +1,6 @@
 // Gathers the glimmers into maps of the light that falls on the land.
 import gpu
-import graphics { Frame, Texture }
+import graphics { Frame, RenderPass, Texture }
 import shading { Camera2d, Quad, Rgb, Vec2, black, direction, exp, rgb, smoothstep, transparent }
 import ../life/land
 import ./colors { brightness }
@@ -20,17 +20,23 @@ const afterglow_layer = 0
 pub fn Light.new(edit frame: Frame, sight: Sight, ticks: F32) -> Light {
   // One bat's echoes are few, so each is shown brighter and for longer.
   is_alone = sight.companion is not none
-  kept = exp(-ticks / (if is_alone { 22 } else { 5 }))
-  gain = (1 - kept) * (if is_alone { 30 } else { 1 })
+  fading_ticks: F32 = if is_alone { 22 } else { 5 }
+  boost: F32 = if is_alone { 30 } else { 1 }
   gathered = frame.render_to_persistent_texture(afterglow_layer, 624, 390, (edit pass, before) => {
     pass.camera = whole_world
-    pass.fill(pixel => pixel.sample(before, pixel.uv).rgb() * kept)
-    pass.draw_quads(
-      gpu.Buffer.of(sight.glimmers),
-      :add,
-      glimmer => Quad.square(glimmer.at, radius(glimmer)),
-      (pixel, glimmer) => glimmer.color.with_alpha(strength(glimmer, pixel.position_2d()) * gain),
-    )
+    if sight.follows_on(ticks) {
+      kept = exp(-ticks / fading_ticks)
+      gain = (1 - kept) * boost
+      pass.fill(pixel => pixel.sample(before, pixel.uv).rgb() * kept)
+      add_glimmers(edit pass, sight.glimmers, (glimmer, at) => strength(glimmer, at) * gain)
+    } else {
+      pass.fill(_ => black)
+      add_glimmers(
+        edit pass,
+        sight.past_glimmers(),
+        (glimmer, at) => afterglow(glimmer, at, fading_ticks) * boost,
+      )
+    }
   })
 
   direct = frame.render_to_texture(624, 390, transparent, (edit pass) => {
@@ -39,6 +45,15 @@ pub fn Light.new(edit frame: Frame, sight: Sight, ticks: F32) -> Light {
 
   near = blurred(edit frame, direct, 4)
   Light { direct, spill: blurred(edit frame, near, 22) }
+}
+
+fn add_glimmers(edit pass: RenderPass, glimmers: [Glimmer], amount: fn(Glimmer, Vec2) -> F32) {
+  pass.draw_quads(
+    gpu.Buffer.of(glimmers),
+    :add,
+    glimmer => Quad.square(glimmer.at, radius(glimmer)),
+    (pixel, glimmer) => glimmer.color.with_alpha(amount(glimmer, pixel.position_2d())),
+  )
 }
 
 // A call spreads as it goes, so a distant patch is wider and dimmer.
@@ -50,6 +65,19 @@ fn strength(glimmer: Glimmer, at: Vec2) -> F32 {
   depth = ((at - glimmer.from).length() - (glimmer.at - glimmer.from).length()) / reach
   front = exp(-((depth + 0.3 - life * 1.2) * 7).powi(2))
   smoothstep(reach, 0, (at - glimmer.at).length()) * (0.35 + front * 1.6) * (1 - life) * 3 / reach
+}
+
+// What a glimmer would have left by now, had a frame been drawn on each tick of its life.
+fn afterglow(glimmer: Glimmer, at: Vec2, fading_ticks: F32) -> F32 {
+  var sum: F32 = 0
+  for tick in 0..glimmer_ticks {
+    since = glimmer.age - F32(tick)
+    if since >= 0 {
+      sum += strength(Glimmer { ..glimmer, age: F32(tick) }, at) * exp(-since / fading_ticks)
+    }
+  }
+
+  sum * (1 - exp(-1 / fading_ticks))
 }
 
 // The cave's mouth gets a hundred times the echoes of a far tree, and both have to be seen. Many

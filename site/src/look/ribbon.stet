@@ -6,6 +6,7 @@ import ../life/land
 import ../life/shapes { taper }
 import ../rules/calls { tick_seconds }
 import ./light { whole_world }
+import ./sight { Sight }
 import ./wings { Figure }
 
 const threads_layer = 1
@@ -17,8 +18,9 @@ const fading_ticks: F32 = 20
 pub type Ribbon { threads: Texture, haze: Texture }
 
 // `ticks` is how many have passed since the last frame.
-pub fn Ribbon.new(edit frame: Frame, flyers: gpu.Buffer<Figure>, ticks: F32) -> Ribbon {
-  (kept, seconds) = (exp(-ticks / fading_ticks), ticks * tick_seconds)
+pub fn Ribbon.new(edit frame: Frame, sight: Sight, flyers: gpu.Buffer<Figure>, ticks: F32) -> Ribbon {
+  kept = if sight.follows_on(ticks) { exp(-ticks / fading_ticks) } else { 0 }
+  seconds = ticks * tick_seconds
   threads = frame.render_to_persistent_texture(threads_layer, 2080, 1300, (edit pass, before) => {
     pass.camera = whole_world
     pass.fill(pixel => pixel.sample(before, pixel.uv).rgb() * kept)

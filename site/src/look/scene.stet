@@ -23,7 +23,7 @@ pub fn draw(canvas: HTMLCanvasElement, scenery: Scenery, world: World, ticks: F3
   grain = camera.size.y / F32(frame.height)
   flyers = gpu.Buffer.of(figures(world))
   lit = Light(edit frame, world.sight, ticks)
-  ribbon = Ribbon(edit frame, flyers, ticks)
+  ribbon = Ribbon(edit frame, world.sight, flyers, ticks)
   picture = frame.render_to_texture(frame.width, frame.height, transparent, (edit pass) => {
     pass.camera = camera
     pass.fill(pixel => {

@@ -3,7 +3,8 @@ import shading { Rgb, Vec2, black, smoothstep, white }
 import ../life/air { Sounding }
 import ../life/colony { Catch }
 import ../life/moths { most_moths }
-import ../rules/calls { Tick }
+import ../rules/calls { Call, Tick }
+import ../rules/hearing { Echo }
 import ./colors
 import ./prey { Puff, puff_ticks }
 import ./rings { Ring, ring_ticks }
@@ -14,17 +15,34 @@ const calls_per_ring = 23
 // A patch of surface is lit for this many ticks.
 pub const glimmer_ticks = 14
 
+// Nothing in a Sight lasts longer than a puff.
+const remembered_ticks = puff_ticks
+
 // A patch of surface at `at`, lit by a call that its `hearer` made `from` somewhere. Its age is in
 // ticks.
 pub data Glimmer { hearer: Int, at: Vec2, from: Vec2, color: Rgb, age: F32 = 0 }
+
+fn Glimmer.new(call: Call, echo: Echo, age: F32 = 0) -> Glimmer {
+  Glimmer {
+    hearer: call.caller,
+    at: echo.at,
+    from: call.from,
+    color: colors.of_band(call.band),
+    age,
+  }
+}
 
 // The last time that a creature was heard.
 pub data Glint { color: Rgb = black, tick: Tick = 0 }
 
 pub fn Glint.light(self, now: Tick) -> Rgb { @color * smoothstep(30, 0, F32(now - @tick)) }
 
+// All that the colony heard and caught in one tick.
+data Events { tick: Tick, soundings: List<Sounding>, catches: List<Catch> }
+
 // `wings` has a glint for each bat of the colony, and `moths` for each slot of the swarm. If the
-// viewer has a `companion`, only that bat's echoes give any light.
+// viewer has a `companion`, only that bat's echoes give any light. The `past` is the whole
+// colony's, since the viewer may turn to any bat.
 pub type Sight {
   pub readonly companion: Int? = none,
   pub readonly glimmers: List<Glimmer> = [],
@@ -32,21 +50,58 @@ pub type Sight {
   pub readonly puffs: List<Puff> = [],
   pub readonly wings: List<Glint>,
   pub readonly moths: List<Glint> = List.filled(most_moths, Glint {}),
+  past: List<Events> = [],
+  ticks_since_cut: Int = 0,
 }
   // Each glimmer is drawn returning to the companion, so none may be another bat's.
   claim every glimmer in @glimmers { @companion is none or @companion == glimmer.hearer }
 
 pub fn Sight.new(colony_size: Size) -> Sight { Sight { wings: List.filled(colony_size, Glint {}) } }
 
-pub fn Sight.listen_with(edit self, companion: Int?) { @companion = companion }
+// Shows what the viewer would see now, had they been with this companion all along.
+pub fn Sight.listen_with(edit self, companion: Int?) {
+  past = replace(edit @past, [])
+  self = Sight { ..Sight(@wings.size), companion }
+  for events in past { @show(events) }
+  @past = past
+}
+
+// Whether a frame may build on the light of one that was drawn this many ticks ago. A change of
+// companion is a cut, as in a film, and no light carries across it.
+pub fn Sight.follows_on(self, ticks: F32) -> Bool { F32(@ticks_since_cut) > ticks }
 
 pub fn Sight.hears_with(self, bat: Int) -> Bool { @companion is none or @companion == bat }
 
 // Call this once for each tick.
 pub fn Sight.take_in(edit self, soundings: [Sounding], catches: [Catch], now: Tick) {
+  events = Events { tick: now, soundings, catches }
+  @show(events)
+  @past.push(events)
+  if @past.size > remembered_ticks { @past.remove(0) }
+  @ticks_since_cut += 1
+}
+
+// The glimmers, together with those that have gone out lately and may have left a glow.
+pub fn Sight.past_glimmers(self) -> List<Glimmer> {
+  var glimmers = List<Glimmer>()
+  for k, events in @past {
+    age = F32(@past.size - 1 - k)
+    for sounding in events.soundings {
+      if not @hears_with(sounding.call.caller) { continue }
+      for received in sounding.received {
+        echo = received.echo
+        if echo.source is :rock | :branch { glimmers.push(Glimmer(sounding.call, echo, age)) }
+      }
+    }
+  }
+
+  glimmers
+}
+
+fn Sight.show(edit self, events: Events) {
   @fade()
-  for sounding in soundings { @light_up(sounding, now) }
-  for caught in catches {
+  for sounding in events.soundings { @light_up(sounding, events.tick) }
+  for caught in events.catches {
     if @hears_with(caught.hunter) { @puffs.push(Puff { at: caught.at }) }
   }
 }
@@ -77,8 +132,7 @@ fn Sight.light_up(edit self, sounding: Sounding, now: Tick) {
   for received in sounding.received {
     echo = received.echo
     match echo.source {
-      :rock | :branch =>
-        @glimmers.push(Glimmer { hearer: call.caller, at: echo.at, from: call.from, color })
+      :rock | :branch => @glimmers.push(Glimmer(call, echo))
       :wing => @wings[echo.index] = Glint { color, tick: now }
       :moth => @moths[echo.index] = Glint { color: white, tick: now }
     }

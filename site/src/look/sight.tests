@@ -10,7 +10,8 @@ fn sounding(received: List<Received>) -> Sounding {
 test "a call whose echoes were all masked lights nothing" {
   var sight = Sight(1)
   sight.take_in([sounding([])], [], 8)
-  expect sight == Sight(1)
+  expect sight == Sight { ..Sight(1), past: sight.past, ticks_since_cut: 1 }
+  expect sight.past_glimmers().is_empty()
 }
 
 test "a received echo lights where it came from, in the caller's pitch, and briefly" {
@@ -34,10 +35,10 @@ test "with a companion, no other bat's echoes give light" {
   var sight = Sight(2)
   sight.listen_with(1)
   sight.take_in([sounding([samples.received(:rock, vec2(9, 3))])], [], 8)
-  expect sight.glimmers.is_empty()
+  expect sight.glimmers.is_empty() and sight.past_glimmers().is_empty()
   sight.listen_with(0)
   sight.take_in([sounding([samples.received(:rock, vec2(9, 3))])], [], 9)
-  expect sight.glimmers.size == 1
+  expect sight.glimmers.map(glimmer => glimmer.age) == [1, 0]
 }
 
 type Member = Int where 0 <= it < 3
@@ -83,6 +84,7 @@ test "a viewer sees just what one would who had never been with anyone else" (st
     loyal.listen_with(companion)
     for earlier in steps[..=taken] { loyal.live_through(earlier, edit then) }
     expect sight.glimmers == loyal.glimmers
+    expect sight.past_glimmers().filter(glimmer => glimmer.age < glimmer_ticks) == loyal.glimmers
     expect sight.rings == loyal.rings and sight.puffs == loyal.puffs
     expect sight.wings.map(glint => glint.light(now)) == loyal.wings.map(glint => glint.light(now))
     expect sight.moths.map(glint => glint.light(now)) == loyal.moths.map(glint => glint.light(now))
