@@ -1,7 +1,8 @@
 import shading { vec2 }
 import test_tabs { css, open_tab, wait }
 import ./looking {
-  colors_around, dark, develop, figures, light_at, light_near, lights_down, open_world, pause_with, tap, zoom_out,
+  colors_around, dark, develop, figures, light_at, light_near, lights_down, open_world, pause_with,
+  tap, zoom_out,
 }
 import ./world { World }
 
@@ -56,6 +57,21 @@ test "the wheel zooms in, and the view outlasts the loss of the GPU" {
   wait(2200ms)
   develop(tab)
   expect lights_down(tab, 104, 110, 129).count(light => light > 70) >= 8
+}
+
+test "a page that's paused before its first tick is lit, and again after the loss of the GPU" {
+  set_time_limit(12m)
+  tab = open_world(is_paused: true)
+  develop(tab, frames: 1)
+  expect lights_down(tab, 60, 83, 86).any(light => light > 100)
+
+  tab.click("Play")
+  wait(300ms)
+  tab.click("Pause")
+  tab.lose_gpu(missing_for: 1s)
+  wait(2200ms)
+  develop(tab, frames: 1)
+  expect lights_down(tab, 60, 83, 86).any(light => light > 100)
 }
 
 test "a branch that's hung by the stream shows green" {

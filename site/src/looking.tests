@@ -9,13 +9,14 @@ const pixels_per_unit = 4.0
 pub const dark = 25
 
 // Drawing is slow in software, so it's off except while `develop` runs.
-pub fn open_world() -> BrowserTab {
+pub fn open_world(is_paused: Bool = false) -> BrowserTab {
   tab = open_blank_tab()
   tab.add_gpu()
   tab.resize(832, 520)
   tab.set_frame_rate(15)
   tab.set_gpu_drawing(false)
   tab.visit("/")
+  if is_paused { tab.press("p") }
   wait(200ms)
   tab
 }
