@@ -17,7 +17,7 @@ const picking_range: F32 = 15
 
 pub type Tool = branch | moths | listen
 
-// What the viewer does. Places run from (0, 0) to (1, 1) across the window.
+// What the viewer or their browser does. Places run from (0, 0) to (1, 1) across the window.
 pub type Input =
   | press(Vec2)
   | drag(from: Vec2, to: Vec2, scale: F32)
@@ -26,6 +26,7 @@ pub type Input =
   | tap_stream(Tool)
   | rejoin
   | set_rush(Int)
+  | new_gpu
 
 pub type World {
   pub readonly colony: Colony,
@@ -70,6 +71,7 @@ pub fn World.obey(edit self, input: Input) {
     :tap_stream(tool) => if @place_on_stream() is some(at) { @use_tool(tool, at) }
     :rejoin => @rejoin()
     :set_rush(rush) => @colony.rush = rush
+    :new_gpu => @sight.cut()
   }
 }
 

@@ -66,8 +66,10 @@ pub fn Sight.listen_with(edit self, companion: Int?) {
   @past = past
 }
 
-// Whether a frame may build on the light of one that was drawn this many ticks ago. A change of
-// companion is a cut, as in a film, and no light carries across it.
+// As in a film, no light carries across a cut. Each change of companion is one too.
+pub fn Sight.cut(edit self) { @ticks_since_cut = 0 }
+
+// Whether a frame may build on the light of one that was drawn this many ticks ago.
 pub fn Sight.follows_on(self, ticks: F32) -> Bool { F32(@ticks_since_cut) > ticks }
 
 pub fn Sight.hears_with(self, bat: Int) -> Bool { @companion is none or @companion == bat }

@@ -33,6 +33,7 @@ task find_gpu {
     @lacks_gpu = not await gpu.start()
     if not @lacks_gpu {
       @scenery = Scenery()
+      send(:new_gpu)
       await gpu.lost()
       @scenery = none
     }
