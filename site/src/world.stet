@@ -63,6 +63,11 @@ pub fn World.audible_call(self) -> Call? {
 pub fn World.report(self) -> Report { Report(@colony, @tally, @sight.companion) }
 
 pub fn World.obey(edit self, input: Input) {
+  // Joining a bat or leaving it changes nothing about any bat, or the air that they fly in.
+  claim if input is :tap(:listen, _) | :tap_stream(:listen) | :rejoin | :press(_) | :release {
+    identical(@colony, old @colony)
+  }
+
   match input {
     :press(at) => @held_branch = @colony.air.thicket.number_at(@camera.to_world(at))
     :drag(from, to, scale) => @drag(from, to, scale)
@@ -137,6 +142,8 @@ fn World.rejoin(edit self) {
 
 // The viewer stays with a bat until it lands or leaves the valley.
 fn World.keep_up(edit self) {
+  claim identical(@colony, old @colony)
+
   bat = @colony.bats[@sight.companion else return]
   if bat.is_flying() { @camera.head_for(bat.flight.at + bat.flight.heading * 8) } else { @rejoin() }
 }

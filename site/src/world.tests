@@ -52,3 +52,45 @@ test "with a companion, the detector plays that bat's calls and no others" {
 
   expect 7 <= callers.size <= 11 and callers.all(caller => caller == world.sight.companion)
 }
+
+fn World.join(edit self, index: Int) {
+  at = @colony.bats[index].flight.at
+  @obey(:tap(:listen, spot(at.x, at.y)))
+  expect @sight.companion == index
+}
+
+test "on every tick from the tap on, the lines are the echoes that the bat has just received" {
+  var world = World(colony_size: 300), heard = List<(Int, Int, Vec2)>(), lines = 0
+  for tick in 0..150 {
+    world.step()
+    for sounding in world.colony.soundings {
+      for received in sounding.received {
+        if received.echo.source == :rock {
+          heard.push((tick, sounding.call.caller, received.echo.at))
+        }
+      }
+    }
+
+    if tick < 30 { continue }
+    index = tick / 10 * 20
+    if tick % 10 == 0 { world.join(index) }
+    own = heard.filter(((when, hearer, _)) => hearer == index and tick - when < 14)
+    expect world.sight.glimmers.map(glimmer => glimmer.at) == own.map(((_, _, at)) => at)
+    lines += own.size
+  }
+
+  expect lines > 100
+}
+
+test "joining a bat, changing to another and rejoining don't change what any bat does" {
+  var watched = World(colony_size: 300), unwatched = World(colony_size: 300)
+  for tick in 0..120 {
+    if tick == 10 { watched.join(20) }
+    if tick == 50 { watched.join(280) }
+    if tick == 90 { watched.obey(:rejoin) }
+    watched.step()
+    unwatched.step()
+  }
+
+  expect watched.colony.bats == unwatched.colony.bats and watched.report() == unwatched.report()
+}
