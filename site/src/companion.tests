@@ -3,6 +3,7 @@ import math
 import shading { Vec2, vec2 }
 import test_tabs { BrowserTab, css, wait }
 import ./life/bat { Bat }
+import ./life/land
 import ./looking {
   dark, develop, figures, light_at, light_near, lights_down, open_world, pause_with, tap, zoom_out,
 }
@@ -125,4 +126,31 @@ test "rejoining the colony in a pause lights the cave, and leaves the figures as
   (cave_floor, roost) = (lights_down(tab, 60, 83, 86), lights_down(tab, 40, 40, 52))
   expect cave_floor.any(light => light > 100) and roost.count(light => light > 60) >= 6
   expect figures(tab) == paused and not tab.is_visible("Rejoin the colony")
+}
+
+const windows = [(1248, 780), (832, 520), (390, 780), (780, 390)]
+
+// Resizes the window, and returns how many pixels are then between the card and the viewer's bat.
+fn room_round_bat(tab: BrowserTab, edit twin: World, width: Int, height: Int) -> F32 {
+  tab.resize(width, height)
+  wait(300ms)
+  twin.camera.resize(F32(width) / F32(height))
+  twin.camera.glide(10)
+  (shown, card) = (twin.camera.view(), tab.bounding_box(css(".bat-card")))
+  at = twin.colony.bats[twin.sight.companion else panic("a bat was joined")].flight.at
+  pixel = (at - shown.top_left) / shown.size * vec2(F32(width), F32(height))
+  top_left = vec2(F32(card.x), F32(card.y))
+  (pixel - pixel.max(top_left).min(top_left + vec2(F32(card.width), F32(card.height)))).length()
+}
+
+test "the card keeps clear of a bat over the middle of the valley" {
+  set_time_limit(12m)
+  tab = open_world()
+  var twin = World()
+  pause_with(tab, edit twin)
+  tab.click("Be a bat")
+  tap(tab, 142, 75)
+  twin.obey(:tap(:listen, mid_valley / land.size))
+  wait(2s)
+  for (width, height) in windows { expect room_round_bat(tab, edit twin, width, height) > 100 }
 }
