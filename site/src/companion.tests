@@ -154,3 +154,52 @@ test "the card keeps clear of a bat over the middle of the valley" {
   wait(2s)
   for (width, height) in windows { expect room_round_bat(tab, edit twin, width, height) > 100 }
 }
+
+fn expect_card_is_clear(tab: BrowserTab, edit twin: World) {
+  wait(2s)
+  for (width, height) in windows {
+    expect room_round_bat(tab, edit twin, width, height) > 100
+    card = tab.bounding_box(css(".bat-card"))
+    expect 0 <= card.x <= F64(width) - card.width and 0 <= card.y <= F64(height) - card.height
+    expect not tab.overflows_horizontally(css(".bat-card"))
+    others = tab.bounding_boxes(css("hgroup, .figures dl, .spectrum, .hint, .tools"))
+    expect others.all(other => not card.overlaps(other))
+  }
+
+  tab.resize(832, 520)
+  twin.camera.resize(1.6)
+}
+
+// The view stops at the world's edges, so near them a bat isn't in the middle of the window.
+test "the card is clear of the bat and the controls, from the chamber to the world's far edge" {
+  set_time_limit(12m)
+  tab = open_world()
+  var twin = World(), farthest: F32 = 0
+  pause_with(tab, edit twin)
+
+  // Moths add to the figures, which then take another row in a small window.
+  tab.click("Moths")
+  tap(tab, 104, 32.5)
+  twin.obey(:tap(:moths, vec2(0.5, 0.25)))
+
+  // The last tap is well wide of the bat that it picks.
+  tab.click("Be a bat")
+  for at in [vec2(13, 65), vec2(156, 89.375)] {
+    zoom_out(tab)
+    twin.camera.follow_gesture(vec2(0.5, 0.5), vec2(0.5, 0.5), 0.1)
+    tap(tab, F64(at.x), F64(at.y))
+    twin.obey(:tap(:listen, at / land.size))
+    expect_card_is_clear(tab, edit twin)
+  }
+
+  loop {
+    tab.click("Play")
+    wait(1s)
+    pause_with(tab, edit twin)
+    bat = twin.colony.bats[twin.sight.companion else break]
+    farthest = max(farthest, bat.flight.at.x)
+    expect_card_is_clear(tab, edit twin)
+  }
+
+  expect farthest > 190
+}
