@@ -6,18 +6,20 @@ canvas { position: fixed; inset: 0; width: 100%; height: 100%; touch-action: non
 
 .notice { position: fixed; inset: 45% 0 auto; text-align: center; }
 
-/* The words float over the picture, and taps go through them. */
-main > footer {
-  position: fixed;
-  inset: auto 0.5rem 1rem;
+main {
   display: grid;
-  justify-items: center;
-  gap: 0.5rem;
-  pointer-events: none;
+  grid-template: "header" "scene" minmax(0, 1fr) "hint" "card" "tools" / minmax(0, 1fr);
+  height: 100dvh;
+  padding: 1rem 0.5rem;
 }
 
+/* The words float over the picture, and taps go through them. */
+main > footer { display: contents; pointer-events: none; }
+main > footer > * { position: relative; justify-self: center; }
+
 .hint {
-  margin: 0;
+  grid-area: hint;
+  margin: 0 0 0.5rem;
   padding: 0.15rem 0.75rem;
   border-radius: 0.9rem;
   background: #0b0a1cb3;
@@ -27,6 +29,7 @@ main > footer {
 }
 
 .tools {
+  grid-area: tools;
   justify-content: center;
   padding: 0.35rem;
   border: 1px solid #ffffff1a;
@@ -39,8 +42,9 @@ main > footer {
 .rush input { width: 6rem; }
 
 main > header {
-  position: fixed;
-  inset: 1rem 1.25rem auto;
+  position: relative;
+  grid-area: header;
+  margin-inline: 0.75rem;
   display: flex;
   flex-wrap: wrap;
   justify-content: space-between;
@@ -89,20 +93,38 @@ hgroup [role="status"] { color: #ffb877; }
 
 .bat-card {
   display: grid;
-  gap: 0.4rem;
-  width: 17rem;
-  padding: 0.8rem 1rem;
+  gap: 0.2rem 0.75rem;
+  padding: 0.4rem 0.7rem;
   border: 1px solid #ffffff1a;
   border-radius: 0.9rem;
   background: #0b0a1cd9;
-  font-size: 0.85rem;
+  font-size: 0.8rem;
   font-variant-numeric: tabular-nums;
   pointer-events: auto;
 }
 
 .bat-card h2, .bat-card p { margin: 0; }
-.bat-card h2 { font-size: 1rem; }
+.bat-card h2 { font-size: 0.9rem; }
+.bat-card label { gap: 0.1rem; font-size: inherit; }
 
-@media (width >= 70rem) {
-  .bat-card { position: fixed; right: 1.25rem; bottom: 1rem; }
+/* In a wide window the card is in the sky, to one side of the bat. */
+@media (orientation: landscape) {
+  .bat-card { grid-area: scene; place-self: start end; width: 11rem; margin: 0.5rem 0.75rem; }
+  .bat-card.left { justify-self: start; }
+
+  /* The button stays still as the words change. */
+  .bat-card p { min-height: 2lh; }
+}
+
+/* A tall one has no room at the sides, so there it's a low strip on top of the tools. */
+@media (orientation: portrait) {
+  .bat-card {
+    grid-area: card;
+    grid-template: "name energy" "doing rejoin" / 1fr auto;
+    align-items: center;
+    width: min(100%, 26rem);
+    margin-bottom: 0.5rem;
+  }
+
+  .bat-card p { grid-area: doing; }
 }

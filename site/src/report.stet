@@ -2,20 +2,23 @@
 import ./life/bat { Bat }
 import ./life/colony { Colony }
 import ./life/night { Census, Hour }
+import ./look/camera { Camera }
 import ./rules/calls { Tick }
 import ./rules/pitch { Band, band_count }
 import ./rules/steering { Tactic }
 
 pub type Doing = groping | hunting | flying(Tactic)
 
-pub data BatReport { number: Int, band: Band, energy: Int, doing: Doing }
+// `across` is where the bat is in the window, from 0 at the left to 1 at the right.
+pub data BatReport { number: Int, band: Band, energy: Int, doing: Doing, across: F32 }
 
-fn BatReport.new(bat: Bat, now: Tick) -> BatReport {
+fn BatReport.new(bat: Bat, now: Tick, camera: Camera) -> BatReport {
   BatReport {
     number: bat.index + 1,
     band: bat.band,
     energy: bat.store.level,
     doing: doing(bat, now),
+    across: camera.to_window(bat.flight.at).x,
   }
 }
 
@@ -50,7 +53,7 @@ fn EchoTally.percent_masked(self) -> Int? {
   if @all < 1.0 { none } else { (100.0 * @masked / @all).round().to_int() }
 }
 
-pub fn Report.new(colony: Colony, tally: EchoTally, companion: Int?) -> Report {
+pub fn Report.new(colony: Colony, tally: EchoTally, companion: Int?, camera: Camera) -> Report {
   var bands = [0; band_count]
   for bat in colony.bats {
     if bat.is_flying() { bands[bat.band] += 1 }
@@ -64,6 +67,6 @@ pub fn Report.new(colony: Colony, tally: EchoTally, companion: Int?) -> Report {
     percent_masked: tally.percent_masked(),
     moths_aloft: colony.air.swarm.aloft(),
     moths_eaten: colony.air.swarm.eaten,
-    companion: companion.map(index => BatReport(colony.bats[index], colony.now)),
+    companion: companion.map(index => BatReport(colony.bats[index], colony.now, camera)),
   }
 }

@@ -60,7 +60,7 @@ pub fn World.audible_call(self) -> Call? {
   heard.get(@colony.now % max(heard.size, 1))
 }
 
-pub fn World.report(self) -> Report { Report(@colony, @tally, @sight.companion) }
+pub fn World.report(self) -> Report { Report(@colony, @tally, @sight.companion, @camera) }
 
 pub fn World.obey(edit self, input: Input) {
   // Joining a bat or leaving it changes nothing about any bat, or the air that they fly in.
@@ -129,9 +129,9 @@ fn World.join_bat_near(edit self, at: Vec2) {
     if bat.is_flying() and distance < nearest { (chosen, nearest) = (bat.index, distance) }
   }
 
-  if chosen is none { return @rejoin() }
-  @sight.listen_with(chosen)
-  @camera.close_in(at)
+  index = chosen else return @rejoin()
+  @sight.listen_with(index)
+  @camera.close_in(@colony.bats[index].flight.at)
 }
 
 fn World.rejoin(edit self) {

@@ -27,6 +27,11 @@ pub fn Camera.to_world(self, in_window: Vec2) -> Vec2 {
   view.top_left + in_window * view.size
 }
 
+pub fn Camera.to_window(self, in_world: Vec2) -> Vec2 {
+  view = @view()
+  (in_world - view.top_left) / view.size
+}
+
 // Keeps what was under a gesture under it, as it moves and zooms.
 pub fn Camera.follow_gesture(edit self, from: Vec2, to: Vec2, scale: F32) {
   @goal = none
