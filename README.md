@@ -8,7 +8,8 @@ give any light, in the color of the caller's pitch. A night takes about three mi
 
 - **Branch.** Tap to hang one in the stream, drag it about, or tap it to take it down.
 - **Moths.** Tap to release twenty. Hungry bats that hear them leave the ribbon to hunt.
-- **Be a bat.** Tap a bat to fly with it, and see by its echoes alone.
+- **Be a bat.** Tap a bat to fly with it, and see by its echoes alone. Pause, and you can tap one
+  after another to compare them.
 - **Rush** sets how fast the bats set off, from a trickle to a jam.
 - Scroll or pinch to zoom, pause, or turn on the sound. `?` lists the keys.
 
@@ -42,6 +43,23 @@ A received echo lights where it came from, and some of that light spills on what
 while it hears, and glints when it's heard. The exceptions are a ripple where you tap, and a white mark
 on the bat that you're with. The page's tests look in the picture for each kind of thing. They don't
 listen to the sound.
+
+**An echo is drawn returning to a bat only if that bat received it.** When you join a bat or rejoin
+the colony, the light is at once that of what it heard in the last 0.75 seconds, paused or not. The
+ribbon's trails start again as play goes on.
+- *Proved:* an echo joins the list that the lines are drawn from only as one that its bat received,
+  and while you're with a bat, that list has none of another's.
+- *Only tested:* that the list has all of the bat's latest echoes, how the lines are drawn, and that
+  the land, the rings, the glints and the catches are also that bat's alone.
+
+**Joining a bat, leaving it and pausing never change what any bat does.**
+- *Proved:* joining a bat or leaving it changes nothing in the colony or its air.
+- *Only tested:* that the bats then fly on as they would have, and that a pause changes nothing.
+
+**The bat's card keeps clear of the bat.** In a wide window it's at the top right, and crosses to the
+left as the bat nears that side. In a tall one it's on top of the tools. It's only tested that it's
+100 pixels from the bat once the view has settled, with a mouse, at 1248 by 780, 832 by 520, 390 by
+780 and 780 by 390.
 
 It's also only tested, with colonies of 150 to 1,500, that the stream parts round a branch, that
 everyone gets out even with branches across the mouth, and that everyone gets home.
