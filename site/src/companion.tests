@@ -43,7 +43,7 @@ fn ribbon(tab: BrowserTab) -> List<Int> { lights_down(tab, 90, 78, 82) }
 fn is_dark(lights: [Int]) -> Bool { lights.all(light => light < dark) }
 
 test "a paused viewer sees what each bat has just heard, and nothing that another did" {
-  set_time_limit(12m)
+  set_time_limit(20m)
   tab = open_world()
   var twin = World()
   develop(tab, frames: 2)

@@ -18,7 +18,12 @@ const fading_ticks: F32 = 20
 pub type Ribbon { threads: Texture, haze: Texture }
 
 // `ticks` is how many have passed since the last frame.
-pub fn Ribbon.new(edit frame: Frame, sight: Sight, flyers: gpu.Buffer<Figure>, ticks: F32) -> Ribbon {
+pub fn Ribbon.new(
+  edit frame: Frame,
+  sight: Sight,
+  flyers: gpu.Buffer<Figure>,
+  ticks: F32,
+) -> Ribbon {
   kept = if sight.follows_on(ticks) { exp(-ticks / fading_ticks) } else { 0 }
   seconds = ticks * tick_seconds
   threads = frame.render_to_persistent_texture(threads_layer, 2080, 1300, (edit pass, before) => {

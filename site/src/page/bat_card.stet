@@ -18,7 +18,11 @@ table describe(doing: Doing) -> Str {
 }
 
 pub view BatCard(bat: BatReport) {
-  <section class="bat-card" class.left={bat.across > giving_way_at} aria-label="The bat that you're with">
+  <section
+    class="bat-card"
+    class.left={bat.across > giving_way_at}
+    aria-label="The bat that you're with"
+  >
     <h2 class="band-{bat.band}">"Bat {bat.number}, at {kilohertz(bat.band)} kHz"</h2>
     <p>{describe(bat.doing)}</p>
     <label>"Energy {bat.energy}"<progress max={capacity} value={bat.energy}></progress></label>

@@ -7,7 +7,8 @@ import ./pitch { Band }
 
 pub fn call(band: Band, tick: Int, caller: Int = 0) -> Call {
   var store = Store(100)
-  calls.make(edit store, caller, :search, band, Vec2.zero(), tick) else panic("100 units pay for a call")
+  calls.make(edit store, caller, :search, band, Vec2.zero(), tick)
+    else panic("100 units pay for a call")
 }
 
 pub fn echo(delay: Delay, strength: Loudness) -> Echo {
