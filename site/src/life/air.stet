@@ -41,6 +41,16 @@ pub fn Air.new() -> Air {
 
 // Forgets where the wings were, and the calls that nobody can still be hearing.
 pub fn Air.begin_tick(edit self, now: Tick) {
+  // A bat that finishes listening now began `listening_ticks` ago, so a call that was still ringing
+  // then has to be kept.
+  claim every cell, before in old @calls.cells {
+    every call in before {
+      if call.tick + call_ticks > now - listening_ticks {
+        any kept in @calls.cells[cell] { identical(kept, call) }
+      }
+    }
+  }
+
   @wings.clear()
   @calls.retain(call => now - call.tick < listening_ticks + call_ticks)
 }
@@ -56,6 +66,12 @@ pub fn Air.stir(edit self, now: Tick) {
 
 // Call this once the bat has finished listening, when all the calls that overlap its own are known.
 pub fn Air.sound(self, call: Call, body: Body) -> Sounding {
+  spec around = @din(call)
+  claim identical(result.call, call) and result.crowding == around.crowding
+
+  // No echo gets round the noise of the calls that are in the air.
+  claim every heard in result.received { heard.echo.strength > around.noise[heard.echo.delay] }
+
   var echoes = surfaces.echoes(call, body.at, body.heading, @land, @thicket.branches)
   @add_wing_echoes(edit echoes, call, body)
   @add_moth_echoes(edit echoes, call, body)

@@ -6,7 +6,7 @@ const cell_size: F32 = 6.5
 const columns = 32
 const rows = 20
 
-pub type Buckets<T> { cells: List<List<T>> }
+pub type Buckets<T> { pub readonly cells: List<List<T>> }
 
 pub fn Buckets.new<T>() -> Buckets<T> {
   Buckets { cells: List.filled_by(columns * rows, _ => List<T>()) }

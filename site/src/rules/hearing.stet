@@ -43,6 +43,7 @@ pub type Din {
 }
 
 pub fn Din.new(own: Call) -> Din {
+  claim identical(result.own, own)
   claim every delay in 0..listening_ticks { result.noise[delay] == 0 }
   claim every band in 0..band_count { result.crowding[band] == 0 }
 
@@ -50,6 +51,8 @@ pub fn Din.new(own: Call) -> Din {
 }
 
 pub fn Din.overhear(edit self, other: Call, loudness: Loudness) {
+  claim identical(@own, old @own)
+
   // A call adds to the noise only while it rings, and only in its own band or the next.
   claim every delay in 0..listening_ticks {
     is_ringing = other.tick <= @own.tick + delay < other.tick + call_ticks
@@ -75,6 +78,7 @@ pub fn Din.overhear(edit self, other: Call, loudness: Loudness) {
 
 fn masking(loudness: Loudness, band: Band, own: Band) -> Loudness {
   claim if band == own { result == loudness }
+  claim if (band - own).abs() == 1 { result == loudness / 8 }
   claim if (band - own).abs() > 1 { result == 0 }
 
   match (band - own).abs() {

@@ -1,0 +1,30 @@
+import ../rules/energy { Store }
+import ../rules/calls { Voice }
+
+fn call_in(voice: Voice) -> Call {
+  var store = Store(100)
+  calls.make(edit store, 0, voice, 0, Vec2.zero(), 0) else panic("the store can pay")
+}
+
+fn echo_of(voice: Voice, source: Source, distance: F32) -> Echo {
+  echo(call_in(voice), source, Vec2.zero(), Vec2.zero(), distance)
+}
+
+test "the farther a thing is, the fainter its echo and the later" {
+  (voice, source) = (each(Voice.all), each(Source.all))
+  for units in 1..100 {
+    (near, far) = (echo_of(voice, source, F32(units - 1)), echo_of(voice, source, F32(units)))
+    expect far.strength <= near.strength and far.delay >= near.delay
+  }
+
+  (nearest, farthest) = (echo_of(voice, source, 1), echo_of(voice, source, 99))
+  expect (nearest.delay, echo_of(voice, source, 51).delay, farthest.delay) == (0, 4, 7)
+  expect farthest.strength * 10 < nearest.strength
+}
+
+test "a neighbor's call drowns out far rock, but not near rock or the echo of a shout" {
+  neighbor = overheard(call_in(:search), 6)
+  expect echo_of(:search, :rock, 30).strength < neighbor < echo_of(:search, :rock, 5).strength
+  expect neighbor < echo_of(:shout, :rock, 30).strength < overheard(call_in(:shout), 6)
+  expect overheard(call_in(:search), 12) < echo_of(:search, :rock, 30).strength
+}
