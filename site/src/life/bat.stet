@@ -38,6 +38,14 @@ pub type Bat {
   bearings: Bearings = Bearings(),
   next_call: Int = 0,
 }
+  // Only listening tells a bat anything, and only flying moves it once it has set off.
+  claim every pub method except [listen] {
+    identical(@picture, old @picture)
+      and identical(@intent.way, old @intent.way)
+      and @intent.tactic == old @intent.tactic
+  }
+  claim every pub method except [listen, wake, come_back] { identical(@bearings, old @bearings) }
+  claim every pub method except [fly, wake, come_back] { identical(@flight, old @flight) }
 
 pub fn Bat.new(index: Int) -> Bat {
   perch = perch_of(index)
@@ -110,9 +118,27 @@ pub fn Bat.finished_call(self, now: Tick) -> Call? {
 }
 
 pub fn Bat.listen(edit self, sounding: Sounding, route: Flyway, now: Tick) {
-  // A call whose echoes were all masked teaches a bat nothing about where to go.
-  claim if sounding.received.is_empty() {
-    identical(@picture, old @picture) and identical(@intent.way, old @intent.way)
+  // A call whose echoes were all masked teaches a bat nothing, and any other leaves a recent echo.
+  claim if sounding.received.is_empty() { identical(@picture, old @picture) }
+  claim every received in sounding.received {
+    @picture.recall(received.echo.source, now) is not none
+  }
+
+  // Whatever is new in its picture came with this sounding.
+  claim every slot, memory in @picture.memories {
+    identical(memory, (old @picture).memories[slot])
+      or (memory is some(kept)
+        and kept.tick == now
+        and any received in sounding.received { identical(kept.received, received) })
+  }
+
+  // It takes its bearings from each rock's echo, and from no other.
+  claim if any received in sounding.received { received.echo.source == :rock } {
+    any Bearings.update(_, _, at, _, _) returned way {
+      identical(at, @flight.at) and identical(way, @intent.way)
+    }
+  } else {
+    identical(@intent.way, old @intent.way) and identical(@bearings, old @bearings)
   }
 
   claim @band
@@ -138,6 +164,18 @@ fn Bat.cope(edit self, crowding: Crowding, now: Tick) -> Tactic {
 // Leaves drag at a bat and rock knocks it aside, whether it heard them or not. Returns whether it
 // hit the rock or a tree.
 pub fn Bat.fly(edit self, ground: Land, edit thicket: Thicket, now: Tick) -> ignorable Bool {
+  spec intent = Intent { ..old @intent, is_hungry: old @store.level < hungry_level }
+  spec steered = (old @flight).flown(old @picture, intent, now)
+  spec dragged = (old @flight.at).mix(steered.at, 0.5)
+
+  // Unless it has hit something, it goes where its picture steers it, whatever is really there.
+  claim if result {
+    ground.touches(steered.at) or ground.touches(dragged)
+  } else {
+    identical(@flight.heading, steered.heading)
+      and (identical(@flight.at, steered.at) or identical(@flight.at, dragged))
+  }
+
   claim if @picture.is_blank(now) {
     (result or identical(@flight.heading, old @flight.heading))
       and (@flight.pace < old @flight.pace or @flight.pace == steering.slowest)

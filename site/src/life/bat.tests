@@ -1,4 +1,4 @@
-import ../rules/hearing { Received }
+import ../rules/hearing { Received, Source }
 import ../rules/samples { received }
 import ./air { Air }
 
@@ -73,4 +73,33 @@ test "a bat that's cornered under a tree finds its way out" {
   bat.flight = Flight { at, heading: vec2(0, -1) }
   bat.fly_alone(route, 2700)
   expect bat.errand == :afield
+}
+
+test "a bat takes its bearings from a rock's echo, and from no other kind" {
+  source = each(Source.all)
+  var bat = Bat(1)
+  bat.wake(Flyway.outward(0))
+  before = copy bat
+  bat.hear([received(source, vec2(20, 0))], 10)
+  expect (bat.intent.way != before.intent.way) == (source == :rock)
+  expect (bat.bearings != before.bearings) == (source == :rock)
+}
+
+test "a deaf bat flies straight into a branch that a hearing one goes round" {
+  is_deaf = each(true, false)
+  var air = Air(), bat = Bat { ..Bat(1), errand: :leaving }, nearest: F32 = 100
+  air.thicket.hang(vec2(140, 50))
+  bat.flight = Flight { at: vec2(125, 50), heading: vec2(1, 0), pace: steering.fastest }
+  for now in 0..150 {
+    bat.fly(air.land, edit air.thicket, now)
+    if not is_deaf and bat.finished_call(now) is some(call) {
+      echoes = air.sound(call, bat.body()).received
+      bat.hear(echoes.filter(heard => heard.echo.source == :branch), now)
+    }
+
+    _ = bat.call(now)
+    nearest = min(nearest, air.thicket.branches[0].clearance(bat.flight.at))
+  }
+
+  expect (nearest < 0) == is_deaf and (bat.flight.heading == vec2(1, 0)) == is_deaf
 }

@@ -1,5 +1,5 @@
 // A bat's picture of its surroundings. It takes only Received echoes, so a masked one can't get in.
-import ./calls { Tick }
+import ./calls { Tick, ticks_per_second }
 import ./hearing { Echo, Received, Source }
 
 // An echo is recent for this many ticks, which is 0.6 seconds.
@@ -10,19 +10,26 @@ pub const recent_ticks = 36
 const far_distance: F32 = 14
 const fresh_ticks = 24
 
+// The other claims count in ticks, and this ties them to the times that README.md gives.
+claim recent_ticks * 10 == ticks_per_second * 6 and fresh_ticks * 10 == ticks_per_second * 4
+
 pub data Memory { received: Received, tick: Tick }
 
 // For each kind of Source, the nearest echo of the last call that brought any.
-pub type Picture { pub readonly memories: [Memory?; 4], last_far_echo: Tick? }
+pub type Picture { pub readonly memories: [Memory?; 4], pub readonly last_far_echo: Tick? }
 
 pub fn Picture.new() -> Picture {
   claim every memory in result.memories { memory is none }
+  claim result.last_far_echo is none
 
   Picture { memories: [none, none, none, none], last_far_echo: none }
 }
 
 pub fn Picture.note(edit self, received: Received, now: Tick) {
   claim not @is_blank(now)
+  claim @memories[Int(received.echo.source)]?.tick == now
+  claim @last_far_echo
+    == if received.echo.distance >= far_distance { some(now) } else { old @last_far_echo }
 
   // Nothing but this echo gets in, and no older one is made to seem recent.
   claim every slot, memory in @memories {
@@ -44,6 +51,8 @@ pub fn Picture.note(edit self, received: Received, now: Tick) {
 
 // The echo from this kind of source, if there's a recent one.
 pub fn Picture.recall(self, source: Source, now: Tick) -> read Echo? {
+  claim (result is not none)
+    == (@memories[Int(source)] is some(kept) and now - kept.tick <= recent_ticks)
   claim if result is some(echo) {
     @memories[Int(source)] is some(kept)
       and identical(echo, kept.received.echo)
@@ -66,6 +75,8 @@ pub fn Picture.is_blank(self, now: Tick) -> Bool {
 }
 
 pub fn Picture.is_stale(self, now: Tick) -> Bool {
+  claim result == not (@last_far_echo is some(tick) and now - tick <= fresh_ticks)
+
   last = @last_far_echo else return true
   now - last > fresh_ticks
 }

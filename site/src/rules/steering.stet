@@ -1,7 +1,7 @@
 // How a bat flies. This module knows nothing of the world but the bat's own Picture of it.
 import shading { Vec2, smoothstep }
 import ./calls { Tick, tick_seconds }
-import ./hearing { Echo }
+import ./hearing { Echo, Source }
 import ./picture { Picture }
 
 // In the world's units a second.
@@ -43,6 +43,35 @@ pub fn Flight.fly(edit self, picture: Picture, intent: Intent, now: Tick) {
   }
 
   @at += @velocity() * tick_seconds
+}
+
+// The flight a tick later, for claims to name.
+pub fn Flight.flown(self, picture: Picture, intent: Intent, now: Tick) -> Flight {
+  var flight = copy self
+  flight.fly(picture, intent, now)
+  flight
+}
+
+// Two bats with the same recent echoes fly alike, whatever they heard before and whenever it is.
+// Their intents may differ too, in any part that has no recent echo to go on.
+pub proof fn only_recent_echoes_steer(
+  flight: Flight,
+  one: Picture,
+  other: Picture,
+  intent: Intent,
+  other_intent: Intent,
+  now: Tick,
+  other_now: Tick,
+) {
+  require every source: Source {
+    identical(one.recall(source, now), other.recall(source, other_now))
+  }
+
+  require one.recall(:rock, now) is none or identical(intent.way, other_intent.way)
+  require one.recall(:wing, now) is none or intent.tactic == other_intent.tactic
+  require one.recall(:moth, now) is none or intent.is_hungry == other_intent.is_hungry
+
+  claim identical(flight.flown(one, intent, now), flight.flown(other, other_intent, other_now))
 }
 
 fn Flight.turn_toward(edit self, course: Vec2) {

@@ -1,5 +1,5 @@
 import shading { vec2 }
-import ./hearing { Received }
+import ./hearing { Received, Source }
 import ./samples { received }
 
 const east = vec2(1, 0)
@@ -41,4 +41,35 @@ test "only a hungry bat turns after a moth" {
   moth = [received(:moth, vec2(3, 6))]
   expect flown(moth, Intent { way: east, is_hungry: true }).heading.y > 0.5
   expect flown(moth, Intent { way: east }).heading == east
+}
+
+test "each tick that a bat hears nothing carries it less far, until it's down to a flutter" {
+  var flight = Flight { at: Vec2.zero(), heading: east, pace: fastest }, strides = List<F32>()
+  for now in 0..30 {
+    from = flight.at
+    flight.fly(Picture(), Intent { way: south }, now)
+    strides.push(flight.at.x - from.x)
+  }
+
+  expect every k in 1..22 { strides[k] < strides[k - 1] - 0.001 }
+  expect every k in 21..30 { 0.1 < strides[k] < 0.12 }
+}
+
+test "an echo stops steering a bat after 0.6 seconds, even while another is recent" {
+  (source, tactic) = (each(Source.all), each(Tactic.follow, Tactic.spread_out))
+  intent = Intent { way: south, tactic, is_hungry: true }
+  flight = Flight { at: Vec2.zero(), heading: east }
+  var picture = Picture()
+  picture.note(received(source, vec2(2, 1), vec2(0.6, -0.8)), 100)
+
+  // This one is too far off to matter.
+  picture.note(received(if source == :branch { :wing } else { :branch }, vec2(50, 0)), 130)
+  expect flight.flown(picture, intent, 136).heading != east
+  expect flight.flown(picture, intent, 137).heading == east
+}
+
+test "a bat veers off rock that's just ahead, though its way leads straight on" {
+  side = each(F32(0.6), F32(-0.6))
+  wall = [received(:rock, vec2(2, 0), vec2(-0.8, side))]
+  expect flown(wall, Intent { way: east }).heading.y * side > 0.3
 }
