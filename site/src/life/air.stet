@@ -33,7 +33,10 @@ pub type Air {
   pub swarm: Swarm = Swarm(),
   wings: Buckets<Body>,
   calls: Buckets<Call>,
+  pub readonly carried: ProofOnly<List<Call>> = proof_only([]),
 }
+  // `carried` is every call that has ever been in the air, and is kept only in proofs.
+  claim every pub method except [carry] { identical(@carried, old @carried) }
 
 pub fn Air.new() -> Air {
   Air { land: Land(), wings: Buckets.new(), calls: Buckets.new() }
@@ -57,7 +60,12 @@ pub fn Air.begin_tick(edit self, now: Tick) {
 
 pub fn Air.add_wing(edit self, wing: Body) { @wings.add(wing.at, wing) }
 
-pub fn Air.carry(edit self, call: Call) { @calls.add(call.from, call) }
+pub fn Air.carry(edit self, call: Call) {
+  claim identical(@carried, old @carried + [call])
+
+  @calls.add(call.from, call)
+  @carried = proof_only(@carried + [call])
+}
 
 pub fn Air.stir(edit self, now: Tick) {
   @thicket.swing(now)

@@ -46,6 +46,10 @@ pub type Bat {
   }
   claim every pub method except [listen, wake, come_back] { identical(@bearings, old @bearings) }
   claim every pub method except [fly, wake, come_back] { identical(@flight, old @flight) }
+  // Only listening changes its pitch once it's awake, and only calling costs it anything.
+  claim every pub method except [listen, wake] { @band == old @band }
+  claim every pub method except [call] { @store.spent == old @store.spent }
+  claim every pub method except [come_back, fly, hunt] { @store.eaten == old @store.eaten }
 
 pub fn Bat.new(index: Int) -> Bat {
   perch = perch_of(index)
@@ -94,6 +98,20 @@ pub fn Bat.call(edit self, now: Tick) -> Call? {
     identical(@store, old @store)
   }
 
+  // The call that it listens for is the one that it paid for, in its own pitch.
+  claim if result is some(call) {
+    call.caller == @index
+      and call.band == @band
+      and call.tick == now
+      and identical(call.from, @flight.at)
+      and identical(@awaited, result)
+  } else {
+    identical(@awaited, old @awaited)
+  }
+
+  // A bat that's due to call is silent only if its store is empty.
+  claim (result is none) == (now < old @next_call or old @store.level == 0)
+
   if now < @next_call { return none }
   call = try calls.make(edit @store, @index, @voice(now), @band, @flight.at, now)
 
@@ -113,6 +131,10 @@ fn Bat.voice(self, now: Tick) -> Voice {
 
 // The bat's last call, at the moment when its echoes are all in.
 pub fn Bat.finished_call(self, now: Tick) -> Call? {
+  claim if result is some(call) {
+    identical(@awaited, result) and now == call.tick + listening_ticks
+  }
+
   call = try @awaited
   if now == call.tick + listening_ticks { call } else { none }
 }
@@ -143,6 +165,11 @@ pub fn Bat.listen(edit self, sounding: Sounding, route: Flyway, now: Tick) {
 
   claim @band
     == if @picture.is_stale(now) { pitch.shift(old @band, sounding.crowding) } else { old @band }
+
+  // It cruises exactly while its picture is fresh, and follows only a bat that it has heard.
+  claim (@intent.tactic == :cruise) == not @picture.is_stale(now)
+  claim if @intent.tactic == :shift_pitch { @band != old @band }
+  claim if @intent.tactic == :follow { @picture.recall(:wing, now) is not none }
 
   for received in sounding.received { @picture.note(received, now) }
   if sounding.received.any(received => received.echo.source == :rock) {
@@ -183,6 +210,9 @@ pub fn Bat.fly(edit self, ground: Land, edit thicket: Thicket, now: Tick) -> ign
     @flight.pace >= old @flight.pace
   }
 
+  // Only a bat that has run out finds a beetle.
+  claim identical(@store, old @store) or (result and old @store.level == 0)
+
   from = @flight.at
   @intent.is_hungry = @store.level < hungry_level
   @flight.fly(@picture, @intent, now)
@@ -213,6 +243,11 @@ pub fn Bat.quarry(self, now: Tick) -> Int? {
 pub fn Bat.hunt(edit self, edit swarm: Swarm, now: Tick) -> Bool {
   // A bat can't catch what it hasn't heard, and gains nothing from a miss.
   claim if result { not @picture.is_blank(now) } else { identical(@store, old @store) }
+  claim if result {
+    @picture.recall(:moth, now) is not none
+      and @store.level == min(old @store.level + moth_energy, energy.capacity)
+  }
+
   claim swarm.eaten == old swarm.eaten + (if result { 1 } else { 0 })
 
   slot = @quarry(now) else return false

@@ -103,3 +103,7 @@ test "a deaf bat flies straight into a branch that a hearing one goes round" {
 
   expect (nearest < 0) == is_deaf and (bat.flight.heading == vec2(1, 0)) == is_deaf
 }
+
+test "a bat never calls again before it has heard its last call out" {
+  expect Voice.all.all(voice => voice.pause >= listening_ticks)
+}

@@ -1,6 +1,7 @@
 // The whole colony, and the air that it shares.
 import shading { Vec2 }
 import ../rules/calls { Tick, tick_seconds }
+import ../rules/steering
 import ./air { Air, Sounding }
 import ./bat { Bat }
 import ./flyway { Flyway }
@@ -34,7 +35,34 @@ pub fn Colony.new(size: Size = usual_size) -> Colony {
   Colony { bats: List.filled_by(size, k => Bat(k)), air: Air() }
 }
 
+// What the bats have spent, less the price of every call that the air has carried.
+spec fn overpaid(bats: [Bat], air: Air) -> Int {
+  bats.sum(bat => bat.store.spent) - air.carried.sum(call => call.voice.cost)
+}
+
+spec fn slows_if_deaf(before: Bat, after: Bat, now: Tick) -> Bool {
+  if before.is_flying() and before.picture.is_blank(now) {
+    after.flight.pace < before.flight.pace or after.flight.pace == steering.slowest
+  }
+}
+
 pub fn Colony.step(edit self) {
+  // No call gets into the air unpaid, and nothing is paid for that doesn't.
+  claim overpaid(@bats, @air) == overpaid(old @bats, old @air)
+
+  // No bat that's in the air with no recent echo is let off slowing.
+  claim @now == old @now + 1 and @bats.size == old @bats.size
+  claim every index, bat in old @bats { slows_if_deaf(bat, @bats[index], @now) }
+
+  // Each bat is told only what the air brings back of its own call, as that finishes.
+  claim before Bat.listen(bat, sounding, _, now) {
+    now == old @now + 1
+      and identical(bat.finished_call(now), some(sounding.call))
+      and last Air.sound(_, _, ear) returned heard
+      and identical(heard, sounding)
+      and identical(ear, bat.body())
+  }
+
   @now += 1
   census = @census()
   @keep_time(census)
@@ -71,6 +99,10 @@ fn Colony.keep_time(edit self, census: Census) {
 
 // Bats set off in surges, so the river has crowded reaches and quiet ones.
 fn Colony.set_off(edit self) {
+  claim every index, bat in old @bats {
+    if bat.is_flying() { identical(@bats[index], bat) }
+  }
+
   surge = 1 + (F32(@now) * tick_seconds * 0.55).sin() * 0.45
   @departures_due += F32(@rush) * surge * tick_seconds
   while @departures_due >= 1 {
@@ -86,6 +118,9 @@ fn Colony.set_off(edit self) {
 }
 
 fn Colony.fly(edit self) {
+  claim overpaid(@bats, @air) == overpaid(old @bats, old @air)
+  claim every index, bat in old @bats { slows_if_deaf(bat, @bats[index], @now) }
+
   @air.begin_tick(@now)
   @catches.clear()
   for edit bat in @bats {
@@ -101,6 +136,9 @@ fn Colony.fly(edit self) {
 }
 
 fn Colony.listen(edit self) {
+  claim overpaid(@bats, @air) == overpaid(old @bats, old @air)
+  claim every index, bat in old @bats { identical(@bats[index].flight, bat.flight) }
+
   @soundings.clear()
   for edit bat in @bats {
     if not bat.is_flying() { continue }
@@ -112,6 +150,9 @@ fn Colony.listen(edit self) {
 }
 
 fn Colony.call(edit self) {
+  claim overpaid(@bats, @air) == overpaid(old @bats, old @air)
+  claim every index, bat in old @bats { identical(@bats[index].flight, bat.flight) }
+
   for edit bat in @bats {
     if bat.is_flying() and bat.call(@now) is some(call) { @air.carry(call) }
   }

@@ -43,6 +43,10 @@ pub fn make(
     identical(store, old store)
   }
 
+  claim if result is some(call) {
+    call.caller == caller and call.tick == tick and identical(call.from, from)
+  }
+
   // No voice is free, so a bat with an empty store is silent.
   claim if result is not none { store.level < old store.level }
 
