@@ -43,6 +43,17 @@ pub fn World.new(colony_size: Size = colony.usual_size) -> World {
 }
 
 pub fn World.step(edit self) {
+  // What the colony does next depends on the colony alone, and not on what the viewer is shown.
+  claim identical(@colony, (old @colony).stepped())
+
+  // What the viewer is shown is what the colony has just heard.
+  claim before Sight.take_in(_, soundings, catches, now) {
+    last Colony.step(stepped) returned _
+      and identical(soundings, stepped.soundings)
+      and identical(catches, stepped.catches)
+      and now == stepped.now
+  }
+
   @colony.step()
   @sight.take_in(@colony.soundings, @colony.catches, @colony.now)
   received = @colony.soundings.sum(sounding => sounding.received.size)
@@ -67,6 +78,9 @@ pub fn World.obey(edit self, input: Input) {
   claim if input is :tap(:listen, _) | :tap_stream(:listen) | :rejoin | :press(_) | :release {
     identical(@colony, old @colony)
   }
+
+  // Nothing that the viewer does reaches a bat except through its ears or its wings.
+  claim identical(@colony.bats, old @colony.bats)
 
   match input {
     :press(at) => @held_branch = @colony.air.thicket.number_at(@camera.to_world(at))

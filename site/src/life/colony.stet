@@ -73,6 +73,13 @@ pub fn Colony.step(edit self) {
   @call()
 }
 
+// The colony a tick later, for claims to name.
+pub fn Colony.stepped(self) -> Colony {
+  var next = copy self
+  next.step()
+  next
+}
+
 pub fn Colony.census(self) -> Census {
   claim result.roosting + result.flying + result.afield == @bats.size
 

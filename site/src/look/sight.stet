@@ -4,7 +4,7 @@ import ../life/air { Sounding }
 import ../life/colony { Catch }
 import ../life/moths { most_moths }
 import ../rules/calls { Call, Tick }
-import ../rules/hearing { Echo }
+import ../rules/hearing { Echo, Source }
 import ./colors
 import ./prey { Puff, puff_ticks }
 import ./rings { Ring, ring_ticks }
@@ -14,6 +14,9 @@ const calls_per_ring = 23
 
 // A patch of surface is lit for this many ticks.
 pub const glimmer_ticks = 14
+
+// A creature that's been heard shows for this many ticks.
+const glint_ticks = 30
 
 // Nothing in a Sight lasts longer than a puff.
 const remembered_ticks = puff_ticks
@@ -32,10 +35,27 @@ fn Glimmer.new(call: Call, echo: Echo, age: F32 = 0) -> Glimmer {
   }
 }
 
+// Whether a glimmer is where an echo came from, which its hearer received.
+spec fn Glimmer.was_received(self, soundings: [Sounding]) -> Bool {
+  any sounding in soundings {
+    sounding.call.caller == @hearer
+      and any received in sounding.received { identical(received.echo.at, @at) }
+  }
+}
+
+spec fn Glimmer.is_among(self, glimmers: [Glimmer]) -> Bool {
+  any other in glimmers { other.hearer == @hearer and identical(other.at, @at) }
+}
+
 // The last time that a creature was heard.
 pub data Glint { color: Rgb = black, tick: Tick = 0 }
 
-pub fn Glint.light(self, now: Tick) -> Rgb { @color * smoothstep(30, 0, F32(now - @tick)) }
+pub fn Glint.light(self, now: Tick) -> Rgb {
+  claim if now - @tick >= glint_ticks { result == black }
+
+  if now - @tick >= glint_ticks { return black }
+  @color * smoothstep(glint_ticks, 0, F32(now - @tick))
+}
 
 // All that the colony heard and caught in one tick.
 data Events { tick: Tick, soundings: List<Sounding>, catches: List<Catch> }
@@ -60,6 +80,11 @@ pub fn Sight.new(colony_size: Size) -> Sight { Sight { wings: List.filled(colony
 
 // Shows what the viewer would see now, had they been with this companion all along.
 pub fn Sight.listen_with(edit self, companion: Int?) {
+  claim @companion == companion
+  claim every glimmer in @glimmers {
+    any events in old @past { glimmer.was_received(events.soundings) }
+  }
+
   past = replace(edit @past, [])
   self = Sight { ..Sight(@wings.size), companion }
   for events in past { @show(events) }
@@ -76,6 +101,10 @@ pub fn Sight.hears_with(self, bat: Int) -> Bool { @companion is none or @compani
 
 // Call this once for each tick.
 pub fn Sight.take_in(edit self, soundings: [Sounding], catches: [Catch], now: Tick) {
+  claim every glimmer in @glimmers {
+    glimmer.is_among(old @glimmers) or glimmer.was_received(soundings)
+  }
+
   events = Events { tick: now, soundings, catches }
   @show(events)
   @past.push(events)
@@ -85,6 +114,10 @@ pub fn Sight.take_in(edit self, soundings: [Sounding], catches: [Catch], now: Ti
 
 // The glimmers, together with those that have gone out lately and may have left a glow.
 pub fn Sight.past_glimmers(self) -> List<Glimmer> {
+  claim every glimmer in result {
+    @hears_with(glimmer.hearer) and any events in @past { glimmer.was_received(events.soundings) }
+  }
+
   var glimmers = List<Glimmer>()
   for k, events in @past {
     age = F32(@past.size - 1 - k)
@@ -101,6 +134,10 @@ pub fn Sight.past_glimmers(self) -> List<Glimmer> {
 }
 
 fn Sight.show(edit self, events: Events) {
+  claim every glimmer in @glimmers {
+    glimmer.is_among(old @glimmers) or glimmer.was_received(events.soundings)
+  }
+
   @fade()
   for sounding in events.soundings { @light_up(sounding, events.tick) }
   for caught in events.catches {
@@ -117,12 +154,31 @@ fn Sight.fade(edit self) {
   @puffs.retain(puff => puff.age < puff_ticks)
 }
 
+spec fn has_echo(sounding: Sounding, source: Source, index: Int) -> Bool {
+  any received in sounding.received {
+    received.echo.source == source and received.echo.index == index
+  }
+}
+
 fn Sight.light_up(edit self, sounding: Sounding, now: Tick) {
   // A new glimmer is an echo that its hearer received.
   claim every glimmer in @glimmers[old @glimmers.size..] {
     glimmer.hearer == sounding.call.caller
       and (any received in sounding.received { identical(received.echo.at, glimmer.at) })
   }
+
+  // A creature glints only as its own echo is received, by a bat that the viewer hears with.
+  spec is_shown = old @hears_with(sounding.call.caller)
+  claim every index, glint in @wings {
+    identical(glint, (old @wings)[index]) or (is_shown and has_echo(sounding, :wing, index))
+  }
+
+  claim every slot, glint in @moths {
+    identical(glint, (old @moths)[slot]) or (is_shown and has_echo(sounding, :moth, slot))
+  }
+
+  // A call that the viewer's bat didn't make, or that brought nothing back, doesn't show at all.
+  claim if not is_shown or sounding.received.is_empty() { identical(self, old self) }
 
   call = sounding.call
   if sounding.received.is_empty() or not @hears_with(call.caller) { return }

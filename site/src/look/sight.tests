@@ -90,3 +90,21 @@ test "a viewer sees just what one would who had never been with anyone else" (st
     expect sight.moths.map(glint => glint.light(now)) == loyal.moths.map(glint => glint.light(now))
   }
 }
+
+test "a new companion comes with what it heard in the last 0.75 seconds, and nothing older" {
+  var sight = Sight(1)
+  sight.take_in([sounding([samples.received(:rock, vec2(9, 3))])], [], 1)
+  for now in 2..=45 { sight.take_in([], [], now) }
+  sight.listen_with(0)
+  expect sight.past_glimmers().map(glimmer => glimmer.age) == [44]
+  sight.take_in([], [], 46)
+  expect sight.past_glimmers().is_empty()
+}
+
+test "a catch flashes for the colony and for its hunter, and for no other bat" {
+  companion = each(none, some(0), some(1))
+  var sight = Sight(2)
+  sight.listen_with(companion)
+  sight.take_in([], [Catch { hunter: 1, at: vec2(9, 3) }], 1)
+  expect sight.puffs.is_empty() == (companion == 0)
+}

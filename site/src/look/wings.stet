@@ -18,6 +18,13 @@ pub data Figure { at: Vec2, velocity: Vec2, beat: F32, glow: Rgb, color: Rgb }
 // A bat glows in its own pitch while it hears, and glints in another's when it's heard. One that
 // does neither can't be seen, unless it's the viewer's companion, which is marked in white.
 pub fn Figure.new(bat: Bat, sight: Sight, now: Tick) -> Figure {
+  spec is_hearing = sight.hears_with(bat.index) and not bat.picture.is_blank(now)
+  spec is_heard = sight.wings[bat.index].light(now) != black
+  claim (result.glow == black) == not is_hearing
+  claim if not is_hearing and not is_heard and sight.companion != bat.index {
+    result.color == black
+  }
+
   glow = if sight.hears_with(bat.index) {
     colors.of_band(bat.band) * clarity(bat.picture, now)
   } else {
