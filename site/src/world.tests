@@ -94,3 +94,19 @@ test "joining a bat, changing to another and rejoining don't change what any bat
 
   expect watched.colony.bats == unwatched.colony.bats and watched.report() == unwatched.report()
 }
+
+fn World.lit_moths(self) -> List<Vec2> {
+  @sight.lit_moths(@colony.air.swarm, @colony.now).map(lit => lit.moth.at)
+}
+
+// A new moth takes the slot of the last one that was eaten, and once took its light too.
+test "moths that no bat can hear are dark, even if they're released just after a catch" {
+  var world = World(colony_size: 300)
+  world.obey(:tap(:moths, spot(104, 70)))
+  while world.colony.catches.is_empty() { world.step() }
+  world.obey(:tap(:moths, spot(150, 5)))
+  for _ in 0..30 {
+    expect not world.lit_moths().is_empty() and world.lit_moths().all(at => at.y > 20)
+    world.step()
+  }
+}

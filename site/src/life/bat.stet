@@ -2,8 +2,8 @@
 import shading { Vec2, direction, random, vec2 }
 import ../rules/calls { Call, Tick, Voice, ticks_per_second }
 import ../rules/energy { Store }
-import ../rules/hearing { listening_ticks }
-import ../rules/picture { Picture }
+import ../rules/hearing { Source, listening_ticks }
+import ../rules/picture { Picture, recent_ticks }
 import ../rules/pitch { Band, Crowding }
 import ../rules/steering { Flight, Intent, Tactic }
 import ./air { Body, Sounding }
@@ -244,13 +244,21 @@ pub fn Bat.hunt(edit self, edit swarm: Swarm, now: Tick) -> Bool {
   // A bat can't catch what it hasn't heard, and gains nothing from a miss.
   claim if result { not @picture.is_blank(now) } else { identical(@store, old @store) }
   claim if result {
-    @picture.recall(:moth, now) is not none
-      and @store.level == min(old @store.level + moth_energy, energy.capacity)
+    @picture.memories[Int(Source.moth)] is some(heard)
+      and (old swarm).slots.get(heard.received.echo.index) is some(some(moth))
+      and now - heard.tick <= min(recent_ticks, moth.age - 1)
+  }
+
+  claim if result {
+    @store.level == min(old @store.level + moth_energy, energy.capacity)
   }
 
   claim swarm.eaten == old swarm.eaten + (if result { 1 } else { 0 })
 
   slot = @quarry(now) else return false
+  moth = swarm.slots[slot] else return false
+  heard = @picture.memories[Int(Source.moth)] else panic("a quarry has been heard")
+  if not moth.was_aloft(now - heard.tick) { return false }
   if not swarm.snatch(slot, @flight.at) { return false }
   @store.eat(moth_energy)
   true

@@ -107,3 +107,21 @@ test "a deaf bat flies straight into a branch that a hearing one goes round" {
 test "a bat never calls again before it has heard its last call out" {
   expect Voice.all.all(voice => voice.pause >= listening_ticks)
 }
+
+test "a bat can't catch a moth that has taken the slot of the one that it heard" {
+  was_released_first = each(true, false)
+  var air = Air(), bat = Bat { ..Bat(0), store: Store(100) }, has_caught = false
+  bat.intent.is_hungry = true
+  if was_released_first { air.swarm.release(vec2(140, 50), 1) }
+  air.stir(1)
+  bat.hear([received(:moth, vec2(2, 0), index: 0)], 1)
+  if not was_released_first { air.swarm.release(vec2(140, 50), 1) }
+  for now in 2..=37 {
+    air.stir(now)
+    bat.flight.at = air.swarm.slots[0]?.at else break
+    if bat.hunt(edit air.swarm, now) { has_caught = true }
+  }
+
+  expect has_caught == was_released_first
+  expect bat.store.level == if was_released_first { 350 } else { 100 }
+}

@@ -12,6 +12,9 @@ const stay_ticks = 40 * ticks_per_second
 // `whim` makes each moth wander in its own way. Its age is in ticks.
 pub data Moth { at: Vec2, velocity: Vec2, whim: F32, dodges_left: Int, age: Int = 0 }
 
+// A slot passes from one moth to the next, so an echo that's older than a moth was another's.
+pub fn Moth.was_aloft(self, ticks_ago: Int) -> Bool { ticks_ago < @age }
+
 // A moth keeps its slot for life, so that an echo can say which one it came from.
 pub type Swarm {
   pub readonly slots: List<Moth?>,

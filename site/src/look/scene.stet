@@ -7,7 +7,6 @@ import ../world { World }
 import ./colors
 import ./foliage
 import ./light { Light }
-import ./prey { LitMoth }
 import ./ribbon { Ribbon }
 import ./rings
 import ./scenery { Scenery }
@@ -94,14 +93,8 @@ fn draw_bats(edit pass: RenderPass, world: World, flyers: gpu.Buffer<Figure>, gr
 }
 
 fn draw_moths(edit pass: RenderPass, world: World, grain: F32) {
-  var heard = List<LitMoth>()
-  for index, slot in world.colony.air.swarm.slots {
-    glint = colors.brightness(world.sight.moths[index].light(world.colony.now))
-    if slot is some(moth) and glint > 0 { heard.push(LitMoth { moth, glint }) }
-  }
-
   pass.draw_quads(
-    gpu.Buffer.of(heard),
+    gpu.Buffer.of(world.sight.lit_moths(world.colony.air.swarm, world.colony.now)),
     :add,
     moth => moth.quad(),
     (pixel, moth) => moth.color_at(pixel.position_2d(), grain),

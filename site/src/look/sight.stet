@@ -2,11 +2,11 @@
 import shading { Rgb, Vec2, black, smoothstep, white }
 import ../life/air { Sounding }
 import ../life/colony { Catch }
-import ../life/moths { most_moths }
+import ../life/moths { Moth, Swarm, most_moths }
 import ../rules/calls { Call, Tick }
 import ../rules/hearing { Echo, Source }
 import ./colors
-import ./prey { Puff, puff_ticks }
+import ./prey { LitMoth, Puff, puff_ticks }
 import ./rings { Ring, ring_ticks }
 
 // There are thousands of calls a second, so only one in this many is drawn as a ring.
@@ -131,6 +131,31 @@ pub fn Sight.past_glimmers(self) -> List<Glimmer> {
   }
 
   glimmers
+}
+
+// Whether a moth's slot has been heard lately, and since the moth was released.
+spec fn Sight.has_heard(self, moth: Moth, swarm: Swarm, now: Tick) -> Bool {
+  any slot in 0..min(swarm.slots.size, @moths.size) {
+    identical(swarm.slots[slot], some(moth))
+      and now - @moths[slot].tick < min(glint_ticks, moth.age)
+  }
+}
+
+pub fn Sight.lit_moths(self, swarm: Swarm, now: Tick) -> List<LitMoth> {
+  claim every shown in result { @has_heard(shown.moth, swarm, now) }
+
+  var lit = List<LitMoth>()
+  for index, slot in swarm.slots {
+    invariant every shown in lit { @has_heard(shown.moth, swarm, now) }
+
+    moth = slot else continue
+    glint = @moths[index]
+    if now - glint.tick < glint_ticks and moth.was_aloft(now - glint.tick) {
+      lit.push(LitMoth { moth, glint: colors.brightness(glint.light(now)) })
+    }
+  }
+
+  lit
 }
 
 fn Sight.show(edit self, events: Events) {
