@@ -2,7 +2,7 @@ import shading { vec2 }
 import test_tabs { css, open_tab, wait }
 import ./looking {
   colors_around, dark, develop, figures, light_at, light_near, lights_down, open_world, pause_with,
-  tap, zoom_out,
+  replace_gpu, shows_rock_face, tap, zoom_out,
 }
 import ./world { World }
 
@@ -14,7 +14,7 @@ test "the first screen shows the bats, and the rock and the trees that they hear
   develop(tab)
 
   cave_floor = lights_down(tab, 60, 83, 86)
-  expect cave_floor.any(light => light > 100)
+  expect cave_floor.any(light => light > 100) and shows_rock_face(tab)
   treetop = colors_around(tab, 106, 98, 0.6)
   expect treetop.count(color => color.g > 60 and color.g > color.r) >= 8
 
@@ -53,8 +53,7 @@ test "the wheel zooms in, and the view outlasts the loss of the GPU" {
 
   // Zoomed in on the middle of the world, the ribbon runs along the bottom of the window.
   for _ in 0..20 { tab.scroll_by(css("canvas"), 0, -200) }
-  tab.lose_gpu(missing_for: 1s)
-  wait(2200ms)
+  replace_gpu(tab)
   develop(tab)
   expect lights_down(tab, 104, 110, 129).count(light => light > 70) >= 8
 }
@@ -63,15 +62,14 @@ test "a page that's paused before its first tick is lit, and again after the los
   set_time_limit(12m)
   tab = open_world(is_paused: true)
   develop(tab, frames: 1)
-  expect lights_down(tab, 60, 83, 86).any(light => light > 100)
+  expect lights_down(tab, 60, 83, 86).any(light => light > 100) and shows_rock_face(tab)
 
   tab.click("Play")
   wait(300ms)
   tab.click("Pause")
-  tab.lose_gpu(missing_for: 1s)
-  wait(2200ms)
+  replace_gpu(tab)
   develop(tab, frames: 1)
-  expect lights_down(tab, 60, 83, 86).any(light => light > 100)
+  expect lights_down(tab, 60, 83, 86).any(light => light > 100) and shows_rock_face(tab)
 }
 
 test "a branch that's hung by the stream shows green" {

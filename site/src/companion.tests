@@ -5,7 +5,8 @@ import test_tabs { BrowserTab, css, wait }
 import ./life/bat { Bat }
 import ./life/land
 import ./looking {
-  dark, develop, figures, light_at, light_near, lights_down, open_world, pause_with, tap, zoom_out,
+  dark, develop, figures, light_at, light_near, lights_down, open_world, pause_with, rock_face,
+  shows_rock_face, tap, zoom_out,
 }
 import ./world { World }
 
@@ -33,7 +34,9 @@ fn join(tab: BrowserTab, bat: Bat) {
   zoom_out(tab)
 }
 
-fn back_wall(tab: BrowserTab) -> List<Int> { lights_down(tab, 6, 55, 70) }
+fn back_wall(tab: BrowserTab) -> List<Int> {
+  List.filled_by(16, k => light_near(tab, rock_face(vec2(11, F32(55 + k)), vec2(-1, 0))))
+}
 
 // A line from the chamber to the valley would have to cross this part of the hill.
 fn hill(tab: BrowserTab) -> List<Int> { lights_down(tab, 58, 50, 70) }
@@ -125,6 +128,7 @@ test "rejoining the colony in a pause lights the cave, and leaves the figures as
   develop(tab, frames: 1)
   (cave_floor, roost) = (lights_down(tab, 60, 83, 86), lights_down(tab, 40, 40, 52))
   expect cave_floor.any(light => light > 100) and roost.count(light => light > 60) >= 6
+  expect shows_rock_face(tab)
   expect figures(tab) == paused and not tab.is_visible("Rejoin the colony")
 }
 

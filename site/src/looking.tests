@@ -1,6 +1,7 @@
 // Helpers for tests that look at the picture. Places are in the world's units.
-import shading { Vec2 }
+import shading { Vec2, vec2 }
 import test_tabs { BrowserTab, TestColor, css, open_blank_tab, wait }
+import ./life/land
 import ./world { World }
 
 const pixels_per_unit = 4.0
@@ -8,14 +9,15 @@ const pixels_per_unit = 4.0
 // Nothing that's unlit is brighter than this.
 pub const dark = 25
 
-// Drawing is slow in software, so it's off except while `develop` runs.
+// Drawing is slow in software, so it's off except while `develop` runs, and while the page starts,
+// which is when it draws the shape of the land.
 pub fn open_world(is_paused: Bool = false) -> BrowserTab {
   tab = open_blank_tab()
   tab.add_gpu()
   tab.resize(832, 520)
   tab.set_frame_rate(15)
-  tab.set_gpu_drawing(false)
   tab.visit("/")
+  tab.set_gpu_drawing(false)
   if is_paused { tab.press("p") }
   wait(200ms)
   tab
@@ -25,6 +27,15 @@ pub fn develop(tab: BrowserTab, frames: Int = 4) {
   tab.set_gpu_drawing(true)
   wait(67.5ms * frames)
   tab.set_gpu_drawing(false)
+}
+
+// The page looks for a new GPU after two seconds, and draws the shape of the land on it.
+pub fn replace_gpu(tab: BrowserTab) {
+  tab.lose_gpu(missing_for: 1s)
+  tab.set_gpu_drawing(true)
+  wait(2s)
+  tab.set_gpu_drawing(false)
+  wait(200ms)
 }
 
 // Zooming right out puts everything back in its usual place.
@@ -65,6 +76,24 @@ pub fn light_near(tab: BrowserTab, at: Vec2) -> Int {
   })
 
   lights.max() else panic("there are nine")
+}
+
+// The first place along a ray that's in the rock.
+pub fn rock_face(from: Vec2, ray: Vec2) -> Vec2 {
+  var at = from
+  while land.rock_distance(at) > 0 { at += ray * 0.05 }
+  at
+}
+
+// Whether the chamber's floor ends where the bats find it, with lit rock under dark air. If the
+// land's shape hadn't been drawn, the light of the echoes would blur across both.
+pub fn shows_rock_face(tab: BrowserTab) -> Bool {
+  floor = List.filled_by(20, k => rock_face(vec2(22 + F32(k) * 1.5, 72), vec2(0, 1)))
+  contrasts = floor.map(at => {
+    light_near(tab, at + vec2(0, 0.2)) - light_near(tab, at - vec2(0, 1.5))
+  })
+
+  contrasts.count(contrast => contrast > 40) >= 14
 }
 
 pub fn figures(tab: BrowserTab) -> List<Int> {
