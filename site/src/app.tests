@@ -1,22 +1,44 @@
-import shading { vec2 }
-import test_tabs { css, open_tab, wait }
+import shading { Vec2, vec2 }
+import test_tabs { BrowserTab, css, open_tab, wait }
+import ./life/land
 import ./looking {
-  colors_around, dark, develop, figures, light_at, light_near, lights_down, open_world, pause_with,
-  replace_gpu, shows_rock_face, tap, zoom_out,
+  can_light, everywhere, is_clear, is_empty_air, lit_among, play_until, colors_around, dark,
+  develop, figures, light_at, light_near, lights_down, open_world, pause_with, replace_gpu,
+  shows_rock_face, tap, zoom_out,
 }
 import ./world { World }
 
 with test_tabs
 
+fn count_green(tab: BrowserTab, at: Vec2) -> Int {
+  colors_around(tab, F64(at.x), F64(at.y), 0.6).count(color => color.g > 60 and color.g > color.r)
+}
+
+// A place just inside the part of a tree's crown that's most heard, and one in the sky above it.
+fn loudest_treetop(twin: World) -> (Vec2, Vec2) {
+  (down, glimmers) = (vec2(0, 1), twin.sight.glimmers)
+  tops = glimmers.filter(glimmer => {
+    land.tree_distance(glimmer.at + down * 1.5) < -0.8
+      and land.tree_distance(glimmer.at - down * 3) > 2.4
+      and is_empty_air(twin, glimmer.at - down * 3, 2)
+  })
+
+  top = tops.max_by(top => glimmers.count(other => (other.at - top.at).length() < 3))
+    else panic("hundreds of bats are over the trees")
+  (top.at + down * 1.5, top.at - down * 3)
+}
+
 test "the first screen shows the bats, and the rock and the trees that they hear" {
   set_time_limit(12m)
   tab = open_world()
+  var twin = World()
   develop(tab)
+  pause_with(tab, edit twin)
 
   cave_floor = lights_down(tab, 60, 83, 86)
   expect cave_floor.any(light => light > 100) and shows_rock_face(tab)
-  treetop = colors_around(tab, 106, 98, 0.6)
-  expect treetop.count(color => color.g > 60 and color.g > color.r) >= 8
+  (crown, sky) = loudest_treetop(twin)
+  expect count_green(tab, crown) >= 8 and count_green(tab, sky) == 0
 
   // The sleepers' outlines make the roost change from pixel to pixel, which the bare wall doesn't.
   roost = List.filled_by(49, k => light_at(tab, 40, 40 + F64(k) / 4))
@@ -27,12 +49,15 @@ test "the first screen shows the bats, and the rock and the trees that they hear
   expect [82.0, 86.0, 90.0, 94.0].all(x => light_at(tab, x, 80) > 60)
 
   // No echo comes from the empty sky, or from deep in the hill.
-  expect light_at(tab, 110, 25) < dark
+  echoes = twin.sight.past_glimmers()
+  unheard = everywhere().filter(at => {
+    is_empty_air(twin, at, 9) and not echoes.any(glimmer => can_light(glimmer, at))
+  })
+
+  expect unheard.size > 40 and lit_among(tab, unheard) == []
   expect light_at(tab, 30, 112) < dark
 
-  var twin = World()
-  pause_with(tab, edit twin)
-  develop(tab)
+  develop(tab, frames: 1)
   leaders = twin.colony.bats.filter(
     bat => bat.flight.at.x > 140 and not bat.picture.is_stale(twin.colony.now)
   )
@@ -75,12 +100,18 @@ test "a page that's paused before its first tick is lit, and again after the los
 test "a branch that's hung by the stream shows green" {
   set_time_limit(12m)
   tab = open_world()
+  var twin = World()
   develop(tab)
-  expect colors_around(tab, 100, 66, 1.2).all(color => color.g < 80)
-  tap(tab, 100, 66)
+  pause_with(tab, edit twin)
+  beside = List.filled_by(60, k => vec2(F32(96 + k % 15 * 2), F32(66 - k / 15 * 2)))
+  at = beside.first_where(at => is_empty_air(twin, at, 3.5)) else panic("few bats stray so far")
+  (x, y) = (F64(at.x), F64(at.y))
+  expect colors_around(tab, x, y, 1.2).all(color => color.g < 80)
+  tap(tab, x, y)
+  tab.click("Play")
   wait(600ms)
   develop(tab)
-  expect colors_around(tab, 100, 66, 1.2).count(color => color.g > 80 and color.g > color.r) >= 5
+  expect colors_around(tab, x, y, 1.2).count(color => color.g > 80 and color.g > color.r) >= 5
 }
 
 test "moths show yellow where bats can hear them, and not at all where none can" {
@@ -129,6 +160,19 @@ test "the figures say where the bats are, and follow the controls" {
   expect not tab.is_visible("What you're seeing")
 }
 
+// Where the front of the companion's last ring is, and that of its last echo on the way back. It's
+// none unless they're both fresh and bright, with no bat over them.
+fn call_and_echo(twin: World) -> (Vec2, Vec2)? {
+  bat = twin.colony.bats[twin.sight.companion else panic("the tap was on the stream")]
+  (ring, echo) = (try twin.sight.rings.last(), try twin.sight.glimmers.last())
+  front = ring.quad().center + ring.quad().across - ring.heading * 0.4
+  streak = echo.at.mix(bat.flight.at, echo.age / 14 - 0.03)
+  is_fresh = 3 <= ring.age <= 6 and echo.age == ring.age and bat.intent.tactic == :cruise
+  is_on_show =
+    streak.x < land.size.x - 1 and is_clear(twin, front, 1.5) and is_clear(twin, streak, 1.5)
+  if is_fresh and is_on_show { (front, streak) } else { none }
+}
+
 test "with one bat the cave goes dark, and that bat shows with its call, its echoes and its card" {
   set_time_limit(12m)
   tab = open_world()
@@ -140,16 +184,15 @@ test "with one bat the cave goes dark, and that bat shows with its call, its ech
   tab.click("Play")
   wait(600ms)
   pause_with(tab, edit twin)
+  play_until(tab, edit twin, ahead => call_and_echo(ahead) is not none)
 
   zoom_out(tab)
   develop(tab)
   bat = twin.colony.bats[twin.sight.companion else panic("the tap was on the stream")]
-  ring = twin.sight.rings.last() else panic("the bat has just called")
-  echo = twin.sight.glimmers.last() else panic("the bat has just heard rock")
+  (front, streak) = call_and_echo(twin) else panic("the page was played until then")
   expect lights_down(tab, 17, 55, 72).all(light => light < dark)
   expect light_near(tab, bat.flight.at) > 240
-  expect light_near(tab, ring.quad().center + ring.quad().across - ring.heading * 0.4) > 60
-  expect light_near(tab, echo.at.mix(bat.flight.at, echo.age / 14 - 0.03)) > 40
+  expect light_near(tab, front) > 60 and light_near(tab, streak) > 40
 
   expect tab.texts(css(".bat-card h2")) == ["Bat {bat.index + 1}, at {25 + bat.band * 5} kHz"]
   expect tab.texts(css(".bat-card p")) == ["Hears far, and cruises"]
@@ -162,21 +205,15 @@ test "with one bat the cave goes dark, and that bat shows with its call, its ech
 test "a catch flashes where it happened, and is counted" {
   set_time_limit(12m)
   tab = open_world()
-  var twin = World(), frames = 0
+  var twin = World()
   pause_with(tab, edit twin)
   tab.click("Moths")
   tap(tab, 104, 65)
   twin.obey(:tap(:moths, vec2(0.5, 0.5)))
-  while twin.sight.puffs.is_empty() {
-    for _ in 0..4 { twin.step() }
-    frames += 1
-  }
-
-  tab.click("Play")
-  wait(1s * (frames + 1) / 15)
-  pause_with(tab, edit twin)
+  play_until(tab, edit twin, ahead => ahead.sight.puffs.any(puff => puff.age < 8))
   develop(tab)
-  at = twin.sight.puffs[0].at
+  at = twin.sight.puffs.last()?.at else panic("the page was played until then")
   expect colors_around(tab, F64(at.x), F64(at.y), 0.3).all(color => color.g > 150)
-  expect figures(tab)[4..] == [20 - twin.sight.puffs.size, twin.sight.puffs.size]
+  eaten = twin.colony.air.swarm.eaten
+  expect eaten > 0 and figures(tab)[4..] == [20 - eaten, eaten]
 }

@@ -5,8 +5,8 @@ import test_tabs { BrowserTab, css, wait }
 import ./life/bat { Bat }
 import ./life/land
 import ./looking {
-  dark, develop, figures, light_at, light_near, lights_down, open_world, pause_with, rock_face,
-  shows_rock_face, tap, zoom_out,
+  can_light, play_until, dark, develop, figures, light_at, light_near, lights_down, open_world,
+  pause_with, rock_face, shows_rock_face, tap, zoom_out,
 }
 import ./world { World }
 
@@ -14,20 +14,53 @@ with test_tabs
 
 const mid_valley = vec2(142, 75)
 
-// The nearest bat to a place, of those that have just heard rock.
-fn hearing_bat(twin: World, near: Vec2) -> Bat {
-  hearing = twin.colony.bats.filter(bat => {
-    bat.is_flying() and bat.picture.recall(:rock, twin.colony.now + 30) is not none
-  })
+// Whether a tap on a bat can pick no other.
+fn is_apart(bat: Bat, twin: World) -> Bool {
+  bat.is_flying()
+    and twin.colony.bats.count(other => (other.flight.at - bat.flight.at).length() < 0.7) == 1
+}
 
-  hearing.min_by(bat => (bat.flight.at - near).length()) else panic("hundreds are hearing rock")
+// The bats that have just heard bare rock, and can be tapped.
+fn hearing_bats(twin: World) -> List<Bat> {
+  twin.colony.bats.filter(bat => {
+    rock = bat.picture.recall(:rock, twin.colony.now + 30) else return false
+    land.rock_distance(rock.at).abs() < 0.4 and 1 < rock.at.x < 207 and is_apart(bat, twin)
+  })
+}
+
+fn chamber_bat(twin: World) -> Bat {
+  hearing_bats(twin).min_by(bat => (bat.flight.at - vec2(14, 70)).length())
+    else panic("hundreds are hearing rock")
+}
+
+// A bat over the valley that has heard nothing near the cave lately, and won't in the next two
+// frames. So it should leave the cave, the hill and the ribbon at the mouth dark.
+fn valley_bat(twin: World) -> Bat? {
+  var ahead = copy twin
+  for _ in 0..8 { ahead.step() }
+  echoes = twin.sight.past_glimmers() + ahead.sight.past_glimmers()
+  near_cave = echoes.filter(echo => echo.at.x < 95 or can_light(echo, vec2(90, 82)))
+  hearing_bats(twin).first_where(bat => {
+    bat.flight.at.x > 125
+      and bat.flight.at.y > 45
+      and near_cave.all(echo => echo.hearer != bat.index)
+  })
+}
+
+// A bat that once heard, but has been jammed for so long that no glow is left either.
+fn deaf_bat(twin: World) -> Bat? {
+  twin.colony.bats.first_where(bat => {
+    bat.picture.is_blank(twin.colony.now - 10)
+      and bat.picture.memories.any(memory => memory is not none)
+      and is_apart(bat, twin)
+  })
 }
 
 fn rock_heard_by(bat: Bat, twin: World) -> Vec2 {
   bat.picture.recall(:rock, twin.colony.now)?.at else panic("the bat has just heard rock")
 }
 
-// Taps a bat in a paused page that's zoomed out, and keeps it zoomed out.
+// Taps a bat in a page that's zoomed out, and keeps it zoomed out.
 fn join(tab: BrowserTab, bat: Bat) {
   tab.click("Be a bat")
   tap(tab, F64(bat.flight.at.x), F64(bat.flight.at.y))
@@ -52,12 +85,10 @@ test "a paused viewer sees what each bat has just heard, and nothing that anothe
   develop(tab, frames: 2)
   pause_with(tab, edit twin)
   expect back_wall(tab).all(light => light > 60) and ribbon(tab).any(light => light > 60)
-  (outside, inside) = (hearing_bat(twin, mid_valley), hearing_bat(twin, vec2(14, 70)))
-
-  // This one has heard nothing for so long that no glow is left either.
-  deaf = twin.colony.bats.first_where(
-    bat => bat.is_flying() and bat.picture.is_blank(twin.colony.now - 10) and bat.flight.at.y > 70
-  ) else panic("some bat on the chamber's floor is jammed")
+  play_until(tab, edit twin, ahead => deaf_bat(ahead) is not none and valley_bat(ahead) is not none)
+  (some(outside), some(deaf)) =
+    (valley_bat(twin), deaf_bat(twin)) else panic("it was played until then")
+  inside = chamber_bat(twin)
 
   join(tab, outside)
   develop(tab, frames: 1)
@@ -66,7 +97,8 @@ test "a paused viewer sees what each bat has just heard, and nothing that anothe
   develop(tab, frames: 1)
   expect is_dark(back_wall(tab)) and is_dark(ribbon(tab))
   expect light_near(tab, rock_heard_by(outside, twin)) > 60
-  valley = lights_down(tab, 140, 60, 125)
+  column = F64(rock_heard_by(outside, twin).x)
+  valley = lights_down(tab, column, 60, 125)
 
   join(tab, deaf)
   develop(tab, frames: 1)
@@ -81,7 +113,7 @@ test "a paused viewer sees what each bat has just heard, and nothing that anothe
   join(tab, outside)
   develop(tab, frames: 1)
   expect is_dark(hill(tab)) and light_near(tab, rock_heard_by(inside, twin)) < dark
-  expect lights_down(tab, 140, 60, 125) == valley
+  expect lights_down(tab, column, 60, 125) == valley
 }
 
 // The light at each pixel of a circle, which any line to its center has to cross.
@@ -95,11 +127,13 @@ fn lights_round(tab: BrowserTab, center: Vec2, radius: F32) -> List<Int> {
 test "joining a bat in play doesn't make the rock flare" {
   set_time_limit(12m)
   tab = open_world()
-  tab.click("Be a bat")
+  var twin = World()
   develop(tab, frames: 2)
   before = back_wall(tab)
-  tap(tab, 142, 75)
-  zoom_out(tab)
+  pause_with(tab, edit twin)
+  play_until(tab, edit twin, ahead => valley_bat(ahead) is not none)
+  tab.click("Play")
+  join(tab, valley_bat(twin) else panic("it was played until then"))
   for _ in 0..2 {
     develop(tab, frames: 1)
     for k, light in back_wall(tab) { expect light <= before[k] }

@@ -2,6 +2,8 @@
 import shading { Vec2, vec2 }
 import test_tabs { BrowserTab, TestColor, css, open_blank_tab, wait }
 import ./life/land
+import ./look/sight { Glimmer }
+import ./rules/calls { ticks_per_second }
 import ./world { World }
 
 const pixels_per_unit = 4.0
@@ -100,13 +102,73 @@ pub fn figures(tab: BrowserTab) -> List<Int> {
   tab.texts(css(".figures dd")).filter_map(text => text.replace(",", "").replace("%", "").to_int())
 }
 
+// How many bats the page says are calling in each band.
+fn spectrum(tab: BrowserTab) -> List<Int> {
+  List.filled_by(6, band => {
+    words = tab.name_of(css(".spectrum li:nth-child({band + 1})"))
+    words.cut(' ').0.to_int() else panic("each bar begins with its count")
+  })
+}
+
+fn flying_in_each_band(twin: World) -> List<Int> {
+  List.filled_by(6, band => twin.colony.bats.count(bat => bat.is_flying() and bat.band == band))
+}
+
 // Pauses the page, and brings a twin of its world up to the same tick. The twin then says where
-// everything should have been drawn. Each frame is four ticks, in which at least one bat wakes.
+// everything should have been drawn. A frame isn't always four ticks, but on every tick some bats
+// wake or change pitch, so the figures tell which it is.
 pub fn pause_with(tab: BrowserTab, edit twin: World) {
   tab.click("Pause")
   wait(300ms)
-  roosting = figures(tab)[0]
-  while twin.colony.census().roosting > roosting {
-    for _ in 0..4 { twin.step() }
+  (roosting, bands) = (figures(tab)[0], spectrum(tab))
+  while twin.colony.census().roosting > roosting or flying_in_each_band(twin) != bands {
+    twin.step()
+    expect twin.colony.census().roosting >= roosting
   }
+}
+
+// Plays a paused page and its twin on until they have what a test needs, and pauses there. Tests
+// find their bats and places this way, so that they don't hang on one exact flight.
+pub fn play_until(tab: BrowserTab, edit twin: World, is_ready: fn(World) -> Bool) {
+  deadline = twin.colony.now + 20 * ticks_per_second
+  while not is_ready(twin) {
+    var ahead = copy twin
+    while not is_ready(ahead) {
+      for _ in 0..4 { ahead.step() }
+      expect ahead.colony.now < deadline
+    }
+
+    tab.click("Play")
+    wait(1s * (ahead.colony.now - twin.colony.now) / ticks_per_second)
+    pause_with(tab, edit twin)
+  }
+}
+
+// Whether no bat is flying this near to a place.
+pub fn is_clear(twin: World, at: Vec2, radius: F32) -> Bool {
+  twin.colony.bats.all(bat => not bat.is_flying() or (bat.flight.at - at).length() > radius)
+}
+
+// Whether a place is this far from any bat, from the trail that it has just left, and from any
+// ring.
+pub fn is_empty_air(twin: World, at: Vec2, radius: F32) -> Bool {
+  is_clear(twin, at, radius + 5) and twin.sight.rings.all(ring => {
+    quad = ring.quad()
+    (quad.center - at).length() > radius + (quad.across + quad.down).length()
+  })
+}
+
+// Whether an echo's light can get to a place. Its patch widens with distance, and then spills.
+pub fn can_light(glimmer: Glimmer, at: Vec2) -> Bool {
+  (at - glimmer.at).length() < 30 + (glimmer.at - glimmer.from).length() * 0.06
+}
+
+// Places all over the world, 8 apart.
+pub fn everywhere() -> List<Vec2> {
+  List.filled_by(26 * 16, k => vec2(F32(k % 26), F32(k / 26)) * 8 + 4)
+}
+
+// Those of the places that aren't dark.
+pub fn lit_among(tab: BrowserTab, places: [Vec2]) -> List<Vec2> {
+  places.filter(at => light_at(tab, F64(at.x), F64(at.y)) >= dark)
 }
