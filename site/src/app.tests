@@ -181,13 +181,14 @@ test "with one bat the cave goes dark, and that bat shows with its call, its ech
   tab.click("Be a bat")
   tap(tab, 156, 78)
   twin.obey(:tap(:listen, vec2(0.75, 0.6)))
+  develop(tab, frames: 2)
   tab.click("Play")
   wait(600ms)
   pause_with(tab, edit twin)
   play_until(tab, edit twin, ahead => call_and_echo(ahead) is not none)
 
   zoom_out(tab)
-  develop(tab)
+  develop(tab, frames: 1)
   bat = twin.colony.bats[twin.sight.companion else panic("the tap was on the stream")]
   (front, streak) = call_and_echo(twin) else panic("the page was played until then")
   expect lights_down(tab, 17, 55, 72).all(light => light < dark)

@@ -25,6 +25,8 @@ pub fn open_world(is_paused: Bool = false) -> BrowserTab {
   tab
 }
 
+// Light is built on that of the frame before, so either of the last two frames that were drawn may
+// show through. To be rid of both, develop two frames after a change of companion.
 pub fn develop(tab: BrowserTab, frames: Int = 4) {
   tab.set_gpu_drawing(true)
   wait(67.5ms * frames)
