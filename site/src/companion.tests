@@ -4,10 +4,13 @@ import shading { Vec2, vec2 }
 import test_tabs { BrowserTab, css, wait }
 import ./life/bat { Bat }
 import ./life/land
+import ./life/shapes { taper }
+import ./look/colors { of_band }
 import ./looking {
-  can_light, play_until, dark, develop, figures, light_at, light_near, lights_down, open_world,
-  pause_with, rock_face, shows_rock_face, tap, zoom_out,
+  colors_around, everywhere, lit_among, can_light, play_until, dark, develop, figures, light_at,
+  light_near, lights_down, open_world, pause_with, rock_face, shows_rock_face, tap, zoom_out,
 }
+import ./rules/pitch { Band }
 import ./world { World }
 
 with test_tabs
@@ -47,6 +50,14 @@ fn valley_bat(twin: World) -> Bat? {
   })
 }
 
+// A bat whose latest echoes were all in this band.
+fn steady_bat(twin: World, band: Band) -> Bat? {
+  others = twin.sight.past_glimmers().filter(echo => echo.color != of_band(band))
+  hearing_bats(twin).first_where(bat => {
+    bat.flight.at.y > 45 and others.all(echo => echo.hearer != bat.index)
+  })
+}
+
 // A bat that once heard, but has been jammed for so long that no glow is left either.
 fn deaf_bat(twin: World) -> Bat? {
   twin.colony.bats.first_where(bat => {
@@ -58,6 +69,16 @@ fn deaf_bat(twin: World) -> Bat? {
 
 fn rock_heard_by(bat: Bat, twin: World) -> Vec2 {
   bat.picture.recall(:rock, twin.colony.now)?.at else panic("the bat has just heard rock")
+}
+
+// Places that are far from a bat, and from each of its echoes and the line that brings it back.
+fn unheard_by(bat: Bat, twin: World) -> List<Vec2> {
+  ear = bat.flight.at
+  echoes = twin.sight.past_glimmers().filter(echo => echo.hearer == bat.index)
+  everywhere().filter(at => {
+    (at - ear).length() > 27
+      and echoes.all(echo => not can_light(echo, at) and taper(at, echo.at, 0, ear, 0) > 1)
+  })
 }
 
 // Taps a bat in a page that's zoomed out, and keeps it zoomed out.
@@ -97,6 +118,8 @@ test "a paused viewer sees what each bat has just heard, and nothing that anothe
   develop(tab, frames: 1)
   expect is_dark(back_wall(tab)) and is_dark(ribbon(tab))
   expect light_near(tab, rock_heard_by(outside, twin)) > 60
+  unheard = unheard_by(outside, twin)
+  expect unheard.size > 150 and lit_among(tab, unheard) == []
   column = F64(rock_heard_by(outside, twin).x)
   valley = lights_down(tab, column, 60, 125)
 
@@ -122,6 +145,54 @@ fn lights_round(tab: BrowserTab, center: Vec2, radius: F32) -> List<Int> {
     at = center + shading.direction(F32(k) / 80 * math.tau) * radius
     light_at(tab, F64(at.x), F64(at.y))
   })
+}
+
+test "a bat that hears nothing sees nothing, though others hear the land, a branch and the moths" {
+  set_time_limit(12m)
+  tab = open_world()
+  var twin = World()
+  pause_with(tab, edit twin)
+  tap(tab, 104, 65)
+  twin.obey(:tap(:branch, vec2(0.5, 0.5)))
+  tab.click("Moths")
+  tap(tab, 130, 65)
+  twin.obey(:tap(:moths, vec2(0.625, 0.5)))
+  play_until(tab, edit twin, ahead => {
+    deaf_bat(ahead) is not none
+      and ahead.sight.lit_moths(ahead.colony.air.swarm, ahead.colony.now).size > 10
+      and ahead.sight.glimmers.any(glimmer => (glimmer.at - vec2(104, 65)).length() < 9)
+  })
+
+  deaf = deaf_bat(twin) else panic("it was played until then")
+  join(tab, deaf)
+  develop(tab, frames: 1)
+  expect light_near(tab, deaf.flight.at) > 240
+
+  branch = twin.colony.air.thicket.branches[0]
+  leaves = List.filled_by(21, k => branch.at + branch.axis * (F32(k) / 2 - 5))
+  moths = twin.colony.air.swarm.slots.filter_map(slot => slot?.at)
+  bats = twin.colony.bats.filter(bat => bat.index % 15 == 0).map(bat => bat.flight.at)
+  others = (everywhere() + leaves + moths + bats).filter(at => (at - deaf.flight.at).length() > 2)
+  expect lit_among(tab, others) == []
+}
+
+test "the rock takes the color of the pitch that it's heard in" {
+  set_time_limit(12m)
+  tab = open_world()
+  var twin = World()
+  pause_with(tab, edit twin)
+  for band in [0, 5] {
+    play_until(tab, edit twin, ahead => steady_bat(ahead, band) is not none)
+    bat = steady_bat(twin, band) else panic("it was played until then")
+    join(tab, bat)
+    develop(tab, frames: 1)
+    at = rock_heard_by(bat, twin)
+    patch = colors_around(tab, F64(at.x), F64(at.y), 0.25)
+    (red, blue) = (patch.sum(color => color.r), patch.sum(color => color.b))
+
+    // The lowest band is ember, and the highest is ice.
+    expect if band == 0 { red > blue * 3 / 2 } else { blue > red * 3 / 2 }
+  }
 }
 
 test "joining a bat in play doesn't make the rock flare" {
