@@ -1,7 +1,28 @@
+import shading { vec2 }
+
 test "the tally gives the share that's masked, and none once all has gone quiet" {
   var tally = EchoTally()
   tally.add_tick(10, 30)
   expect tally.percent_masked() == 75
   for _ in 0..300 { tally.add_tick(0, 0) }
   expect tally.percent_masked() is none
+}
+
+test "a bat's card says that it hears nothing, or is hunting, just when it is" {
+  var crowd = Colony(size: 300), seen = Set<Doing>()
+  crowd.air.swarm.release(vec2(84, 80), 40)
+  for _ in 0..480 {
+    crowd.step()
+    for bat in crowd.bats {
+      if not bat.is_flying() { continue }
+      card = BatReport(bat, crowd.now, Camera())
+      has_moth = bat.picture.recall(:moth, crowd.now) is not none
+      expect (card.doing == :groping) == bat.picture.is_blank(crowd.now)
+      expect (card.doing == :hunting) == (has_moth and bat.intent.is_hungry)
+      if card.doing is :flying(tactic) { expect tactic == bat.intent.tactic }
+      seen.add(card.doing)
+    }
+  }
+
+  expect seen.size == 6
 }
