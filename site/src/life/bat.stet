@@ -3,7 +3,7 @@ import shading { Vec2, direction, random, vec2 }
 import ../rules/calls { Call, Tick, Voice, ticks_per_second }
 import ../rules/energy { Store }
 import ../rules/hearing { Source, listening_ticks }
-import ../rules/picture { Picture, recent_ticks }
+import ../rules/picture { Picture, far_distance, recent_ticks }
 import ../rules/pitch { Band, Crowding }
 import ../rules/steering { Flight, Intent, Tactic }
 import ./air { Body, Sounding }
@@ -152,6 +152,13 @@ pub fn Bat.listen(edit self, sounding: Sounding, route: Flyway, now: Tick) {
       or (memory is some(kept)
         and kept.tick == now
         and any received in sounding.received { identical(kept.received, received) })
+  }
+
+  // Its picture is freshened by any far echo, and by no other.
+  claim if any received in sounding.received { received.echo.distance >= far_distance } {
+    @picture.last_far_echo == now
+  } else {
+    @picture.last_far_echo == old @picture.last_far_echo
   }
 
   // It takes its bearings from each rock's echo, and from no other.

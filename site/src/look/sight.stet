@@ -99,10 +99,27 @@ pub fn Sight.follows_on(self, ticks: F32) -> Bool { F32(@ticks_since_cut) > tick
 
 pub fn Sight.hears_with(self, bat: Int) -> Bool { @companion is none or @companion == bat }
 
+spec fn Sight.is_heard(self, source: Source, index: Int, soundings: [Sounding]) -> Bool {
+  any sounding in soundings {
+    @hears_with(sounding.call.caller) and any heard in sounding.received {
+      heard.echo.source == source and heard.echo.index == index
+    }
+  }
+}
+
 // Call this once for each tick.
 pub fn Sight.take_in(edit self, soundings: [Sounding], catches: [Catch], now: Tick) {
   claim every glimmer in @glimmers {
     glimmer.is_among(old @glimmers) or glimmer.was_received(soundings)
+  }
+
+  // A creature glints only as its own echo is received, by a bat that the viewer hears with.
+  claim every index, glint in @wings {
+    identical(glint, (old @wings)[index]) or @is_heard(:wing, index, soundings)
+  }
+
+  claim every slot, glint in @moths {
+    identical(glint, (old @moths)[slot]) or @is_heard(:moth, slot, soundings)
   }
 
   events = Events { tick: now, soundings, catches }
@@ -179,12 +196,6 @@ fn Sight.fade(edit self) {
   @puffs.retain(puff => puff.age < puff_ticks)
 }
 
-spec fn has_echo(sounding: Sounding, source: Source, index: Int) -> Bool {
-  any received in sounding.received {
-    received.echo.source == source and received.echo.index == index
-  }
-}
-
 fn Sight.light_up(edit self, sounding: Sounding, now: Tick) {
   // A new glimmer is an echo that its hearer received.
   claim every glimmer in @glimmers[old @glimmers.size..] {
@@ -192,18 +203,10 @@ fn Sight.light_up(edit self, sounding: Sounding, now: Tick) {
       and (any received in sounding.received { identical(received.echo.at, glimmer.at) })
   }
 
-  // A creature glints only as its own echo is received, by a bat that the viewer hears with.
-  spec is_shown = old @hears_with(sounding.call.caller)
-  claim every index, glint in @wings {
-    identical(glint, (old @wings)[index]) or (is_shown and has_echo(sounding, :wing, index))
-  }
-
-  claim every slot, glint in @moths {
-    identical(glint, (old @moths)[slot]) or (is_shown and has_echo(sounding, :moth, slot))
-  }
-
   // A call that the viewer's bat didn't make, or that brought nothing back, doesn't show at all.
-  claim if not is_shown or sounding.received.is_empty() { identical(self, old self) }
+  claim if not old @hears_with(sounding.call.caller) or sounding.received.is_empty() {
+    identical(self, old self)
+  }
 
   call = sounding.call
   if sounding.received.is_empty() or not @hears_with(call.caller) { return }

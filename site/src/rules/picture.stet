@@ -7,7 +7,7 @@ pub const recent_ticks = 36
 
 // Near echoes are loud enough to come through most noise, so it's the far ones that a bat misses
 // first. Its picture is stale once it has gone `fresh_ticks` without any.
-const far_distance: F32 = 14
+pub const far_distance: F32 = 14
 const fresh_ticks = 24
 
 // The other claims count in ticks, and this ties them to the times that README.md gives.
