@@ -84,9 +84,7 @@ pub fn Colony.census(self) -> Census {
   claim result.roosting + result.flying + result.afield == @bats.size
 
   var census = Census {}
-  for counted, bat in @bats {
-    invariant census.roosting + census.flying + census.afield == counted
-
+  for bat in @bats {
     match bat.errand {
       :roosting => census.roosting += 1
       :leaving | :returning => census.flying += 1

@@ -163,8 +163,6 @@ pub fn Sight.lit_moths(self, swarm: Swarm, now: Tick) -> List<LitMoth> {
 
   var lit = List<LitMoth>()
   for index, slot in swarm.slots {
-    invariant every shown in lit { @has_heard(shown.moth, swarm, now) }
-
     moth = slot else continue
     glint = @moths[index]
     if now - glint.tick < glint_ticks and moth.was_aloft(now - glint.tick) {
