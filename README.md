@@ -16,45 +16,65 @@ give any light, in the color of the caller's pitch. A night takes about three mi
 ## The rules
 
 **A bat steers only by echoes that it received, and slows when it has none that are recent.**
-- *Proved:* an echo is received exactly when it's louder than the noise that comes with it, and
-  another's call is noise only while it rings, in the same band or the next. Nothing but a received
-  echo gets into a bat's picture, and none is used after 0.6 seconds. A call whose echoes were all
-  masked changes neither the picture nor the way that the bat means to go. With no recent echo, a bat
-  slows on every tick until it's at its slowest, and keeps its heading unless it bounces off rock or a
-  tree. With one, it never slackens its pace, though leaves may drag at it.
-- *Only tested:* which echoes and calls reach a bat and how loudly, and which way it then turns.
+- *Proved, of hearing:* an echo is received exactly when it's louder than the noise that comes with
+  it, and another's call is noise only while it rings, in the same band or the next. The air keeps a
+  call for as long as it could mask anything. Nothing gets into a bat's picture but what the air
+  brought back of its own call, and no echo is used after 0.6 seconds.
+- *Proved, of turning:* two bats that are flying alike, with the same recent echoes and the same
+  intent, turn alike, whatever they heard earlier and whatever is really there, unless one bounces off
+  rock or a tree. Its route sways a bat only while it has a recent echo of rock, its tactic only with
+  one of a wing, and its hunger only with one of a moth. Once it has set off, it takes its bearings
+  whenever a rock's echo comes in, and at no other time. Those bearings use its true place.
+- *Proved, of slowing:* every bat in the air that has no recent echo lowers its pace on every tick
+  until it's at its slowest, and keeps its heading unless it bounces. With one, it never slackens its
+  pace, though leaves may drag at it.
+- *Only tested:* which calls are in earshot, and which wings and moths echo, against a plain model of
+  a crowd. That each echo comes from something that's there, and how loud and late it is. Which way a
+  bat then turns, and that a lower pace covers less ground.
 
 **It changes pitch toward the least crowded band that it hears.**
-- *Proved:* a bat that listens and finds its picture stale moves one band toward the least crowded,
-  and stays put only if its own is as quiet as any. One whose picture is fresh keeps its band.
-- *Only tested:* that a picture is stale after 0.4 seconds with no far echo, and that the bat goes on
-  to spread out or follow the one ahead.
+- *Proved:* a picture is stale after 0.4 seconds with no far echo. A bat that listens and finds it
+  stale moves one band toward the least crowded, and stays put only if its own is as quiet as any.
+  Nothing else changes its band but waking, and it calls in that band. It cruises exactly when it last
+  found its picture fresh, and starts to follow only if it has heard a wing.
+- *Only tested:* that the crowding counts just the calls in earshot, against the same model, and when
+  a bat goes on to spread out or follow the one ahead.
 
 **Every call is paid for from a whole-number energy store.**
-- *Proved:* making a call takes its whole price from the store, no call is free, and a bat that can't
-  pay is silent. A store holds from 0 to 1,000 units, and all that a bat has eaten is either there
-  or spent. Each moth that's released is aloft, eaten or gone, and a bat with no recent echo catches
-  none.
-- *Only tested:* that what a whole colony spends is the price of the calls that it made, and that a
-  catch feeds the hunter.
+- *Proved:* making a call takes its whole price from the store, no call is free, and a bat that's due
+  to call is silent only if its store is empty. On every tick, what the whole colony spends is the
+  price of the calls that it puts in the air. A store holds from 0 up to its capacity, and
+  all that a bat has eaten is either there or spent. Each moth that's released is aloft, eaten or
+  gone. A catch feeds the hunter, and takes a recent echo from that moth's slot since its release.
+- *Only tested:* that the capacity is 1,000 units, and how close a bat must get to catch a moth.
 
-**The scene is lit only by what the bats perceive.** This is only tested, as is all that's drawn.
-A received echo lights where it came from, and some of that light spills on what's nearby. A bat glows
-while it hears, and glints when it's heard. The exceptions are a ripple where you tap, and a white mark
-on the bat that you're with. The page's tests look in the picture for each kind of thing. They don't
-listen to the sound.
+**The scene is lit only by what the bats perceive.** A received echo lights where it came from, and
+some of that light spills on what's nearby. A bat glows and leaves a trail while it hears, and a bat
+or a moth glints when it's heard. Some of the calls that bring an echo back show as rings, and a catch
+flashes. The exceptions are a ripple where you tap, and a white mark on the bat that you're with.
+- *Proved, of what the shaders are given:* each patch of light is where a received echo came from. A
+  bat has a glow only while it has a recent echo, and always does then unless you're with another. As
+  play goes on, a creature starts to glint only when its own echo is received. A bat with no glow, no
+  glint and no mark is black, and a moth is left out unless its slot has been heard lately, and since
+  its release. A call whose echoes were all masked adds nothing.
+- *Only tested:* all that the shaders do. The page's tests look in the picture for each kind of thing,
+  for the rock's face and a tree's crown, and for the color of a pitch. They look for darkness at
+  places 8 units apart, wherever no echo's light can reach, and all over with a bat that's deaf. They
+  don't listen to the sound.
 
 **An echo is drawn returning to a bat only if that bat received it.** When you join a bat or rejoin
 the colony, the light is at once that of what it heard in the last 0.75 seconds, paused or not. The
 ribbon's trails start again as play goes on.
-- *Proved:* an echo joins the list that the lines are drawn from only as one that its bat received,
-  and while you're with a bat, that list has none of another's.
-- *Only tested:* that the list has all of the bat's latest echoes, how the lines are drawn, and that
-  the land, the rings, the glints and the catches are also that bat's alone.
+- *Proved:* an echo joins the list that the lines are drawn from only as one that its bat received.
+  While you're with a bat, that list has none of another's, and nor has the one that lights the land.
+- *Only tested:* that the list has all of the bat's latest echoes of rock and branches, how the lines
+  are drawn, how far back the light goes, and that the rings, the catches and the glints that come
+  with a join are also that bat's alone.
 
 **Joining a bat, leaving it and pausing never change what any bat does.**
-- *Proved:* joining a bat or leaving it changes nothing in the colony or its air.
-- *Only tested:* that the bats then fly on as they would have, and that a pause changes nothing.
+- *Proved:* joining a bat or leaving it changes nothing in the colony or its air, and what the colony
+  does on each tick depends on nothing else. No input of any kind changes a bat directly.
+- *Only tested:* that a pause changes nothing.
 
 **The bat's card keeps clear of the bat.** In a wide window it's at the top right, and crosses to the
 left as the bat nears that side. In a tall one it's on top of the tools. It's only tested that it's
@@ -63,6 +83,9 @@ left as the bat nears that side. In a tall one it's on top of the tools. It's on
 
 It's also only tested, with colonies of 150 to 1,500, that the stream parts round a branch, that
 everyone gets out even with branches across the mouth, and that everyone gets home.
+
+A proof covers the calls that return, and none rules out a panic. A number's range, such as a
+store's, is part of its type, and is checked at run time wherever the compiler can't prove it.
 
 ## What the brief left open
 
@@ -84,6 +107,9 @@ It's in site/src, with each module's tests beside it. Start with world.stet.
 | page/ | the controls, the figures and the sound |
 
     stet prove --thorough && stet test --thorough --scripts
+
+The page's tests run a twin of the world beside the page, and ask it where to look (looking.tests).
+So a harmless change to how bats fly shouldn't fail them.
 
 The page uses Stet's look, icons, dialog, tooltips, shortcuts and extra/gestures. It leaves
 extra/zoomable, which would enlarge the canvas's pixels where the camera draws the scene afresh.
