@@ -82,7 +82,8 @@ left as the bat nears that side. In a tall one it's on top of the tools. It's on
 780 and 780 by 390.
 
 It's also only tested, with colonies of 150 to 1,500, that the stream parts round a branch, that
-everyone gets out even with branches across the mouth, and that everyone gets home.
+everyone gets out with two branches across the mouth, and that with none everyone gets home. The last
+few may take three minutes to get past such branches, and only two placings of them are tested.
 
 A proof covers the calls that return, and none rules out a panic. A number's range, such as a
 store's, is part of its type, and is checked at run time wherever the compiler can't prove it.

@@ -65,6 +65,16 @@ test "a bat that misses the mouth and strays over the hill still gets home" {
   expect bat.errand == :roosting
 }
 
+// Branches across the mouth once left a few such bats flying at the chamber's wall for minutes.
+test "a bat that has blundered back into the cave gets out again, from any part of its route" {
+  route = Flyway.outward(each(0..3))
+  mark = each(72, 84, 96, 112, 124)
+  var bat = Bat { ..Bat(each(0..3)), errand: :leaving, bearings: Bearings(mark: mark) }
+  bat.flight = Flight { at: vec2(51, 52), heading: vec2(1, 0) }
+  bat.fly_alone(route, 10 * ticks_per_second)
+  expect bat.flight.at.x > land.mouth.x
+}
+
 test "a bat that's cornered under a tree finds its way out" {
   route = Flyway.outward(0)
   at = each(vec2(104, 104), vec2(108, 104), vec2(151, 102), vec2(156, 102), vec2(178, 100))

@@ -38,6 +38,7 @@ fn Bearings.follow(edit self, route: Flyway, at: Vec2, now: Tick) -> Vec2 {
     return (land.mouth + vec2(8, 0) - at).normalize_or_zero()
   }
 
+  if route.has_strayed_inside(at, @mark) { @mark = route.mark_at_mouth() }
   if @is_near_home(route) and @home is some(perch) { return (perch - at).normalize_or_zero() }
   @mark = route.nearest_mark(at, @mark)
   route.way(at, @mark, F32(now) * tick_seconds)

@@ -75,15 +75,16 @@ test "moths draw bats out of the stream, and feed the ones that catch them" {
 }
 
 // This once drove the stream into the trees, where the bats piled up and jammed each other for
-// good.
+// good. A unit farther in, it left one in the chamber for five minutes.
 test "branches across the mouth don't strand a crowd" {
   set_time_limit(5m)
+  (first, seconds) = each((72, 130), (71, 200))
   var colony = Colony(size: 1500)
   colony.rush = 70
-  for x in [72, 79] { colony.air.thicket.hang(vec2(F32(x), 80)) }
+  for x in [first, first + 7] { colony.air.thicket.hang(vec2(F32(x), 80)) }
   colony.step()
   while colony.night.hour == :dusk or colony.bats.any(bat => bat.errand == :leaving) {
     colony.step()
-    expect colony.now < 130 * ticks_per_second
+    expect colony.now < seconds * ticks_per_second
   }
 }

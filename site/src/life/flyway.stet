@@ -79,6 +79,16 @@ pub fn Flyway.has_missed_mouth(self, at: Vec2, mark: Int) -> Bool {
   is_in_cave(@marks[mark]) and land.cave_distance(at) > 2.5
 }
 
+// Whether the bat is deep in the cave while its mark is out in the valley.
+pub fn Flyway.has_strayed_inside(self, at: Vec2, mark: Int) -> Bool {
+  not is_in_cave(@marks[mark]) and at.x < land.mouth.x - 16 and land.cave_distance(at) < 2.5
+}
+
+pub fn Flyway.mark_at_mouth(self) -> Int {
+  @marks.find_where(mark => is_in_cave(mark) and mark.x > land.mouth.x - 8)
+    else panic("every route passes through the mouth")
+}
+
 pub fn Flyway.first_mark_in_cave(self) -> Int {
   @marks.find_where(is_in_cave) else panic("every route passes through the cave")
 }
