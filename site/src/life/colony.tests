@@ -88,3 +88,15 @@ test "branches across the mouth don't strand a crowd" {
     expect colony.now < seconds * ticks_per_second
   }
 }
+
+test "the whole colony comes home, though the rush is turned right down late in the dawn" {
+  set_time_limit(2m)
+  var colony = Colony(size: 1000)
+  colony.rush = 70
+  while colony.night.hour != :day {
+    if colony.night.hour == :dawn and colony.census().afield < 150 { colony.rush = 2 }
+    colony.step()
+  }
+
+  expect colony.census() == Census { roosting: 1000 }
+}
