@@ -5,7 +5,7 @@ import ../rules/steering
 import ./air { Air, Sounding }
 import ./bat { Bat }
 import ./flyway { Flyway }
-import ./night { Census, Night }
+import ./night { Census, Hour, Night }
 
 pub const usual_size = 3000
 
@@ -46,6 +46,10 @@ spec fn slows_if_deaf(before: Bat, after: Bat, now: Tick) -> Bool {
   }
 }
 
+spec fn is_waiting(bat: Bat, hour: Hour) -> Bool {
+  (hour == :dusk and bat.errand == :roosting) or (hour == :dawn and bat.errand == :afield)
+}
+
 pub fn Colony.step(edit self) {
   // No call gets into the air unpaid, and nothing is paid for that doesn't.
   claim overpaid(@bats, @air) == overpaid(old @bats, old @air)
@@ -53,6 +57,11 @@ pub fn Colony.step(edit self) {
   // No bat that's in the air with no recent echo is let off slowing.
   claim @now == old @now + 1 and @bats.size == old @bats.size
   claim every index, bat in old @bats { slows_if_deaf(bat, @bats[index], @now) }
+
+  // Neither dusk nor dawn ends while a bat is waiting its turn to set off, however low the rush.
+  claim if @night.hour != old @night.hour {
+    every bat in old @bats { not is_waiting(bat, old @night.hour) }
+  }
 
   // Each bat is told only what the air brings back of its own call, as that finishes.
   claim before Bat.listen(bat, sounding, _, now) {
@@ -82,6 +91,8 @@ pub fn Colony.stepped(self) -> Colony {
 
 pub fn Colony.census(self) -> Census {
   claim result.roosting + result.flying + result.afield == @bats.size
+  claim result.roosting == @bats.count(bat => bat.errand == :roosting)
+  claim result.afield == @bats.count(bat => bat.errand == :afield)
 
   var census = Census {}
   for bat in @bats {
