@@ -13,6 +13,8 @@ pub fn Night.new() -> Night { Night {} }
 
 // Each hour lasts until the colony has done what it's for, though none waits long for stragglers.
 pub fn Night.step(edit self, census: Census) {
+  // Bats that are waiting their turn to set off for home aren't stragglers, so the clock stops.
+  if @hour == :dawn and census.afield > 0 { return }
   @ticks += 1
   colony_size = census.roosting + census.flying + census.afield
   match @hour {
