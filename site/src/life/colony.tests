@@ -100,3 +100,22 @@ test "the whole colony comes home, though the rush is turned right down late in 
 
   expect colony.census() == Census { roosting: 1000 }
 }
+
+// Branches at the valley's edge turn some bats back, and each is soon the next to set off for home.
+test "a bat that comes back from the fields gets no echo of a call that it made elsewhere" {
+  var colony = Colony(size: 150), turned_back = 0
+  while colony.night.hour != :dawn { colony.step() }
+  for y in [30, 36, 42, 48, 54] { colony.air.thicket.hang(vec2(204, F32(y))) }
+  for _ in 0..20 * ticks_per_second {
+    homing = colony.bats.filter(bat => bat.errand == :returning).map(bat => bat.index)
+    colony.step()
+    turned_back += homing.count(index => colony.bats[index].errand == :afield)
+
+    // A bat flies less than three units while it listens.
+    for sounding in colony.soundings {
+      expect (colony.bats[sounding.call.caller].flight.at - sounding.call.from).length() < 4
+    }
+  }
+
+  expect turned_back > 10
+}
