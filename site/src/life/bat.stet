@@ -46,6 +46,8 @@ pub type Bat {
   }
   claim every pub method except [listen, wake, come_back] { identical(@bearings, old @bearings) }
   claim every pub method except [fly, wake, come_back] { identical(@flight, old @flight) }
+  // A bat that gets somewhere without flying there can't hear back from a call that it left behind.
+  claim every pub method except [fly] { identical(@flight, old @flight) or @awaited is none }
   // Only listening changes its pitch once it's awake, and only calling costs it anything.
   claim every pub method except [listen, wake] { @band == old @band }
   claim every pub method except [call] { @store.spent == old @store.spent }
