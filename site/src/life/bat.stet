@@ -75,7 +75,7 @@ pub fn Bat.body(self) -> Body {
 // Every bat wakes in the lowest band, so they all begin by jamming each other.
 pub fn Bat.wake(edit self, route: Flyway) {
   @errand = :leaving
-  @flight = Flight { at: @perch, heading: (land.chamber - @perch).normalize_or_zero() }
+  @start_from(Flight { at: @perch, heading: (land.chamber - @perch).normalize_or_zero() })
   @band = 0
 
   // One bat in three goes right round the chamber before it makes for the throat.
@@ -86,11 +86,14 @@ pub fn Bat.wake(edit self, route: Flyway) {
 pub fn Bat.come_back(edit self, route: Flyway, now: Tick) {
   @errand = :returning
   at = vec2(land.size.x + 3, route.marks[0].y + @luck(now) * 10 - 3)
-  @flight = Flight { at, heading: vec2(-1, 0), pace: steering.fastest }
+  @start_from(Flight { at, heading: vec2(-1, 0), pace: steering.fastest })
   @bearings = Bearings(home: @perch)
   fed_level = (800 + @luck(now + 1) * 200).to_int_clamped()
   @store.eat(max(fed_level - @store.level, 0))
 }
+
+// A bat may have landed or left only a tick ago, so it gives up its last call, and is due another.
+fn Bat.start_from(edit self, flight: Flight) { (@flight, @awaited, @next_call) = (flight, none, 0) }
 
 // Calls, if it's time to and the bat can pay.
 pub fn Bat.call(edit self, now: Tick) -> Call? {
