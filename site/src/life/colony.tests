@@ -119,3 +119,21 @@ test "a bat that comes back from the fields gets no echo of a call that it made 
 
   expect turned_back > 10
 }
+
+test "a bat lands only while it hears rock, even in the crush at dawn" {
+  set_time_limit(2m)
+  var colony = Colony(size: 1000), landed = 0
+  colony.rush = 70
+  while colony.night.hour != :day {
+    homing = colony.bats.filter_map(bat => if bat.errand == :returning { bat.index } else { none })
+    colony.step()
+    for index in homing {
+      bat = colony.bats[index]
+      if bat.errand != :roosting { continue }
+      expect bat.picture.recall(:rock, colony.now) is not none
+      landed += 1
+    }
+  }
+
+  expect landed == 1000
+}
