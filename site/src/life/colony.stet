@@ -50,6 +50,12 @@ spec fn is_waiting(bat: Bat, hour: Hour) -> Bool {
   (hour == :dusk and bat.errand == :roosting) or (hour == :dawn and bat.errand == :afield)
 }
 
+spec fn lands_by_ear(before: Bat, after: Bat, now: Tick) -> Bool {
+  if before.is_flying() and after.errand == :roosting {
+    before.picture.recall(:rock, now) is not none
+  }
+}
+
 pub fn Colony.step(edit self) {
   // No call gets into the air unpaid, and nothing is paid for that doesn't.
   claim overpaid(@bats, @air) == overpaid(old @bats, old @air)
@@ -57,6 +63,9 @@ pub fn Colony.step(edit self) {
   // No bat that's in the air with no recent echo is let off slowing.
   claim @now == old @now + 1 and @bats.size == old @bats.size
   claim every index, bat in old @bats { slows_if_deaf(bat, @bats[index], @now) }
+
+  // Nor does any get to its perch without a recent echo of rock to find it by.
+  claim every index, bat in old @bats { lands_by_ear(bat, @bats[index], @now) }
 
   // Neither dusk nor dawn ends while a bat is waiting its turn to set off, however low the rush.
   claim if @night.hour != old @night.hour {
@@ -136,6 +145,7 @@ fn Colony.set_off(edit self) {
 fn Colony.fly(edit self) {
   claim overpaid(@bats, @air) == overpaid(old @bats, old @air)
   claim every index, bat in old @bats { slows_if_deaf(bat, @bats[index], @now) }
+  claim every index, bat in old @bats { lands_by_ear(bat, @bats[index], @now) }
 
   @air.begin_tick(@now)
   @catches.clear()
@@ -153,7 +163,9 @@ fn Colony.fly(edit self) {
 
 fn Colony.listen(edit self) {
   claim overpaid(@bats, @air) == overpaid(old @bats, old @air)
-  claim every index, bat in old @bats { identical(@bats[index].flight, bat.flight) }
+  claim every index, bat in old @bats {
+    identical(@bats[index].flight, bat.flight) and @bats[index].errand == bat.errand
+  }
 
   @soundings.clear()
   for edit bat in @bats {
@@ -167,7 +179,9 @@ fn Colony.listen(edit self) {
 
 fn Colony.call(edit self) {
   claim overpaid(@bats, @air) == overpaid(old @bats, old @air)
-  claim every index, bat in old @bats { identical(@bats[index].flight, bat.flight) }
+  claim every index, bat in old @bats {
+    identical(@bats[index].flight, bat.flight) and @bats[index].errand == bat.errand
+  }
 
   for edit bat in @bats {
     if bat.is_flying() and bat.call(@now) is some(call) { @air.carry(call) }
