@@ -276,6 +276,8 @@ pub fn Bat.hunt(edit self, edit swarm: Swarm, now: Tick) -> Bool {
   true
 }
 
-pub fn Bat.land_if_home(edit self, route: Flyway) {
+// Only a rock's echo can tell a bat that it's near its perch.
+pub fn Bat.land_if_home(edit self, route: Flyway, now: Tick) {
+  if @picture.recall(:rock, now) is none { return }
   if @bearings.is_near_home(route) and (@perch - @flight.at).length() < 9 { @errand = :roosting }
 }

@@ -21,7 +21,7 @@ fn Bat.fly_alone(edit self, route: Flyway, ticks: Int) {
   for now in 0..ticks {
     if not @is_flying() { return }
     @fly(quiet.land, edit quiet.thicket, now)
-    @land_if_home(route)
+    @land_if_home(route, now)
     if @finished_call(now) is some(call) { @listen(quiet.sound(call, @body()), route, now) }
     _ = @call(now)
   }

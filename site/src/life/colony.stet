@@ -156,7 +156,7 @@ fn Colony.fly(edit self) {
       @catches.push(Catch { hunter: bat.index, at: bat.flight.at })
     }
 
-    bat.land_if_home(@homeward)
+    bat.land_if_home(@homeward, @now)
     @air.add_wing(bat.body())
   }
 }
