@@ -1,5 +1,5 @@
 import shading { Vec2, vec2 }
-import test_tabs { BrowserTab, css, open_tab, wait }
+import test_tabs { BrowserTab, becomes_true, css, open_tab, wait }
 import ./life/land
 import ./looking {
   can_light, everywhere, is_clear, is_empty_air, lit_among, play_until, colors_around, dark,
@@ -217,4 +217,18 @@ test "a catch flashes where it happened, and is counted" {
   expect colors_around(tab, F64(at.x), F64(at.y), 0.3).all(color => color.g > 150)
   eaten = twin.colony.air.swarm.eaten
   expect eaten > 0 and figures(tab)[4..] == [20 - eaten, eaten]
+}
+
+test "the slider still gives the rush after the GPU has been away for a while" {
+  set_time_limit(12m)
+  tab = open_world()
+  tab.type("Rush", "2")
+  tab.lose_gpu(missing_for: 3s)
+  expect becomes_true(3s, () => tab.is_visible("This page needs WebGPU."))
+  expect becomes_true(3s, () => tab.is_visible("Pause"))
+  wait(300ms)
+  roosting = figures(tab)[0]
+  wait(2s)
+  expect 1 <= roosting - figures(tab)[0] <= 6
+  expect tab.value("Rush") == "2"
 }
