@@ -232,3 +232,20 @@ test "the slider still gives the rush after the GPU has been away for a while" {
   expect 1 <= roosting - figures(tab)[0] <= 6
   expect tab.value("Rush") == "2"
 }
+
+// A screen has all that the page says, with how each of its buttons and fields is set.
+test "the page comes back from the loss of its GPU with every control as it was left" {
+  set_time_limit(12m)
+  tab = open_world()
+  for key in ["p", "m", "t", "l", "t", "s"] { tab.press(key) }
+  tab.type("Rush", "70")
+  tab.press("?")
+  wait(2s)
+  before = tab.screen()
+  expect tab.is_visible("Rejoin the colony") and tab.is_visible("What you're seeing")
+
+  tab.lose_gpu(missing_for: 3s)
+  expect becomes_true(3s, () => tab.is_visible("This page needs WebGPU."))
+  wait(3s)
+  expect tab.screen() == before
+}
