@@ -21,7 +21,9 @@ const commands: List<Command<Action>> = [
   Command { id: :explain, label: "Show this help", keys: "?" },
 ]
 
+// These aren't in their views, which are taken down while the GPU is away.
 pub var tool = Tool.branch
+var rush: Int = colony.usual_rush
 var is_explaining = false
 var keyboard = Listener()
 
@@ -87,8 +89,6 @@ pub view Toolbar() {
 }
 
 view RushSlider() {
-  var rush: Int = colony.usual_rush
-
   <label class="rush" data-tip="{@rush} bats set off each second">
     "Rush"
     <input
