@@ -249,3 +249,15 @@ test "the page comes back from the loss of its GPU with every control as it was 
   wait(3s)
   expect tab.screen() == before
 }
+
+test "a right click, which asks for the browser's menu, isn't a tap" {
+  set_time_limit(12m)
+  tab = open_world(is_paused: true)
+  tab.click("Moths")
+  tab.right_click(css("canvas"))
+  wait(300ms)
+  expect figures(tab)[4..] == []
+  tab.click(css("canvas"))
+  wait(300ms)
+  expect figures(tab)[4..] == [20, 0]
+}
