@@ -255,6 +255,9 @@ test "a right click, which asks for the browser's menu, isn't a tap" {
   tab = open_world(is_paused: true)
   tab.click("Moths")
   tab.right_click(css("canvas"))
+  tab.key_down("ctrl")
+  tab.click(css("canvas"))
+  tab.key_up("ctrl")
   wait(300ms)
   expect figures(tab)[4..] == []
   tab.click(css("canvas"))

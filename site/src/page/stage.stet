@@ -20,6 +20,8 @@ fn drag(event: PointerEvent, motion: Motion) {
 }
 
 fn press(event: PointerEvent) {
+  // The other buttons are the browser's, as is a Mac's click with Control held.
+  if event.button != 0 or event.ctrl { return }
   @pointers.press(event)
 
   // A second finger makes a pinch, which lets go of any branch.
