@@ -312,3 +312,14 @@ test "the card is clear of the bat and the controls, from the chamber to the wor
 
   expect farthest > 190
 }
+
+test "on a small phone held sideways, the card's button rejoins the colony" {
+  set_time_limit(12m)
+  tab = open_world(is_paused: true, has_touch: true)
+  tab.resize(667, 320)
+  for key in ["l", "t"] { tab.press(key) }
+  wait(1s)
+  tab.tap("Rejoin the colony")
+  wait(300ms)
+  expect not tab.is_visible("Rejoin the colony")
+}

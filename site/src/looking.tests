@@ -13,8 +13,9 @@ pub const dark = 25
 
 // Drawing is slow in software, so it's off except while `develop` runs, and while the page starts,
 // which is when it draws the shape of the land.
-pub fn open_world(is_paused: Bool = false) -> BrowserTab {
+pub fn open_world(is_paused: Bool = false, has_touch: Bool = false) -> BrowserTab {
   tab = open_blank_tab()
+  if has_touch { tab.add_touch_screen() }
   tab.add_gpu()
   tab.resize(832, 520)
   tab.set_frame_rate(15)
