@@ -264,15 +264,21 @@ test "the card keeps clear of a bat over the middle of the valley" {
   for (width, height) in windows { expect room_round_bat(tab, edit twin, width, height) > 100 }
 }
 
+// Whether the card is all on the screen, holds its words, and is off everything else.
+fn card_has_room(tab: BrowserTab, width: Int, height: Int) -> Bool {
+  card = tab.bounding_box(css(".bat-card"))
+  others = tab.bounding_boxes(css("hgroup, .figures dl, .spectrum, .hint, .tools"))
+  0 <= card.x <= F64(width) - card.width
+    and 0 <= card.y <= F64(height) - card.height
+    and not tab.overflows_horizontally(css(".bat-card"))
+    and others.all(other => not card.overlaps(other))
+}
+
 fn expect_card_is_clear(tab: BrowserTab, edit twin: World) {
   wait(2s)
   for (width, height) in windows {
     expect room_round_bat(tab, edit twin, width, height) > 100
-    card = tab.bounding_box(css(".bat-card"))
-    expect 0 <= card.x <= F64(width) - card.width and 0 <= card.y <= F64(height) - card.height
-    expect not tab.overflows_horizontally(css(".bat-card"))
-    others = tab.bounding_boxes(css("hgroup, .figures dl, .spectrum, .hint, .tools"))
-    expect others.all(other => not card.overlaps(other))
+    expect card_has_room(tab, width, height)
   }
 
   tab.resize(832, 520)
@@ -322,4 +328,23 @@ test "on a small phone held sideways, the card's button rejoins the colony" {
   tab.tap("Rejoin the colony")
   wait(300ms)
   expect not tab.is_visible("Rejoin the colony")
+}
+
+// A touch screen has the largest buttons, and moths make the most figures.
+test "in any window from a small phone's up, the card is on the screen and off the other controls" {
+  set_time_limit(12m)
+  tab = open_world(is_paused: true, has_touch: true)
+  for key in ["m", "t", "l", "t"] { tab.press(key) }
+  wait(1s)
+  var cramped = List<(Int, Int)>()
+  for long in 480..=1000 by 40 {
+    for short in 280..=520 by 20 {
+      for (width, height) in [(long, short), (short, long)] {
+        tab.resize(width, height)
+        if not card_has_room(tab, width, height) { cramped.push((width, height)) }
+      }
+    }
+  }
+
+  expect cramped == []
 }
