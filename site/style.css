@@ -128,3 +128,10 @@ hgroup [role="status"] { color: #ffb877; }
 
   .bat-card p { grid-area: doing; }
 }
+
+/* A small window has no room for the card and the other words, so those make way for it. */
+@media (max-height: 379px), (max-width: 759px) and (max-height: 499px) {
+  main { padding-block: 0.5rem; }
+  main:has(.bat-card) :is(header, .hint) { display: none; }
+  .bat-card { margin-top: 0; }
+}
