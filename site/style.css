@@ -91,6 +91,18 @@ hgroup [role="status"] { color: #ffb877; }
 
 @keyframes ripple { from { scale: 0.2; opacity: 0.8; } }
 
+/* It also shows that the canvas has the focus, whose own ring is off the screen. */
+.crosshair {
+  position: fixed;
+  width: 1.5rem;
+  height: 1.5rem;
+  margin: -0.75rem;
+  background: linear-gradient(white 0 0) center / 100% 2px no-repeat, linear-gradient(white 0 0) center / 2px 100% no-repeat;
+  filter: drop-shadow(0 0 2px black);
+  pointer-events: none;
+  z-index: 1;
+}
+
 .bat-card {
   display: grid;
   gap: 0.2rem 0.75rem;

@@ -16,6 +16,10 @@ pub view About(on.close, children: view()) {
         "and shouts. Every call costs energy, and moths give it back."
       </p>
       <p>"Scroll or pinch to zoom, and drag the sky to look around."</p>
+      <p>
+        "With a keyboard, Tab to the picture, and the arrows move a crosshair. Enter taps there, "
+        "Shift with an arrow drags, and + and − zoom."
+      </p>
       children()
       <button class="primary" on.click={on.close()}>"Back to the bats"</button>
     </div>

@@ -47,7 +47,7 @@ view Spectrum(bands: [Int; band_count]) {
   <ol class="spectrum" aria-label="Bats at each pitch, in kilohertz">
     for band in 0..band_count {
       words = "{bands[band].with_noun("bat", "bats")} at {kilohertz(band)} kHz"
-      <li aria-label={words} data-tip={words}>
+      <li tabindex="0" aria-label={words} data-tip={words}>
         <span style.height="{2 + bands[band] * 22 / @fullest}px" class="band-{band}"></span>
         "{kilohertz(band)}"
       </li>

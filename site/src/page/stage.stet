@@ -2,10 +2,11 @@
 import browser
 import shading { Vec2, vec2 }
 import extra/gestures { Motion, Pointers }
+import ./crosshair { Crosshair }
 import ./session
 import ./toolbar
 
-data Ripple { number: Int, x: F64, y: F64 }
+data Ripple { number: Int, at: Vec2 }
 
 var pointers = Pointers.new()
 var ripple: Ripple? = none
@@ -22,6 +23,7 @@ fn drag(event: PointerEvent, motion: Motion) {
 fn press(event: PointerEvent) {
   // The other buttons are the browser's, as is a Mac's click with Control held.
   if event.button != 0 or event.ctrl { return }
+  crosshair.put_away()
   @pointers.press(event)
 
   // A second finger makes a pinch, which lets go of any branch.
@@ -31,9 +33,12 @@ fn press(event: PointerEvent) {
 
 fn lift(event: PointerEvent) {
   session.send(:release)
-  if not @pointers.lift(event) { return }
-  session.send(:tap(toolbar.tool, in_window(event, event.x, event.y)))
-  @ripple = Ripple { number: (@ripple?.number else 0) + 1, x: event.x, y: event.y }
+  if @pointers.lift(event) { tap(in_window(event, event.x, event.y)) }
+}
+
+pub fn tap(at: Vec2) {
+  session.send(:tap(toolbar.tool, at))
+  @ripple = Ripple { number: (@ripple?.number else 0) + 1, at }
 }
 
 fn cancel(event: PointerEvent) {
@@ -45,19 +50,24 @@ pub view Stage() {
   <canvas
     role="img"
     aria-label="A ribbon of bats pours from a cave, lit only by the echoes that they hear."
+    tabindex="0"
     on.mount={await session.play(element)}
     on.pointerdown={press(event)}
     on.pointermove={if @pointers.move(event) is some(motion) { drag(event, motion) }}
     on.pointerup={lift(event)}
     on.pointercancel={cancel(event)}
     on.wheel.prevent={drag(event, gestures.wheel(event, always_zooms: true))}
+    on.keydown={crosshair.press_key(event)}
+    on.keyup={crosshair.lift_key(event)}
+    on.blur={crosshair.put_away()}
   ></canvas>
+  <Crosshair/>
   if @ripple is some(ripple) {
     <div
       key={ripple.number}
       class="ripple"
-      style.left="{ripple.x}px"
-      style.top="{ripple.y}px"
+      style.left="{ripple.at.x * 100}%"
+      style.top="{ripple.at.y * 100}%"
     ></div>
   }
 }

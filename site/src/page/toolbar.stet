@@ -89,13 +89,14 @@ pub view Toolbar() {
 }
 
 view RushSlider() {
-  <label class="rush" data-tip="{@rush} bats set off each second">
+  <label class="rush">
     "Rush"
     <input
       type="range"
       min="2"
       max="70"
       value={@rush}
+      data-tip="{@rush} bats set off each second"
       on.input={
         @rush = value
         session.send(:set_rush(value))
