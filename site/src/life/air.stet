@@ -37,6 +37,7 @@ pub type Air {
 }
   // `carried` is every call that has ever been in the air, and is kept only in proofs.
   claim every pub method except [carry] { identical(@carried, old @carried) }
+  claim every pub method except [carry, begin_tick] { identical(@calls, old @calls) }
 
 pub fn Air.new() -> Air {
   Air { land: Land(), wings: Buckets.new(), calls: Buckets.new() }
@@ -63,6 +64,15 @@ pub fn Air.add_wing(edit self, wing: Body) { @wings.add(wing.at, wing) }
 pub fn Air.carry(edit self, call: Call) {
   claim identical(@carried, old @carried + [call])
 
+  // The call really is in the air, and takes the place of no other.
+  claim any cell in @calls.cells {
+    any kept in cell { identical(kept, call) }
+  }
+
+  claim every cell, before in old @calls.cells {
+    identical(@calls.cells[cell], before) or identical(@calls.cells[cell], before + [call])
+  }
+
   @calls.add(call.from, call)
   @carried = proof_only(@carried + [call])
 }
@@ -80,13 +90,24 @@ pub fn Air.sound(self, call: Call, body: Body) -> Sounding {
   // No echo gets round the noise of the calls that are in the air.
   claim every heard in result.received { heard.echo.strength > around.noise[heard.echo.delay] }
 
-  var echoes = surfaces.echoes(call, body.at, body.heading, @land, @thicket.branches)
-  @add_wing_echoes(edit echoes, call, body)
-  @add_moth_echoes(edit echoes, call, body)
+  // What's received is just those of the call's echoes that are louder than that noise.
+  claim identical(
+    result.received.map(heard => heard.echo),
+    @echoes(call, body).filter(echo => echo.strength > around.noise[echo.delay]),
+  )
+
+  echoes = @echoes(call, body)
   din = @din(call)
   received = echoes.filter_map(echo => din.receive(echo))
   masked = echoes.size - received.size
   Sounding { call, heading: body.heading, received, masked, crowding: din.crowding }
+}
+
+fn Air.echoes(self, call: Call, body: Body) -> List<Echo> {
+  var echoes = surfaces.echoes(call, body.at, body.heading, @land, @thicket.branches)
+  @add_wing_echoes(edit echoes, call, body)
+  @add_moth_echoes(edit echoes, call, body)
+  echoes
 }
 
 fn Air.din(self, own: Call) -> Din {
