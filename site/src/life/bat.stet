@@ -38,6 +38,8 @@ pub type Bat {
   bearings: Bearings = Bearings(),
   next_call: Int = 0,
 }
+  // It's due to call again within 0.4 seconds of its last call, or at once if it has made none.
+  claim @next_call <= if @awaited is some(call) { call.tick + ticks_per_second * 4 / 10 } else { 0 }
   // Only listening tells a bat anything, and only flying moves it once it has set off.
   claim every pub method except [listen] {
     identical(@picture, old @picture)

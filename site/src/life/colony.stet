@@ -1,6 +1,6 @@
 // The whole colony, and the air that it shares.
 import shading { Vec2 }
-import ../rules/calls { Tick, tick_seconds }
+import ../rules/calls { Tick, tick_seconds, ticks_per_second }
 import ../rules/steering
 import ./air { Air, Sounding }
 import ./bat { Bat }
@@ -50,6 +50,21 @@ spec fn is_waiting(bat: Bat, hour: Hour) -> Bool {
   (hour == :dusk and bat.errand == :roosting) or (hour == :dawn and bat.errand == :afield)
 }
 
+spec fn keeps_calling(bat: Bat, now: Tick) -> Bool {
+  if bat.is_flying() and bat.store.level > 0 {
+    bat.awaited is some(call) and (now - call.tick) * 10 < ticks_per_second * 4
+  }
+}
+
+spec fn hears_back(before: Bat, after: Bat, soundings: [Sounding], now: Tick) -> Bool {
+  if before.is_flying() and after.is_flying() and before.finished_call(now) is some(call) {
+    any sounding in soundings {
+      identical(sounding.call, call)
+        and (sounding.received.is_empty() or not after.picture.is_blank(now))
+    }
+  }
+}
+
 spec fn lands_by_ear(before: Bat, after: Bat, now: Tick) -> Bool {
   if before.is_flying() and after.errand == :roosting {
     before.picture.recall(:rock, now) is not none
@@ -71,6 +86,10 @@ pub fn Colony.step(edit self) {
   claim if @night.hour != old @night.hour {
     every bat in old @bats { not is_waiting(bat, old @night.hour) }
   }
+
+  // No bat in the air is passed over. It calls if it can pay, and hears whatever gets back.
+  claim every bat in @bats { keeps_calling(bat, @now) }
+  claim every index, bat in old @bats { hears_back(bat, @bats[index], @soundings, @now) }
 
   // Each bat is told only what the air brings back of its own call, as that finishes.
   claim before Bat.listen(bat, sounding, _, now) {
@@ -146,6 +165,7 @@ fn Colony.fly(edit self) {
   claim overpaid(@bats, @air) == overpaid(old @bats, old @air)
   claim every index, bat in old @bats { slows_if_deaf(bat, @bats[index], @now) }
   claim every index, bat in old @bats { lands_by_ear(bat, @bats[index], @now) }
+  claim every index, bat in old @bats { identical(@bats[index].awaited, bat.awaited) }
 
   @air.begin_tick(@now)
   @catches.clear()
@@ -167,6 +187,8 @@ fn Colony.listen(edit self) {
     identical(@bats[index].flight, bat.flight) and @bats[index].errand == bat.errand
   }
 
+  claim every index, bat in old @bats { hears_back(bat, @bats[index], @soundings, @now) }
+
   @soundings.clear()
   for edit bat in @bats {
     if not bat.is_flying() { continue }
@@ -182,6 +204,9 @@ fn Colony.call(edit self) {
   claim every index, bat in old @bats {
     identical(@bats[index].flight, bat.flight) and @bats[index].errand == bat.errand
   }
+
+  claim every index, bat in old @bats { identical(@bats[index].picture, bat.picture) }
+  claim every bat in @bats { keeps_calling(bat, @now) }
 
   for edit bat in @bats {
     if bat.is_flying() and bat.call(@now) is some(call) { @air.carry(call) }
