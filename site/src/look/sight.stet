@@ -107,11 +107,22 @@ spec fn Sight.is_heard(self, source: Source, index: Int, soundings: [Sounding]) 
   }
 }
 
+// Whether a ring was there already, or is for a call that brought the viewer something back.
+spec fn Sight.may_show(self, ring: Ring, before: [Ring], soundings: [Sounding]) -> Bool {
+  (any other in before { identical(other.center, ring.center) }) or any sounding in soundings {
+    @hears_with(sounding.call.caller)
+      and identical(sounding.call.from, ring.center)
+      and not sounding.received.is_empty()
+  }
+}
+
 // Call this once for each tick.
 pub fn Sight.take_in(edit self, soundings: [Sounding], catches: [Catch], now: Tick) {
   claim every glimmer in @glimmers {
     glimmer.is_among(old @glimmers) or glimmer.was_received(soundings)
   }
+
+  claim every ring in @rings { @may_show(ring, old @rings, soundings) }
 
   // A creature glints only as its own echo is received, by a bat that the viewer hears with.
   claim every index, glint in @wings {
@@ -177,6 +188,8 @@ fn Sight.show(edit self, events: Events) {
   claim every glimmer in @glimmers {
     glimmer.is_among(old @glimmers) or glimmer.was_received(events.soundings)
   }
+
+  claim every ring in @rings { @may_show(ring, old @rings, events.soundings) }
 
   @fade()
   for sounding in events.soundings { @light_up(sounding, events.tick) }
