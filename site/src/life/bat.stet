@@ -261,6 +261,7 @@ pub fn Bat.hunt(edit self, edit swarm: Swarm, now: Tick) -> Bool {
     @picture.memories[Int(Source.moth)] is some(heard)
       and (old swarm).slots.get(heard.received.echo.index) is some(some(moth))
       and now - heard.tick <= min(recent_ticks, moth.age - 1)
+      and swarm.slots[heard.received.echo.index] is none
   }
 
   claim if result {

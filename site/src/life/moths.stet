@@ -45,6 +45,7 @@ fn Swarm.release_one(edit self, at: Vec2) {
 // A bat strikes at a moth. Returns whether it caught it.
 pub fn Swarm.snatch(edit self, slot: Int, mouth: Vec2) -> Bool {
   claim @eaten == old @eaten + (if result { 1 } else { 0 })
+  claim if result { @slots[slot] is none }
 
   var moth = @slots[slot] else return false
   if (moth.at - mouth).length() > 0.7 or moth.is_darting() { return false }
