@@ -110,3 +110,39 @@ test "moths that no bat can hear are dark, even if they're released just after a
     world.step()
   }
 }
+
+// Any input, at a place that may be a little outside the window.
+fn any_input(seed: Int) -> Input {
+  dice = List.filled_by(7, k => random(seed * 7 + k))
+  (at, to) = (vec2(dice[0], dice[1]) * 1.2 - 0.1, vec2(dice[2], dice[3]) * 1.2 - 0.1)
+  tool = Tool.all[(dice[4] * 3).to_int_clamped()]
+  match (dice[5] * 10).to_int_clamped() {
+    0 => :press(at)
+    1 | 2 => :drag(at, to, 0.5 + dice[6])
+    3 => :release
+    4 | 5 => :tap(tool, at)
+    6 => :tap_stream(tool)
+    7 => :rejoin
+    8 => :set_rush(2 + (dice[6] * 69).to_int_clamped())
+    else => :new_gpu
+  }
+}
+
+test "through three nights of any input, the viewer's bat is in the air and shows its own echoes" {
+  set_time_limit(3m)
+  var world = World(colony_size: 100), ticks_with_a_bat = 0
+  while world.colony.night.number < 3 {
+    now = world.colony.now
+    expect now < 1800 * ticks_per_second
+    if now % 10 == 0 { world.obey(any_input(now)) }
+    world.step()
+    expect world.branch_places().all(at => world.colony.air.land.clearance(at) > -1)
+    index = world.sight.companion else continue
+    bat = world.colony.bats[index]
+    expect bat.is_flying() and world.report().companion?.number == index + 1
+    expect world.sight.glimmers.all(glimmer => (glimmer.from - bat.flight.at).length() < 9)
+    ticks_with_a_bat += 1
+  }
+
+  expect ticks_with_a_bat > 1000 and world.colony.air.swarm.eaten > 100
+}

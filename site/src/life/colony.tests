@@ -137,3 +137,18 @@ test "a bat lands only while it hears rock, even in the crush at dawn" {
 
   expect landed == 1000
 }
+
+// A branch is wider than the throat, and bats shy from it, so they get in a few at a time.
+test "with branches across the mouth, nine in ten still get home, and the next dusk comes" {
+  set_time_limit(3m)
+  var colony = Colony(size: 500)
+  while colony.night.hour != :dawn { colony.step() }
+  for x in [72, 79] { colony.air.thicket.hang(vec2(F32(x), 80)) }
+  deadline = colony.now + 300 * ticks_per_second
+  while colony.night.number == 0 {
+    colony.step()
+    expect colony.now < deadline
+  }
+
+  expect colony.census().roosting >= 450
+}
