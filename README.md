@@ -6,25 +6,50 @@ give any light, in the color of the caller's pitch. A night takes about three mi
 
     stet run    # serves it at http://127.0.0.1:8080, for a browser that has WebGPU
 
-- **Branch.** Tap to hang one in the stream, drag it about, or tap it to take it down.
-- **Moths.** Tap to release twenty. Hungry bats that hear them leave the ribbon to hunt.
+- **Branch.** Tap to hang one in the stream, drag it about, or tap it to take it down. An eleventh
+  takes the place of the oldest. One that's dragged in a pause moves when play goes on.
+- **Moths.** Tap to release twenty, up to 120 in the air. Hungry bats that hear them leave the ribbon
+  to hunt.
 - **Be a bat.** Tap a bat to fly with it, and see by its echoes alone. Pause, and you can tap one
   after another to compare them.
 - **Rush** sets how fast the bats set off, from a trickle to a jam.
 - Scroll or pinch to zoom, pause, or turn on the sound. `?` lists the keys.
+- With a keyboard, Tab to the picture, and the arrows move a crosshair. Enter taps there, Shift with
+  an arrow drags, and + and - zoom.
+
+## Open questions
+
+1. **May one echo tell a bat exactly where it is?** A bat knows its colony's route by heart, and any
+   rock's echo, however faint, gives it its true place on it. So the route shapes the ribbon more than
+   the echoes do. Dead reckoning between echoes would be stricter, and the ribbon looser.
+2. **May light fall on what no bat heard?** An echo's light spills up to 26 units, on rock, trees and
+   branches that may have given no echo, and on the sleepers, which never do. Without the spill, the
+   land would be scattered patches and the roost much fainter.
+3. **May a bat wake in the lowest band?** That's the one change of pitch that isn't toward a quiet
+   band, and it's why each dusk starts with a jam. The bats could keep last night's pitch instead.
+4. **Should a branch in the mouth hold up the night for so long?** It's wider than the throat, and
+   bats shy from it, so they get in a few at a time. A dawn of 95 seconds took 4 minutes with one
+   branch there, 13 with five down the throat, and 21 with ten in a heap. They could learn to push
+   through the leaves.
+5. **Should day wait for the last bat?** It comes once all are home, or 30 seconds after nine in ten
+   are and the last has set off. With the mouth blocked, up to 300 are still out while the page says
+   that they sleep. Waiting for them would add minutes of a nearly dark scene.
+6. **Should branches outlast a reload?** Nothing is saved, so each visit starts at the first dusk.
 
 ## The rules
 
 **A bat steers only by echoes that it received, and slows when it has none that are recent.**
 - *Proved, of hearing:* an echo is received exactly when it's louder than the noise that comes with
   it, and another's call is noise only while it rings, in the same band or the next. The air keeps a
-  call for as long as it could mask anything. Nothing gets into a bat's picture but what the air
-  brought back of its own call, and no echo is used after 0.6 seconds.
+  call for as long as it could mask anything. Every bat in the air hears back from its call, and
+  nothing else gets into its picture. One that wakes or comes back from the fields gives up its last
+  call. No echo is used more than 0.6 seconds after its bat finished listening.
 - *Proved, of turning:* two bats that are flying alike, with the same recent echoes and the same
   intent, turn alike, whatever they heard earlier and whatever is really there, unless one bounces off
   rock or a tree. Its route sways a bat only while it has a recent echo of rock, its tactic only with
   one of a wing, and its hunger only with one of a moth. Once it has set off, it takes its bearings
-  whenever a rock's echo comes in, and at no other time. Those bearings use its true place.
+  whenever a rock's echo comes in, and at no other time. Those bearings use its true place. It lands
+  only with a recent echo of rock.
 - *Proved, of slowing:* every bat in the air that has no recent echo lowers its pace on every tick
   until it's at its slowest, and keeps its heading unless it bounces. With one, it never slackens its
   pace, though leaves may drag at it.
@@ -41,26 +66,28 @@ give any light, in the color of the caller's pitch. A night takes about three mi
   a bat goes on to spread out or follow the one ahead.
 
 **Every call is paid for from a whole-number energy store.**
-- *Proved:* making a call takes its whole price from the store, no call is free, and a bat that's due
-  to call is silent only if its store is empty. On every tick, what the whole colony spends is the
-  price of the calls that it puts in the air. A store holds from 0 up to its capacity, and
-  all that a bat has eaten is either there or spent. Each moth that's released is aloft, eaten or
+- *Proved:* making a call takes its whole price from the store, no call is free, and a bat in the air
+  calls at least every 0.4 seconds unless its store is empty. On every tick, what the whole colony
+  spends is the price of the calls that it puts in the air. A store holds from 0 up to its capacity,
+  and all that a bat has eaten is either there or spent. Each moth that's released is aloft, eaten or
   gone. A catch feeds the hunter, and takes a recent echo from that moth's slot since its release.
 - *Only tested:* that the capacity is 1,000 units, and how close a bat must get to catch a moth.
 
 **The scene is lit only by what the bats perceive.** A received echo lights where it came from, and
 some of that light spills on what's nearby. A bat glows and leaves a trail while it hears, and a bat
 or a moth glints when it's heard. Some of the calls that bring an echo back show as rings, and a catch
-flashes. The exceptions are a ripple where you tap, and a white mark on the bat that you're with.
+flashes. The exceptions are a ripple where you tap, the keyboard's crosshair, and a white mark on the
+bat that you're with.
 - *Proved, of what the shaders are given:* each patch of light is where a received echo came from. A
   bat has a glow only while it has a recent echo, and always does then unless you're with another. As
   play goes on, a creature starts to glint only when its own echo is received. A bat with no glow, no
   glint and no mark is black, and a moth is left out unless its slot has been heard lately, and since
-  its release. A call whose echoes were all masked adds nothing.
-- *Only tested:* all that the shaders do. The page's tests look in the picture for each kind of thing,
-  for the rock's face and a tree's crown, and for the color of a pitch. They look for darkness at
-  places 8 units apart, wherever no echo's light can reach, and all over with a bat that's deaf. They
-  don't listen to the sound.
+  its release. A call whose echoes were all masked adds no patch, glint or ring.
+- *Only tested:* how soon a patch fades, that the scene hands the shaders these lists, and all that
+  the shaders do. The page's tests look in the picture for each kind of thing, for the rock's face and
+  a tree's crown, and for the color of a pitch. They look for darkness at places 8 units apart,
+  wherever no echo's light can reach, and all over with a bat that's deaf. They don't listen to the
+  sound.
 
 **An echo is drawn returning to a bat only if that bat received it.** When you join a bat or rejoin
 the colony, the light is at once that of what it heard in the last 0.75 seconds, paused or not. The
@@ -79,19 +106,24 @@ ribbon's trails start again as play goes on.
 **The bat's card keeps clear of the bat.** In a wide window it's at the top right, and crosses to the
 left as the bat nears that side. In a tall one it's on top of the tools. It's only tested that it's
 100 pixels from the bat once the view has settled, with a mouse, at 1248 by 780, 832 by 520, 390 by
-780 and 780 by 390.
+780 and 780 by 390. In a smaller window it may be nearer, and the title, the figures and the hint
+make way for it. It's tested to be off the other controls from 480 by 280 up, with a touch screen.
 
-It's also only tested, with colonies of 150 to 1,500, that the stream parts round a branch, that
-everyone gets out with two branches across the mouth, and that with none everyone gets home. The last
-few may take three minutes to get past such branches, and only two placings of them are tested.
+**Each night runs its course.**
+- *Proved:* dusk doesn't end while a bat is on its perch, nor dawn while one is in the fields.
+- *Only tested,* with colonies of 150 to 1,500: that the stream parts round a branch, and that with no
+  branches everyone gets home, also if the rush is turned right down. With two across the mouth,
+  everyone gets out and nine in ten get home. The last few may take three minutes to get out, and
+  only two placings are tested at dusk, and one at dawn.
 
 A proof covers the calls that return, and none rules out a panic. A number's range, such as a
 store's, is part of its type, and is checked at run time wherever the compiler can't prove it.
 
-## What the brief left open
+## Other rules that the brief left open
 
-- A bat knows its colony's route by heart, but can tell where it is on it only from a rock's echo.
-- Every bat wakes in the lowest band. That's the one change of pitch that isn't toward a quiet band.
+- A bat knows its colony's route by heart, but can tell where it is on it only from a rock's echo. It
+  drops onto its perch from nine units away.
+- With 1,500 bats in the air, the rest wait, whatever the rush.
 - Bats feed in fields that are out of sight. One that runs out of energy drifts until it bumps into
   something, and finds a beetle there. None dies.
 - The picture is flat, so bats pass over each other without colliding.
