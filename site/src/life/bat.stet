@@ -138,9 +138,8 @@ fn Bat.voice(self, now: Tick) -> Voice {
 
 // The bat's last call, at the moment when its echoes are all in.
 pub fn Bat.finished_call(self, now: Tick) -> Call? {
-  claim if result is some(call) {
-    identical(@awaited, result) and now == call.tick + listening_ticks
-  }
+  claim (result is not none) == (@awaited is some(call) and now == call.tick + listening_ticks)
+  claim if result is not none { identical(@awaited, result) }
 
   call = try @awaited
   if now == call.tick + listening_ticks { call } else { none }
