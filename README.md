@@ -20,11 +20,11 @@ give any light, in the color of the caller's pitch. A night takes about three mi
 ## Open questions
 
 1. **May one echo tell a bat exactly where it is?** A bat knows its colony's route by heart, and any
-   rock's echo, however faint, gives it its true place on it. So the route shapes the ribbon more than
-   the echoes do. Dead reckoning between echoes would be stricter, and the ribbon looser.
+   rock's echo, however faint, gives it its true place on it. That's more than one echo could say.
+   A bat could instead keep its own reckoning, and correct it by what each echo really tells.
 2. **May light fall on what no bat heard?** An echo's light spills up to 26 units, on rock, trees and
    branches that may have given no echo, and on the sleepers, which never do. Without the spill, the
-   land would be scattered patches and the roost much fainter.
+   land would show only in the patches that echoed.
 3. **May a bat wake in the lowest band?** That's the one change of pitch that isn't toward a quiet
    band, and it's why each dusk starts with a jam. The bats could keep last night's pitch instead.
 4. **Should a branch in the mouth hold up the night for so long?** It's wider than the throat, and
