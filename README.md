@@ -1,8 +1,8 @@
 # A River of Bats
 
 Three thousand bats pour out of one cave mouth at dusk, and come home at dawn. Each finds its way by
-the echoes of its own calls, which its neighbors keep drowning out. Only the echoes that get through
-give any light, in the color of the caller's pitch. A night takes about three minutes.
+the echoes of its own calls, which its neighbors keep drowning out. Only what the bats hear gives any
+light, in the color of its pitch. A night takes about three minutes.
 
     stet run    # serves it at http://127.0.0.1:8080, for a browser that has WebGPU
 
@@ -12,29 +12,13 @@ give any light, in the color of the caller's pitch. A night takes about three mi
   to hunt.
 - **Be a bat.** Tap a bat to fly with it, and see by its echoes alone. Pause, and you can tap one
   after another to compare them.
+- **Crickets.** Tap open air to set down a chorus, and watch the river change pitch there, or go dark
+  and slow. Low sings at 25, 30 and 35 kHz, and High at 40, 45 and 50. Within 3 units of a chorus, a
+  drag moves it and a tap takes it away. A fifth takes the place of the oldest.
 - **Rush** sets how fast the bats set off, from a trickle to a jam.
 - Scroll or pinch to zoom, pause, or turn on the sound. `?` lists the keys.
 - With a keyboard, Tab to the picture, and the arrows move a crosshair. Enter taps there, Shift with
   an arrow drags, and + and - zoom.
-
-## Open questions
-
-1. **May one echo tell a bat exactly where it is?** A bat knows its colony's route by heart, and any
-   rock's echo, however faint, gives it its true place on it. That's more than one echo could say.
-   A bat could instead keep its own reckoning, and correct it by what each echo really tells.
-2. **May light fall on what no bat heard?** An echo's light spills up to 26 units, on rock, trees and
-   branches that may have given no echo, and on the sleepers, which never do. Without the spill, the
-   land would show only in the patches that echoed.
-3. **May a bat wake in the lowest band?** That's the one change of pitch that isn't toward a quiet
-   band, and it's why each dusk starts with a jam. The bats could keep last night's pitch instead.
-4. **Should a branch in the mouth hold up the night for so long?** It's wider than the throat, and
-   bats shy from it, so they get in a few at a time. A dawn of 95 seconds took 4 minutes with one
-   branch there, 13 with five down the throat, and 21 with ten in a heap. They could learn to push
-   through the leaves.
-5. **Should day wait for the last bat?** It comes once all are home, or 30 seconds after nine in ten
-   are and the last has set off. With the mouth blocked, up to 300 are still out while the page says
-   that they sleep. Waiting for them would add minutes of a nearly dark scene.
-6. **Should branches outlast a reload?** Nothing is saved, so each visit starts at the first dusk.
 
 ## The rules
 
@@ -65,6 +49,16 @@ give any light, in the color of the caller's pitch. A night takes about three mi
 - *Only tested:* that the crowding counts just the calls in earshot, against the same model, and when
   a bat goes on to spread out or follow the one ahead.
 
+**A song reaches a bat only as noise and crowding.** A bat hears a chorus as it finishes listening, if
+it called from less than 30 units away, with no rock or tree between. Branches don't block it. In each
+of its three bands the song is as loud as 30 ordinary calls from that spot, for the whole of the
+listening. Like a call, it masks fully in its own band and an eighth as much in the next, and crowds
+only its own. Choruses add up, with each other and with calls. They give no echo, and nobody pays for
+their song. Until one is set down, the bats fly just as they would in a world with no crickets.
+
+**A chorus stays where it's put.** Only the Crickets tool touches it, and it lasts from night to night
+and through a loss of the GPU. None can be in rock, a tree or the cave behind its mouth.
+
 **Every call is paid for from a whole-number energy store.**
 - *Proved:* making a call takes its whole price from the store, no call is free, and a bat in the air
   calls at least every 0.4 seconds unless its store is empty. On every tick, what the whole colony
@@ -89,6 +83,10 @@ bat that you're with.
   wherever no echo's light can reach, and all over with a bat that's deaf. They don't listen to the
   sound.
 
+**A chorus shows only where it was heard in the last 0.75 seconds,** by a bat that the viewer hears
+with. It lights nothing else. While you're with a bat, only that bat's hearing counts, and its card
+says when it hears crickets. With the sound on, a chorus that shows trills softly.
+
 **An echo is drawn returning to a bat only if that bat received it.** When you join a bat or rejoin
 the colony, the light is at once that of what it heard in the last 0.75 seconds, paused or not. The
 ribbon's trails start again as play goes on.
@@ -104,10 +102,11 @@ ribbon's trails start again as play goes on.
 - *Only tested:* that a pause changes nothing.
 
 **The bat's card keeps clear of the bat.** In a wide window it's at the top right, and crosses to the
-left as the bat nears that side. In a tall one it's on top of the tools. It's only tested that it's
-100 pixels from the bat once the view has settled, with a mouse, at 1248 by 780, 832 by 520, 390 by
-780 and 780 by 390. In a smaller window it may be nearer, and the title, the figures and the hint
-make way for it. It's tested to be off the other controls from 480 by 280 up, with a touch screen.
+left as the bat nears that side. In a tall one it's on top of the tools. It has to be 100 pixels from
+the bat once the view has settled, but only with a mouse, at 1248 by 780, 832 by 520, 390 by 780 and
+780 by 390. In a smaller window the title, the figures and the hint make way for it.
+- *Only tested:* those 100 pixels, and that it's off the other controls from 480 by 280 up, with a
+  touch screen.
 
 **Each night runs its course.**
 - *Proved:* dusk doesn't end while a bat is on its perch, nor dawn while one is in the fields.
@@ -121,8 +120,15 @@ store's, is part of its type, and is checked at run time wherever the compiler c
 
 ## Other rules that the brief left open
 
-- A bat knows its colony's route by heart, but can tell where it is on it only from a rock's echo. It
-  drops onto its perch from nine units away.
+- A bat knows its colony's route by heart, but can tell where it is on it only from a rock's echo.
+  Any will do, however faint, since it knows every rock. It drops onto its perch from nine units away.
+- An echo's light spills up to 26 units, on rock, trees, branches and sleepers that gave no echo.
+- Every bat wakes in the lowest band, so each dusk starts with a jam.
+- A mouth that's blocked, by branches or by crickets, may hold up the night. A dawn of 95 seconds took
+  4 minutes with one branch there, and 21 with ten in a heap.
+- Day doesn't wait for the last bat. It comes once all are home, or 30 seconds after nine in ten are
+  and the last has set off.
+- Nothing outlasts a reload, so each visit starts at the first dusk.
 - With 1,500 bats in the air, the rest wait, whatever the rush.
 - Bats feed in fields that are out of sight. One that runs out of energy drifts until it bumps into
   something, and finds a beetle there. None dies.
