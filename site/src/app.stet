@@ -13,6 +13,7 @@ import ./rules/hearing { Din }
 claim never uses Air.carry except [Colony.step]
 claim never uses Bat.listen except [Colony.step]
 claim never uses Din.receive except [Air.sound]
+claim never uses Din.hear_song except [Air.sound]
 
 view Page() {
   <main class="dark" on.keydown={toolbar.press_key(event)}>

@@ -1,15 +1,20 @@
 // How loud a sound is when it arrives, and how late. Sound is slowed and its fading is gentler than
 // in real air, so that a valley full of echoes can be watched.
 import shading { Vec2 }
-import ../rules/calls { Call }
+import ../rules/calls { Call, Voice }
 import ../rules/hearing { Echo, Loudness, Source, listening_ticks, loudest }
 
 // An echo from this far comes back just as the bat stops listening.
 pub const farthest_echo: F32 = 100
 
 // Another bat's call, heard directly.
-pub fn overheard(call: Call, distance: F32) -> Loudness {
-  loudness(call, 9000 / (4 + distance * distance))
+pub fn overheard(call: Call, distance: F32) -> Loudness { direct(call.voice, distance) }
+
+// In each of its bands, a chorus of crickets is as loud as 30 ordinary calls.
+pub fn song(distance: F32) -> Loudness { 30 * direct(:search, distance) }
+
+fn direct(voice: Voice, distance: F32) -> Loudness {
+  loudness(voice, 9000 / (4 + distance * distance))
 }
 
 pub fn echo(
@@ -21,7 +26,7 @@ pub fn echo(
   index: Int = 0,
 ) -> Echo {
   delay = (distance / farthest_echo * F32(listening_ticks)).to_int_clamped(0, listening_ticks - 1)
-  strength = loudness(call, reflection(source, distance))
+  strength = loudness(call.voice, reflection(source, distance))
   Echo { source, index, at, facing, distance, delay, strength }
 }
 
@@ -35,6 +40,6 @@ fn reflection(source: Source, distance: F32) -> F32 {
   }
 }
 
-fn loudness(call: Call, at_unit_power: F32) -> Loudness {
-  (call.voice.power * at_unit_power).to_int_clamped(1, loudest)
+fn loudness(voice: Voice, at_unit_power: F32) -> Loudness {
+  (voice.power * at_unit_power).to_int_clamped(1, loudest)
 }

@@ -28,3 +28,8 @@ test "a neighbor's call drowns out far rock, but not near rock or the echo of a 
   expect neighbor < echo_of(:shout, :rock, 30).strength < overheard(call_in(:shout), 6)
   expect overheard(call_in(:search), 12) < echo_of(:search, :rock, 30).strength
 }
+
+test "a song is as loud as 30 ordinary calls" {
+  distance = F32(each(0..60)) / 2
+  expect song(distance) == 30 * overheard(call_in(:search), distance)
+}

@@ -1,11 +1,12 @@
-// How sound travels: what a call bounces off, and whose calls arrive on top of its echoes.
+// How sound travels: what a call bounces off, and which calls and songs come on top of its echoes.
 import shading { Vec2 }
 import ../rules/calls { Call, Tick }
-import ../rules/hearing { Din, Echo, Received, Source, call_ticks, listening_ticks }
-import ../rules/pitch { Crowding }
+import ../rules/hearing { Din, Echo, Loudness, Received, Source, call_ticks, listening_ticks }
+import ../rules/pitch { Crowding, band_count }
 import ./acoustics
 import ./branches { Thicket }
 import ./buckets { Buckets }
+import ./crickets { Chorus, Crickets }
 import ./land { Land }
 import ./moths { Swarm }
 import ./surfaces
@@ -18,19 +19,22 @@ const earshot: F32 = 13
 // Something small that's flying.
 pub data Body { index: Int, at: Vec2, heading: Vec2 }
 
-// What came of one call. The bat isn't told how many echoes were `masked`, but the viewer is.
+// What came of one call. The bat isn't told how many echoes were `masked`, or which `choruses` it
+// heard, but the viewer is.
 pub data Sounding {
   call: Call,
   heading: Vec2,
   received: List<Received>,
   masked: Int,
   crowding: Crowding,
+  choruses: List<Chorus> = [],
 }
 
 pub type Air {
   pub readonly land: Land,
   pub thicket: Thicket = Thicket(),
   pub swarm: Swarm = Swarm(),
+  pub crickets: Crickets = Crickets(),
   wings: Buckets<Body>,
   calls: Buckets<Call>,
   pub readonly carried: ProofOnly<List<Call>> = proof_only([]),
@@ -84,10 +88,11 @@ pub fn Air.stir(edit self, now: Tick) {
 
 // Call this once the bat has finished listening, when all the calls that overlap its own are known.
 pub fn Air.sound(self, call: Call, body: Body) -> Sounding {
-  spec around = @din(call)
+  spec around = @din(call, result.choruses)
+  claim identical(result.choruses, @crickets.heard_from(call.from, @land))
   claim identical(result.call, call) and result.crowding == around.crowding
 
-  // No echo gets round the noise of the calls that are in the air.
+  // No echo gets round the noise of the calls and songs that are in the air.
   claim every heard in result.received { heard.echo.strength > around.noise[heard.echo.delay] }
 
   // What's received is just those of the call's echoes that are louder than that noise.
@@ -97,10 +102,11 @@ pub fn Air.sound(self, call: Call, body: Body) -> Sounding {
   )
 
   echoes = @echoes(call, body)
-  din = @din(call)
+  choruses = @crickets.heard_from(call.from, @land)
+  din = @din(call, choruses)
   received = echoes.filter_map(echo => din.receive(echo))
   masked = echoes.size - received.size
-  Sounding { call, heading: body.heading, received, masked, crowding: din.crowding }
+  Sounding { call, heading: body.heading, received, masked, crowding: din.crowding, choruses }
 }
 
 fn Air.echoes(self, call: Call, body: Body) -> List<Echo> {
@@ -110,7 +116,33 @@ fn Air.echoes(self, call: Call, body: Body) -> List<Echo> {
   echoes
 }
 
-fn Air.din(self, own: Call) -> Din {
+fn Air.din(self, own: Call, choruses: [Chorus]) -> Din {
+  spec of_calls = @din_of_calls(own)
+
+  // Songs add up, with each other and with calls. With none, there's just the din of the calls.
+  claim if choruses.is_empty() { identical(result, of_calls) }
+  claim every delay in 0..listening_ticks {
+    result.noise[delay]
+      == of_calls.noise[delay]
+        + choruses.sum(chorus => hearing.song_noise(chorus.song, loudness(chorus, own), own.band))
+  }
+
+  claim every band in 0..band_count {
+    result.crowding[band]
+      == of_calls.crowding[band]
+        + choruses.sum(chorus => hearing.song_crowding(chorus.song, loudness(chorus, own), band))
+  }
+
+  var din = @din_of_calls(own)
+  for chorus in choruses { din.hear_song(chorus.song, loudness(chorus, own)) }
+  din
+}
+
+fn loudness(chorus: Chorus, own: Call) -> Loudness {
+  acoustics.song((chorus.at - own.from).length())
+}
+
+fn Air.din_of_calls(self, own: Call) -> Din {
   var din = Din(own)
   @calls.visit_near(own.from, earshot, other => {
     distance = (other.from - own.from).length()

@@ -1,15 +1,15 @@
 import shading { vec2 }
 import ../rules/calls { ticks_per_second }
 import ../rules/energy { Store }
-import ../rules/pitch { Band }
+import ../rules/pitch { Band, Song, kilohertz }
 import ./colony { Colony }
 
 // A bat that's flying east, high over the valley.
 const flyer = Body { index: 0, at: vec2(140, 60), heading: vec2(1, 0) }
 
-fn call_from(caller: Int, band: Band, tick: Tick) -> Call {
+fn call_from(caller: Int, band: Band, tick: Tick, at: Vec2 = flyer.at) -> Call {
   var store = Store(100)
-  calls.make(edit store, caller, :search, band, flyer.at, tick) else panic("the store can pay")
+  calls.make(edit store, caller, :search, band, at, tick) else panic("the store can pay")
 }
 
 test "in silence a bat hears the land, and the wing ahead but not the one behind" {
@@ -54,6 +54,41 @@ test "a call at the very end of its ring still masks an echo that comes back at 
   expect sounding.masked == 1 and sounding.received.all(heard => heard.echo.source == :rock)
 }
 
+// The pitches at which a lone bat gets a rock's echo back, when it's this far from a Low chorus.
+fn pitches_that_hear(to_chorus: F32, to_rock: F32) -> List<Int> {
+  var air = Air(), pitches = List<Int>()
+  air.crickets.set_down(:low, flyer.at + vec2(to_chorus, 0))
+  for band in 0..6 {
+    call = call_from(0, band, 0)
+    din = air.din(call, air.sound(call, flyer).choruses)
+    echo = acoustics.echo(call, :rock, flyer.at + vec2(0, to_rock), vec2(0, -1), to_rock)
+    if din.receive(echo) is not none { pitches.push(kilohertz(band)) }
+  }
+
+  pitches
+}
+
+test pitches_that_hear {
+  10, 20   => [45, 50]
+  10, 6    => [40, 45, 50]
+  30, 20   => [25, 30, 35, 40, 45, 50]
+  30, 6    => [25, 30, 35, 40, 45, 50]
+  29.9, 20 => [40, 45, 50]
+}
+
+test "a spire blocks a song, and a branch doesn't" {
+  var air = Air()
+  air.crickets.set_down(:low, vec2(123, 101))
+  air.thicket.hang(vec2(123, 93))
+
+  // It's where the bat called from that counts, and not where it has got to.
+  (above, behind) = (vec2(123, 85), vec2(138, 101))
+  heard = air.sound(call_from(0, 0, 0, at: above), Body { ..flyer, at: behind })
+  expect heard.choruses == air.crickets.choruses and heard.crowding == [1020, 1020, 1020, 0, 0, 0]
+  unheard = air.sound(call_from(0, 0, 0, at: behind), Body { ..flyer, at: above })
+  expect unheard.choruses == [] and unheard.crowding == [0; 6]
+}
+
 // A plain model of what a bat hears of others. It looks through every call that was ever made, and
 // shares no code with Din or Buckets. Each call that it returns comes with its loudness.
 fn calls_in_earshot(own: Call, made: [Call]) -> List<(Call, Int)> {
@@ -78,6 +113,15 @@ fn plain_crowding(own: Call, others: [(Call, Int)], band: Int) -> Int {
   others.sum(((other, loudness)) => {
     is_overheard = rings_at(other, own.tick) or own.tick <= other.tick < own.tick + 8
     if other.band == band and is_overheard { loudness } else { 0 }
+  })
+}
+
+// The model's song is 30 ordinary calls in each of its bands, which ring at this tick.
+fn song_as_calls(own: Call, chorus: Chorus, tick: Int) -> List<(Call, Int)> {
+  bands: List<Band> = if chorus.song == :low { [0, 1, 2] } else { [3, 4, 5] }
+  bands.map(band => {
+    call = call_from(-1, band, tick)
+    (call, 30 * acoustics.overheard(call, (chorus.at - own.from).length()))
   })
 }
 
@@ -121,6 +165,48 @@ test "in a crowd, each call brings back just the echoes that are louder than a p
   }
 
   expect masked > 1000 and received > 1000
+}
+
+test "in a crowd, songs add to a plain model's noise and crowding, and give no echo" {
+  var made = List<Call>(), heard_counts = Set<Int>()
+  var crowd = busy_colony(edit made)
+  for (song, x, y) in [(Song.low, 78, 68), (:high, 90, 80), (:low, 110, 70)] {
+    crowd.air.crickets.set_down(song, vec2(F32(x), F32(y)))
+  }
+
+  for _ in 0..ticks_per_second {
+    step_noting_calls(edit crowd, edit made)
+    silence = Air { ..crowd.air, calls: Buckets.new(), crickets: Crickets() }
+    for sounding in crowd.soundings {
+      own = sounding.call
+      for chorus in crowd.air.crickets.choruses {
+        is_near = (chorus.at - own.from).length() < 30
+        if is_near and is_open(silence.land, own.from, chorus.at, 0.3) {
+          expect sounding.choruses.has(chorus)
+        } else if not is_near or not is_open(silence.land, own.from, chorus.at, -0.3) {
+          expect not sounding.choruses.has(chorus)
+        }
+      }
+
+      heard_counts.add(sounding.choruses.size)
+      calls_heard = calls_in_earshot(own, made)
+      others = List.filled_by(8, delay => {
+        calls_heard
+          + sounding.choruses.flat_map(chorus => song_as_calls(own, chorus, own.tick + delay))
+      })
+
+      echoes = silence.sound(own, crowd.bats[own.caller].body()).received.map(heard => heard.echo)
+      louder =
+        echoes.filter(echo => echo.strength > plain_noise(own, others[echo.delay], echo.delay))
+      expect sounding.received.map(heard => heard.echo) == louder
+      expect sounding.masked == echoes.size - louder.size
+      expect every band in 0..6 {
+        sounding.crowding[band] == plain_crowding(own, others[0], band)
+      }
+    }
+  }
+
+  expect heard_counts.size == 4
 }
 
 // Whether a line stays out of the rock, give or take the corners that a ray may cut.

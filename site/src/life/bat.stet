@@ -192,6 +192,20 @@ pub fn Bat.listen(edit self, sounding: Sounding, route: Flyway, now: Tick) {
   @intent.tactic = if @picture.is_stale(now) { @cope(sounding.crowding, now) } else { :cruise }
 }
 
+// The bat after it has listened, for claims to name.
+fn Bat.having_heard(self, sounding: Sounding, route: Flyway, now: Tick) -> Bat {
+  var bat = copy self
+  bat.listen(sounding, route, now)
+  bat
+}
+
+// A bat goes by its echoes and the crowding alone, so it can't steer by a chorus or hunt it.
+pub proof fn ignores_choruses(bat: Bat, one: Sounding, other: Sounding, route: Flyway, now: Tick) {
+  require identical(one.received, other.received) and identical(one.crowding, other.crowding)
+
+  claim identical(bat.having_heard(one, route, now), bat.having_heard(other, route, now))
+}
+
 // A bat with a stale picture always makes for a quieter band. If there's none, or that wasn't
 // enough the last time, half of the colony follow the one ahead, and the rest look for some room.
 fn Bat.cope(edit self, crowding: Crowding, now: Tick) -> Tactic {

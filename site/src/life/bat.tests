@@ -1,4 +1,5 @@
 import ../rules/hearing { Received, Source }
+import ../rules/pitch { Song, kilohertz }
 import ../rules/samples { received }
 import ./air { Air }
 
@@ -36,6 +37,30 @@ test "a stale bat tries a new pitch, then follows or spreads out, until it hears
   expect (bat.band, bat.intent.tactic) == (2, second_resort)
   bat.hear([received(:rock, vec2(40, 0))], 30)
   expect (bat.band, bat.intent.tactic) == (2, :cruise)
+}
+
+// The pitch after each listening of a lone bat that gets no echo, 10 units from each chorus.
+fn pitches_among(songs: [Song], band: Band) -> List<Int> {
+  at = vec2(140, 60)
+  var air = Air(), pitches = List<Int>()
+  var bat = Bat { ..Bat(0), band, flight: Flight { at, heading: vec2(1, 0) } }
+  for k, song in songs { air.crickets.set_down(song, at + vec2(F32(k) * 20 - 10, 0)) }
+  for now in 0..150 by 30 {
+    sounding = air.sound(bat.call(now) else panic("a call is due"), bat.body())
+    bat.listen(Sounding { ..sounding, received: [] }, Flyway.outward(0), now + listening_ticks)
+    expect bat.picture == Picture()
+    pitches.push(kilohertz(bat.band))
+  }
+
+  pitches
+}
+
+test "a stale bat moves out of a song's bands, and keeps its pitch between two songs" {
+  expect pitches_among([:low], 0) == [30, 35, 40, 40, 40]
+  expect pitches_among([:high], 5) == [45, 40, 35, 35, 35]
+  for band in 0..6 {
+    expect pitches_among([:low, :high], band) == List.filled(5, kilohertz(band))
+  }
 }
 
 test "a bat shouts when it hears nothing, and whispers when it's weary" {

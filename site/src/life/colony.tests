@@ -152,3 +152,16 @@ test "with branches across the mouth, nine in ten still get home, and the next d
 
   expect colony.census().roosting >= 450
 }
+
+// These figures are from before there were crickets. Any change to how a bat flies will move them.
+test "with no chorus, a night goes exactly as it did before there were crickets" {
+  var colony = Colony(size: 300)
+  colony.air.thicket.hang(vec2(96, 79))
+  colony.air.swarm.release(vec2(118, 94), 20)
+  while colony.night.number == 0 { colony.step() }
+  places =
+    colony.bats.sum(bat => (bat.flight.at.x * 1000 + bat.flight.at.y * 1000).to_int_clamped())
+  expect (colony.now, places) == (4201, 24_842_941)
+  expect (colony.bats.sum(bat => bat.store.spent), colony.bats.sum(bat => bat.band))
+    == (146_597, 746)
+}

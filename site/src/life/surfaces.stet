@@ -56,6 +56,22 @@ pub fn is_open_between(from: Vec2, to: Vec2, ground: Land) -> Bool {
   march(from, offset.normalize_or_zero(), offset.length(), at => ground.clearance(at)) is none
 }
 
+// Whether a line stays out of the rock and the trees. A ray stops just short of a surface, so
+// `is_open_between` would silence a chorus that sits close to one.
+pub fn is_clear_line(from: Vec2, to: Vec2, ground: Land) -> Bool {
+  (ray, length) = ((to - from).normalize_or_zero(), (to - from).length())
+  var distance: F32 = 0
+  while distance < length {
+    gap = ground.clearance(from + ray * distance)
+    if gap < 0 { return false }
+
+    // Rough rock can be nearer than its clearance says, and a trunk is thin.
+    distance += max(gap / 2, 0.2)
+  }
+
+  true
+}
+
 // How far a ray goes before it touches a surface. It's always safe to go on by the clearance.
 fn march(from: Vec2, ray: Vec2, range: F32, clearance: fn(Vec2) -> F32) -> F32? {
   var distance: F32 = 0

@@ -1,7 +1,7 @@
-// Which echoes get through the noise of other bats' calls.
+// Which echoes get through the noise of other bats' calls, and of crickets.
 import shading { Vec2 }
 import ./calls { Call }
-import ./pitch { Band, Crowding, band_count }
+import ./pitch { Band, Crowding, Song, band_count, kilohertz }
 
 // After each call, a bat listens for this many ticks. Echoes from farther off come later.
 pub const listening_ticks = 8
@@ -35,7 +35,7 @@ pub data Echo {
 pub type Received { pub readonly echo: Echo, pub readonly noise: Int }
   claim @echo.strength > @noise
 
-// All that a bat hears of other bats while it listens for the echoes of one call of its own.
+// All that a bat hears of others while it listens for the echoes of one call of its own.
 pub type Din {
   pub readonly own: Call,
   pub readonly noise: [Int; listening_ticks],
@@ -74,6 +74,35 @@ pub fn Din.overhear(edit self, other: Call, loudness: Loudness) {
   for delay in max(start, 0)..min(start + call_ticks, listening_ticks) {
     @noise[delay] += added_noise
   }
+}
+
+// What a song adds to the crowding of a band.
+pub spec fn song_crowding(song: Song, loudness: Int, band: Int) -> Int {
+  (lowest, highest) = if song == :low { (25, 35) } else { (40, 50) }
+  if 0 <= band < band_count and lowest <= kilohertz(band) <= highest { loudness } else { 0 }
+}
+
+// What a song adds to the noise in a bat's own band.
+pub spec fn song_noise(song: Song, loudness: Int, own: Band) -> Int {
+  song_crowding(song, loudness, own)
+    + song_crowding(song, loudness, own - 1) / 8
+    + song_crowding(song, loudness, own + 1) / 8
+}
+
+// A song never pauses, so it's noise for the whole of the listening. It's this loud in each band.
+pub fn Din.hear_song(edit self, song: Song, loudness: Loudness) {
+  claim identical(@own, old @own)
+  claim every delay in 0..listening_ticks {
+    @noise[delay] == (old @noise)[delay] + song_noise(song, loudness, @own.band)
+  }
+
+  claim every band in 0..band_count {
+    @crowding[band] == (old @crowding)[band] + song_crowding(song, loudness, band)
+  }
+
+  added_noise = song.bands.sum(band => Int(masking(loudness, band, @own.band)))
+  for edit noise in @noise { noise += added_noise }
+  for band in song.bands { @crowding[band] += loudness }
 }
 
 fn masking(loudness: Loudness, band: Band, own: Band) -> Loudness {

@@ -5,10 +5,16 @@ pub const band_count = 6
 // Band 0 is the lowest.
 pub type Band = Int where 0 <= it < band_count
 
-// How much sound a bat has heard from other bats in each band.
+// How much sound a bat has heard from other bats and from crickets in each band.
 pub type Crowding = [Int; band_count]
 
 pub fn kilohertz(band: Band) -> Int { 25 + 5 * band }
+
+// Crickets sing in three bands at once.
+pub table Song | bands: [Band; 3] {
+  low          | [0, 1, 2]
+  high         | [3, 4, 5]
+}
 
 // The least crowded band. If several tie, it's the one that's nearest to the bat's own.
 pub fn least_crowded(crowding: Crowding, own: Band) -> Band {

@@ -1,0 +1,46 @@
+import shading { direction, random, vec2 }
+
+fn is_heard(chorus: Vec2, from: Vec2, ground: Land) -> Bool {
+  var crickets = Crickets()
+  crickets.set_down(:low, chorus)
+  not crickets.heard_from(from, ground).is_empty()
+}
+
+test "a chorus that's right on the ground is heard from all over the air above it" {
+  ground = Land()
+  var at = vec2(141, 100)
+  while ground.clearance(at + vec2(0, 0.02)) > 0 { at.y += 0.02 }
+  for k in 0..100 {
+    expect is_heard(at, at + vec2(F32(k % 10) - 5, -4 - F32(k / 10) * 0.7), ground)
+  }
+}
+
+test "even a tree's trunk blocks a song" {
+  ground = Land()
+  (x, y) = each((F32(153.5), F32(107)), (176.5, 104))
+  for k in 0..20 {
+    expect not is_heard(vec2(x + 3, y), vec2(x - 2 - F32(k) / 10, y), ground)
+    expect is_heard(vec2(x - 1.5, y), vec2(x - 2 - F32(k) / 10, y), ground)
+  }
+}
+
+test "a song carries just where a plain walk along the line finds open air" {
+  ground = Land()
+  var blocked = 0, open = 0
+  for k in 0..10_000 {
+    at = vec2(70 + random(k * 4) * 135, 65 + random(k * 4 + 1) * 45)
+    from = at + direction(random(k * 4 + 2) * 6.3) * (random(k * 4 + 3) * 29.9)
+    if ground.clearance(at) <= 0 or ground.clearance(from) <= 0 { continue }
+    least = List.filled_by(301, step => ground.clearance(from.mix(at, F32(step) / 300))).min()
+      else panic("there are 301")
+    if least > 0.05 {
+      expect is_heard(at, from, ground)
+      open += 1
+    } else if least < -0.15 {
+      expect not is_heard(at, from, ground)
+      blocked += 1
+    }
+  }
+
+  expect open > 1000 and blocked > 500
+}
