@@ -1,5 +1,6 @@
 import shading { vec2 }
 import ../rules/calls { ticks_per_second }
+import ../rules/pitch { Song }
 import ./land
 import ./night { Hour }
 
@@ -164,4 +165,48 @@ test "with no chorus, a night goes exactly as it did before there were crickets"
   expect (colony.now, places) == (4201, 24_842_941)
   expect (colony.bats.sum(bat => bat.store.spent), colony.bats.sum(bat => bat.band))
     == (146_597, 746)
+}
+
+fn Colony.play_to(edit self, seconds: Int) {
+  while @now < seconds * ticks_per_second { @step() }
+}
+
+// Plays on, and returns the percentage of the bats within 12 units of (115, 76) that are like this.
+fn Colony.percent_in_reach(edit self, until: Int, is_counted: fn(Bat, Tick) -> Bool) -> Int {
+  var counted = 0, all = 0
+  while @now < until * ticks_per_second {
+    @step()
+    for bat in @bats {
+      if not bat.is_flying() or (bat.flight.at - vec2(115, 76)).length() >= 12 { continue }
+      all += 1
+      if is_counted(bat, @now) { counted += 1 }
+    }
+  }
+
+  counted * 100 / all
+}
+
+test "with no chorus, about half of the bats on the first reach are in the low bands" {
+  set_time_limit(3m)
+  var colony = Colony()
+  colony.play_to(25)
+  expect 40 < colony.percent_in_reach(55, (bat, _) => bat.band < 3) < 60
+}
+
+test "a chorus turns its reach of the river to the other bands, and the night still ends" {
+  set_time_limit(12m)
+  (song, lowest) = each((Song.low, 0), (Song.high, 3))
+  var colony = Colony()
+  colony.play_to(20)
+  colony.air.crickets.set_down(song, vec2(115, 76))
+  colony.play_to(25)
+  expect colony.percent_in_reach(55, (bat, _) => lowest <= bat.band < lowest + 3) < 30
+
+  while colony.night.number == 0 {
+    colony.step()
+    expect colony.now < 400 * ticks_per_second
+  }
+
+  expect colony.census().roosting >= 2700 and colony.night.hour == :dusk
+  expect colony.air.crickets.choruses.map(chorus => chorus.at) == [vec2(115, 76)]
 }
