@@ -29,7 +29,7 @@ test "the keys hang, move and take down a branch, zoom and pan, and release moth
   tab.key_down("shift")
   press_times(tab, "down", 4)
   tab.key_up("shift")
-  twin.obey(:press(aim(0, 0)))
+  twin.obey(:press(:branch, aim(0, 0)))
   twin.obey(:drag(aim(0, 0), aim(0, 4), 1))
   twin.obey(:release)
 

@@ -105,6 +105,12 @@ pub fn figures(tab: BrowserTab) -> List<Int> {
   tab.texts(css(".figures dd")).filter_map(text => text.replace(",", "").replace("%", "").to_int())
 }
 
+// The figure that has this label, if the page shows it.
+pub fn figure(tab: BrowserTab, label: Str) -> Int? {
+  place = try tab.texts(css(".figures dt")).find_where(text => text == label)
+  figures(tab)[place]
+}
+
 // How many bats the page says are calling in each band.
 fn spectrum(tab: BrowserTab) -> List<Int> {
   List.filled_by(6, band => {

@@ -36,6 +36,7 @@ pub data Report {
   percent_masked: Int?,
   moths_aloft: Int,
   moths_eaten: Int,
+  choruses: Int,
   companion: BatReport?,
 }
 
@@ -67,6 +68,7 @@ pub fn Report.new(colony: Colony, tally: EchoTally, companion: Int?, camera: Cam
     percent_masked: tally.percent_masked(),
     moths_aloft: colony.air.swarm.aloft(),
     moths_eaten: colony.air.swarm.eaten,
+    choruses: colony.air.crickets.choruses.size,
     companion: companion.map(index => BatReport(colony.bats[index], colony.now, camera)),
   }
 }

@@ -1,11 +1,13 @@
 // The colony, together with what the viewer sees of it.
 import shading { Vec2, random }
 import ./life/colony { Colony }
+import ./life/crickets
 import ./life/land
 import ./look/camera { Camera }
 import ./look/sight { Sight }
 import ./report { EchoTally, Report }
 import ./rules/calls { Call, ticks_per_second }
+import ./rules/pitch { Song }
 
 // The viewer arrives this many seconds after dusk, when the first bats are over the valley.
 const head_start = 10
@@ -15,25 +17,30 @@ const moths_per_tap = 20
 // Bats are small and quick, so a tap picks one from this far away.
 const picking_range: F32 = 15
 
-pub type Tool = branch | moths | listen
+pub type Tool = branch | moths | listen | crickets
 
 // What the viewer or their browser does. Places run from (0, 0) to (1, 1) across the window.
 pub type Input =
-  | press(Vec2)
+  | press(Tool, Vec2)
   | drag(from: Vec2, to: Vec2, scale: F32)
   | release
   | tap(Tool, Vec2)
   | tap_stream(Tool)
   | rejoin
   | set_rush(Int)
+  | set_song(Song)
   | new_gpu
+
+// What a drag would move, by its number.
+type Held = branch(Int) | chorus(Int)
 
 pub type World {
   pub readonly colony: Colony,
   pub readonly sight: Sight,
   pub camera: Camera = Camera(),
   tally: EchoTally = EchoTally(),
-  held_branch: Int? = none,
+  held: Held? = none,
+  next_song: Song = :low,
 }
 
 pub fn World.new(colony_size: Size = colony.usual_size) -> World {
@@ -75,21 +82,34 @@ pub fn World.report(self) -> Report { Report(@colony, @tally, @sight.companion, 
 
 pub fn World.obey(edit self, input: Input) {
   // Joining a bat or leaving it changes nothing about any bat, or the air that they fly in.
-  claim if input is :tap(:listen, _) | :tap_stream(:listen) | :rejoin | :press(_) | :release {
+  claim if input is :tap(:listen, _) | :tap_stream(:listen) | :rejoin | :press(_, _) | :release {
     identical(@colony, old @colony)
   }
 
   // Nothing that the viewer does reaches a bat except through its ears or its wings.
   claim identical(@colony.bats, old @colony.bats)
 
+  // Only the Crickets tool takes hold of a chorus, sets one down or takes one away.
+  claim if @held is some(:chorus(_)) { @held == old @held or input is :press(:crickets, _) }
+  claim identical(@colony.air.crickets, old @colony.air.crickets)
+    or input is :tap(:crickets, _) | :tap_stream(:crickets)
+    or (input is :drag(_, _, _) and old @held is some(:chorus(_)))
+
+  // No chorus is put or dragged where it may not sit.
+  claim every chorus in @colony.air.crickets.choruses {
+    crickets.may_sit(chorus.at, @colony.air.land)
+      or any before in old @colony.air.crickets.choruses { identical(before, chorus) }
+  }
+
   match input {
-    :press(at) => @held_branch = @colony.air.thicket.number_at(@camera.to_world(at))
+    :press(tool, at) => @held = @thing_at(tool, @camera.to_world(at))
     :drag(from, to, scale) => @drag(from, to, scale)
-    :release => @held_branch = none
+    :release => @held = none
     :tap(tool, at) => @use_tool(tool, @camera.to_world(at))
-    :tap_stream(tool) => if @place_on_stream() is some(at) { @use_tool(tool, at) }
+    :tap_stream(tool) => if @place_on_stream(tool) is some(at) { @use_tool(tool, at) }
     :rejoin => @rejoin()
     :set_rush(rush) => @colony.rush = rush
+    :set_song(song) => @next_song = song
     :new_gpu => @sight.cut()
   }
 }
@@ -99,24 +119,36 @@ fn World.use_tool(edit self, tool: Tool, at: Vec2) {
     :branch => @hang_or_take_down(at)
     :moths => @release_moths(at)
     :listen => @join_bat_near(at)
+    :crickets => @set_down_or_take_away(at)
   }
 }
 
 // For a viewer with no pointer, this picks where some bat is flying outside the cave.
-fn World.place_on_stream(self) -> Vec2? {
+fn World.place_on_stream(self, tool: Tool) -> Vec2? {
   places = @colony.bats.filter_map(bat => {
+    if tool == :crickets and not crickets.may_sit(bat.flight.at, @colony.air.land) { return none }
     if bat.is_flying() and bat.flight.at.x > land.mouth.x { bat.flight.at } else { none }
   })
 
   places.get((random(@colony.now) * F32(places.size)).to_int_clamped())
 }
 
+fn World.thing_at(self, tool: Tool, at: Vec2) -> Held? {
+  if tool == :crickets and @colony.air.crickets.number_at(at) is some(number) {
+    return Held.chorus(number)
+  }
+
+  Held.branch(try @colony.air.thicket.number_at(at))
+}
+
 fn World.drag(edit self, from: Vec2, to: Vec2, scale: F32) {
-  if @held_branch is some(number) {
-    at = @camera.to_world(to)
-    if @is_open_air(at) { @colony.air.thicket.move(number, at) }
-  } else {
-    @camera.follow_gesture(from, to, scale)
+  held = @held else return @camera.follow_gesture(from, to, scale)
+  at = @camera.to_world(to)
+  match held {
+    :branch(number) => if @is_open_air(at) { @colony.air.thicket.move(number, at) }
+    :chorus(number) => if crickets.may_sit(at, @colony.air.land) {
+      @colony.air.crickets.move(number, at)
+    }
   }
 }
 
@@ -125,6 +157,14 @@ fn World.hang_or_take_down(edit self, at: Vec2) {
     @colony.air.thicket.take_down(number)
   } else if @is_open_air(at) {
     @colony.air.thicket.hang(at)
+  }
+}
+
+fn World.set_down_or_take_away(edit self, at: Vec2) {
+  if @colony.air.crickets.number_at(at) is some(number) {
+    @colony.air.crickets.take_away(number)
+  } else if crickets.may_sit(at, @colony.air.land) {
+    @colony.air.crickets.set_down(@next_song, at)
   }
 }
 

@@ -12,7 +12,7 @@ test "a tap hangs a branch, a drag moves it, and another tap takes it down" {
   world.obey(:tap(:branch, spot(120, 70)))
   expect world.branch_places() == [vec2(120, 70)]
 
-  world.obey(:press(spot(120, 70)))
+  world.obey(:press(:branch, spot(120, 70)))
   world.obey(:drag(spot(120, 70), spot(150, 40), 1))
   for _ in 0..180 { world.step() }
   expect world.branch_places() == [vec2(150, 40)]
@@ -25,10 +25,93 @@ test "a branch can't be hung in the rock, or dragged into it or out of the world
   var world = World(colony_size: 0)
   world.obey(:tap(:branch, spot(30, 112)))
   world.obey(:tap(:branch, spot(120, 70)))
-  world.obey(:press(spot(120, 70)))
+  world.obey(:press(:branch, spot(120, 70)))
   world.obey(:drag(spot(120, 70), spot(30, 112), 1))
   world.obey(:drag(spot(30, 112), spot(120, -30), 1))
   expect world.branch_places() == [vec2(120, 70)]
+}
+
+fn World.chorus_places(self) -> List<Vec2> {
+  @colony.air.crickets.choruses.map(chorus => chorus.at.map(shading.round))
+}
+
+fn World.drag_with(edit self, tool: Tool, from: Vec2, to: Vec2) {
+  for input in [Input.press(tool, from), :drag(from, to, 1), :release] { @obey(input) }
+}
+
+test "five choruses leave the last four, and only a tap with Crickets takes one away" {
+  var world = World(colony_size: 0)
+  for x in [F32(90), 110, 130, 150, 170] { world.obey(:tap(:crickets, spot(x, 40))) }
+  expect world.chorus_places() == [vec2(110, 40), vec2(130, 40), vec2(150, 40), vec2(170, 40)]
+
+  for tool in [Tool.branch, :moths, :listen] {
+    world.obey(:tap(tool, spot(130, 40)))
+    world.drag_with(tool, spot(150, 40), spot(150, 60))
+  }
+
+  expect world.report().choruses == 4
+  world.obey(:tap(:crickets, spot(130, 40)))
+  expect world.chorus_places() == [vec2(110, 40), vec2(150, 40), vec2(170, 40)]
+  expect world.report().choruses == 3 and world.branch_places() == [vec2(130, 40)]
+}
+
+test "a tap takes away the nearest chorus within 3 units, and farther off sets down another" {
+  var world = World(colony_size: 0)
+  for x in [F32(120), 123.1, 116.9] { world.obey(:tap(:crickets, spot(x, 40))) }
+  world.obey(:tap(:crickets, spot(122, 40)))
+  expect world.chorus_places() == [vec2(120, 40), vec2(117, 40)]
+  world.obey(:tap(:crickets, spot(119, 40)))
+  expect world.chorus_places() == [vec2(117, 40)]
+  world.obey(:tap(:crickets, spot(116.9, 42.9)))
+  expect world.chorus_places() == []
+}
+
+test "the switch sets the song of the next chorus, and of no other" {
+  var world = World(colony_size: 0)
+  world.obey(:tap(:crickets, spot(120, 40)))
+  world.obey(:set_song(:high))
+  world.obey(:tap(:crickets, spot(140, 40)))
+  world.drag_with(:crickets, spot(120, 40), spot(100, 40))
+  expect world.colony.air.crickets.choruses.map(chorus => chorus.song) == [:low, :high]
+}
+
+test "over a branch, Crickets drags the chorus and another tool drags the branch" {
+  var world = World(colony_size: 0)
+  world.obey(:tap(:branch, spot(120, 70)))
+  world.obey(:tap(:crickets, spot(120, 70)))
+  world.drag_with(:crickets, spot(122, 70), spot(121, 72))
+  expect (world.chorus_places(), world.branch_places()) == ([vec2(121, 72)], [vec2(120, 70)])
+  world.drag_with(:moths, spot(121, 72), spot(150, 40))
+  expect (world.chorus_places(), world.branch_places()) == ([vec2(121, 72)], [vec2(150, 40)])
+
+  // Any tool drags a branch that has no chorus by it.
+  world.drag_with(:crickets, spot(118, 68), spot(160, 40))
+  expect (world.chorus_places(), world.branch_places()) == ([vec2(121, 72)], [vec2(160, 40)])
+}
+
+test "a chorus can't be put or dragged into the cave, rock or a tree, or out of the world" {
+  (x, y) = each((F32(30), F32(62)), (73, 80), (40, 110), (153, 94), (211, 40), (120, -3))
+  var world = World(colony_size: 0)
+  world.obey(:tap(:crickets, spot(x, y)))
+  expect world.chorus_places() == []
+  world.obey(:tap(:crickets, spot(75, 80)))
+  world.drag_with(:crickets, spot(75, 80), spot(x, y))
+  expect world.chorus_places() == [vec2(75, 80)]
+}
+
+test "T sets a chorus down by a bat, even while some are past the world's edge" {
+  var world = World(colony_size: 50), strays = 0
+  loop {
+    world.step()
+    if not world.colony.bats.any(bat => bat.is_flying() and 74 < bat.flight.at.x < 208) { break }
+    strays += world.colony.bats.count(bat => bat.is_flying() and bat.flight.at.x > 209)
+    world.obey(:tap_stream(:crickets))
+    [chorus] = world.colony.air.crickets.choruses else panic("T sets down one")
+    expect world.colony.bats.any(bat => bat.flight.at == chorus.at)
+    world.obey(:tap_stream(:crickets))
+  }
+
+  expect strays > 100
 }
 
 test "the viewer joins the bat that's tapped, and rejoins the colony when it leaves" {
@@ -115,15 +198,16 @@ test "moths that no bat can hear are dark, even if they're released just after a
 fn any_input(seed: Int) -> Input {
   dice = List.filled_by(7, k => random(seed * 7 + k))
   (at, to) = (vec2(dice[0], dice[1]) * 1.2 - 0.1, vec2(dice[2], dice[3]) * 1.2 - 0.1)
-  tool = Tool.all[(dice[4] * 3).to_int_clamped()]
-  match (dice[5] * 10).to_int_clamped() {
-    0 => :press(at)
+  tool = Tool.all[(dice[4] * 4).to_int_clamped()]
+  match (dice[5] * 11).to_int_clamped() {
+    0 => :press(tool, at)
     1 | 2 => :drag(at, to, 0.5 + dice[6])
     3 => :release
     4 | 5 => :tap(tool, at)
     6 => :tap_stream(tool)
     7 => :rejoin
     8 => :set_rush(2 + (dice[6] * 69).to_int_clamped())
+    9 => :set_song(if dice[6] < 0.5 { :low } else { :high })
     else => :new_gpu
   }
 }
@@ -137,6 +221,7 @@ test "through three nights of any input, the viewer's bat is in the air and show
     if now % 10 == 0 { world.obey(any_input(now)) }
     world.step()
     expect world.branch_places().all(at => world.colony.air.land.clearance(at) > -1)
+    expect world.chorus_places().all(at => world.colony.air.land.clearance(at) > -1)
     index = world.sight.companion else continue
     bat = world.colony.bats[index]
     expect bat.is_flying() and world.report().companion?.number == index + 1

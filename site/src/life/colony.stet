@@ -75,6 +75,9 @@ pub fn Colony.step(edit self) {
   // No call gets into the air unpaid, and nothing is paid for that doesn't.
   claim overpaid(@bats, @air) == overpaid(old @bats, old @air)
 
+  // Choruses stay where they're put, from night to night.
+  claim identical(@air.crickets, old @air.crickets)
+
   // No bat that's in the air with no recent echo is let off slowing.
   claim @now == old @now + 1 and @bats.size == old @bats.size
   claim every index, bat in old @bats { slows_if_deaf(bat, @bats[index], @now) }

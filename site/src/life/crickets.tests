@@ -44,3 +44,20 @@ test "a song carries just where a plain walk along the line finds open air" {
 
   expect open > 1000 and blocked > 500
 }
+
+// The sky is found by spreading out from a corner, with a wall across the mouth.
+test "a chorus may sit in all of the open air on this side of the mouth, and nowhere else" {
+  ground = Land()
+  var sky = Set<(Int, Int)>(), edge: List<(Int, Int)> = [(0, 0)]
+  while edge.pop() is some((x, y)) {
+    is_open = 0 <= x <= 208 and 0 <= y <= 130 and ground.clearance(vec2(F32(x), F32(y))) > 0
+    if not is_open or (x == 73 and 70 < y < 90) or not sky.add((x, y)) { continue }
+    edge.extend([(x - 1, y), (x + 1, y), (x, y - 1), (x, y + 1)])
+  }
+
+  for x in 0..=95 {
+    for y in 0..=130 {
+      expect may_sit(vec2(F32(x), F32(y)), ground) == sky.has((x, y))
+    }
+  }
+}

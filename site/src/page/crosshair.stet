@@ -2,6 +2,7 @@
 import shading { Vec2, vec2 }
 import ./session
 import ./stage
+import ./toolbar
 
 // It takes this many steps to cross the window.
 const steps = 40
@@ -47,7 +48,7 @@ fn move(right: Int, down: Int, drags: Bool) {
   from = @place
   (@column, @row) = ((@column + right).clamp(0, steps), (@row + down).clamp(0, steps))
   if not drags { return let_go() }
-  if not replace(edit @is_dragging, true) { session.send(:press(from)) }
+  if not replace(edit @is_dragging, true) { session.send(:press(toolbar.tool, from)) }
   session.send(:drag(from, @place, 1))
 }
 

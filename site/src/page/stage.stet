@@ -26,9 +26,9 @@ fn press(event: PointerEvent) {
   crosshair.put_away()
   @pointers.press(event)
 
-  // A second finger makes a pinch, which lets go of any branch.
+  // A second finger makes a pinch, which lets go of any branch or chorus.
   at = in_window(event, event.x, event.y)
-  session.send(if @pointers.count() == 1 { :press(at) } else { :release })
+  session.send(if @pointers.count() == 1 { :press(toolbar.tool, at) } else { :release })
 }
 
 fn lift(event: PointerEvent) {

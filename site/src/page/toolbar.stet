@@ -2,6 +2,7 @@
 import icons { Icon }
 import widgets/shortcuts { Command, Listener }
 import ../life/colony
+import ../rules/pitch { Song }
 import ../world { Tool }
 import ./about { About }
 import ./bat_card { BatCard }
@@ -14,6 +15,7 @@ const commands: List<Command<Action>> = [
   Command { id: :choose(:branch), label: "Hang branches", keys: "b" },
   Command { id: :choose(:moths), label: "Release moths", keys: "m" },
   Command { id: :choose(:listen), label: "Be a bat", keys: "l" },
+  Command { id: :choose(:crickets), label: "Set down crickets", keys: "c" },
   Command { id: :tap_stream, label: "Tap somewhere on the stream", keys: "t" },
   Command { id: :rejoin, label: "Rejoin the colony", keys: "escape" },
   Command { id: :pause, label: "Pause or play", keys: "p" },
@@ -24,6 +26,7 @@ const commands: List<Command<Action>> = [
 // These aren't in their views, which are taken down while the GPU is away.
 pub var tool = Tool.branch
 var rush: Int = colony.usual_rush
+var song = Song.low
 var is_explaining = false
 var keyboard = Listener()
 
@@ -43,18 +46,21 @@ table label(choice: Tool) -> Str {
   :branch => "Branch"
   :moths  => "Moths"
   :listen => "Be a bat"
+  :crickets => "Crickets"
 }
 
 table icon(choice: Tool) -> icons.Drawing {
   :branch => icons.leaf
   :moths  => icons.bug
   :listen => icons.ear
+  :crickets => icons.music
 }
 
 table hint(choice: Tool) -> Str {
   :branch => "Tap the stream to hang a branch. Drag one to move it, or tap it to take it down."
   :moths  => "Tap beside the stream to release moths. They show only when a bat hears them."
   :listen => "Tap a bat to fly with it, and see by its echoes alone."
+  :crickets => "Tap to set down crickets, which show when heard. Drag them, or tap to take them away."
 }
 
 pub view Toolbar() {
@@ -69,6 +75,7 @@ pub view Toolbar() {
           </button>
         }
       </div>
+      if @tool == :crickets { <SongSwitch/> }
       <RushSlider/>
       <IconButton
         words={if session.is_paused { "Play" } else { "Pause" }}
@@ -86,6 +93,25 @@ pub view Toolbar() {
   if @is_explaining {
     <About on.close={@is_explaining = false}><shortcuts.Sheet commands={commands}/></About>
   }
+}
+
+table song_label(choice: Song) -> Str {
+  :low => "Low"
+  :high => "High"
+}
+
+view SongSwitch() {
+  <div class="segmented" role="group" aria-label="The pitch of the next chorus">
+    for choice in Song.all {
+      <button
+        aria-pressed={choice == @song}
+        on.click={
+          @song = choice
+          session.send(:set_song(choice))
+        }
+      >{song_label(choice)}</button>
+    }
+  </div>
 }
 
 view RushSlider() {
