@@ -131,13 +131,13 @@ test "the figures say where the bats are, and follow the controls" {
   tab = open_world()
   wait(300ms)
   expect tab.is_visible("Night 1, dusk. The colony pours out.")
-  expect tab.texts(css(".figures dt")) == ["Roosting", "Flying", "Afield", "Echoes lost"]
+  expect tab.texts(css(".figures dt")) == ["Roosting", "Flying", "Afield", "Deaf", "Echoes lost"]
   expect tab.texts(css(".spectrum li")) == ["25", "30", "35", "40", "45", "50", "kHz"]
 
   // About 45 bats a second have set off for ten seconds, and none has reached the fields.
-  [roosting, flying, afield, lost] = figures(tab) else panic("there are four figures")
+  [roosting, flying, afield, deaf, lost] = figures(tab) else panic("there are five figures")
   expect 440 < flying < 490 and roosting == 3000 - flying and afield == 0
-  expect 50 < lost < 80
+  expect 50 < lost < 80 and deaf < flying / 4
 
   tab.click("Pause")
   wait(300ms)
@@ -216,7 +216,7 @@ test "a catch flashes where it happened, and is counted" {
   at = twin.sight.puffs.last()?.at else panic("the page was played until then")
   expect colors_around(tab, F64(at.x), F64(at.y), 0.3).all(color => color.g > 150)
   eaten = twin.colony.air.swarm.eaten
-  expect eaten > 0 and figures(tab)[4..] == [20 - eaten, eaten]
+  expect eaten > 0 and figures(tab)[5..] == [20 - eaten, eaten]
 }
 
 test "the slider still gives the rush after the GPU has been away for a while" {
@@ -259,8 +259,8 @@ test "a right click, which asks for the browser's menu, isn't a tap" {
   tab.click(css("canvas"))
   tab.key_up("ctrl")
   wait(300ms)
-  expect figures(tab)[4..] == []
+  expect figures(tab)[5..] == []
   tab.click(css("canvas"))
   wait(300ms)
-  expect figures(tab)[4..] == [20, 0]
+  expect figures(tab)[5..] == [20, 0]
 }

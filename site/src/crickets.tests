@@ -1,6 +1,9 @@
 // What the page does with the Crickets tool.
+import shading { vec2 }
 import test_tabs { BrowserTab, becomes_true, css, wait }
-import ./looking { figure, open_world, tap }
+import ./looking { figure, open_world, pause_with, tap }
+import ./rules/hearing { Source }
+import ./world { World }
 
 with test_tabs
 
@@ -75,4 +78,29 @@ test "a mouse, a finger and the crosshair can each set down a chorus, drag it an
   expect choruses(tab) == 1
   for key in ["shift+right", "shift+right", "enter"] { tab.press(key) }
   expect choruses(tab) is none
+}
+
+// The twin's songs have to be the page's, or `pause_with` can't find the page's figures in it.
+test "Deaf counts the flying bats that have no recent echo, as two songs jam the stream" {
+  set_time_limit(12m)
+  tab = open_world()
+  var twin = World()
+  pause_with(tab, edit twin)
+  tab.press("c")
+  tap(tab, 104, 81.25)
+  twin.obey(:tap(:crickets, vec2(0.5, 0.625)))
+  tab.click("High")
+  twin.obey(:set_song(:high))
+  tap(tab, 117, 81.25)
+  twin.obey(:tap(:crickets, vec2(0.5625, 0.625)))
+
+  tab.click("Play")
+  wait(2s)
+  pause_with(tab, edit twin)
+  deaf = twin.colony.bats.count(bat => {
+    bat.is_flying()
+      and Source.all.all(source => bat.picture.recall(source, twin.colony.now) is none)
+  })
+
+  expect deaf > 50 and figure(tab, "Deaf") == deaf
 }

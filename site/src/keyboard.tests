@@ -51,7 +51,7 @@ test "the keys hang, move and take down a branch, zoom and pan, and release moth
   wait(2s)
   pause_with(tab, edit twin)
   swarm = twin.colony.air.swarm
-  expect swarm.released == 20 and figures(tab)[4..] == [swarm.aloft(), swarm.eaten]
+  expect swarm.released == 20 and figures(tab)[5..] == [swarm.aloft(), swarm.eaten]
 }
 
 test "in a pause, the keys can join one bat and then another" {

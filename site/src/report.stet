@@ -27,11 +27,13 @@ fn doing(bat: Bat, now: Tick) -> Doing {
   if bat.quarry(now) is none { :flying(bat.intent.tactic) } else { :hunting }
 }
 
-// `night` counts from 1, and `bands` has how many flying bats call in each.
+// `night` counts from 1, and `bands` has how many flying bats call in each. Those that have no
+// recent echo are `deaf`.
 pub data Report {
   night: Int,
   hour: Hour,
   census: Census,
+  deaf: Int,
   bands: [Int; band_count],
   percent_masked: Int?,
   moths_aloft: Int,
@@ -64,6 +66,7 @@ pub fn Report.new(colony: Colony, tally: EchoTally, companion: Int?, camera: Cam
     night: colony.night.number + 1,
     hour: colony.night.hour,
     census: colony.census(),
+    deaf: colony.bats.count(bat => bat.is_flying() and bat.picture.is_blank(colony.now)),
     bands,
     percent_masked: tally.percent_masked(),
     moths_aloft: colony.air.swarm.aloft(),

@@ -114,6 +114,30 @@ test "T sets a chorus down by a bat, even while some are past the world's edge" 
   expect strays > 100
 }
 
+test "two songs together deafen their reach of the river, until they're taken away" {
+  set_time_limit(3m)
+  var world = World(), near = 0, deaf = 0
+  while world.colony.now < 20 * ticks_per_second { world.step() }
+  world.obey(:tap(:crickets, spot(113, 76)))
+  world.obey(:set_song(:high))
+  world.obey(:tap(:crickets, spot(117, 76)))
+  while world.colony.now < 40 * ticks_per_second {
+    world.step()
+    if world.colony.now <= 25 * ticks_per_second { continue }
+    for bat in world.colony.bats {
+      if not bat.is_flying() or (bat.flight.at - vec2(115, 76)).length() >= 12 { continue }
+      near += 1
+      if bat.picture.is_blank(world.colony.now) { deaf += 1 }
+    }
+  }
+
+  figure = world.report().deaf
+  expect deaf * 4 > near * 3 and figure > 250
+  for x in [F32(113), 117] { world.obey(:tap(:crickets, spot(x, 76))) }
+  for _ in 0..5 * ticks_per_second { world.step() }
+  expect world.report().choruses == 0 and world.report().deaf * 2 < figure
+}
+
 test "the viewer joins the bat that's tapped, and rejoins the colony when it leaves" {
   var world = World(colony_size: 1)
   at = world.colony.bats[0].flight.at

@@ -22,6 +22,7 @@ pub view Readout(report: Report) {
         <Figure label="Roosting" value={report.census.roosting.with_commas()}/>
         <Figure label="Flying" value={report.census.flying.with_commas()}/>
         <Figure label="Afield" value={report.census.afield.with_commas()}/>
+        <Figure label="Deaf" value={report.deaf.with_commas()}/>
         <Figure
           label="Echoes lost"
           value={report.percent_masked.map(percent => "{percent}%") else "–"}
