@@ -7,11 +7,12 @@ import ./life/land
 import ./life/shapes { taper }
 import ./look/colors { of_band }
 import ./looking {
-  colors_around, everywhere, lit_among, can_light, play_until, dark, develop, figures, light_at,
-  light_near, lights_down, open_world, pause_with, rock_face, shows_rock_face, tap, zoom_out,
+  beads, shows_high_chorus, colors_around, everywhere, lit_among, can_light, play_until, dark,
+  develop, figures, light_at, light_near, lights_down, open_world, pause_with, rock_face,
+  shows_rock_face, tap, zoom_out,
 }
 import ./rules/pitch { Band }
-import ./world { World }
+import ./world { Input, World }
 
 with test_tabs
 
@@ -235,6 +236,42 @@ test "rejoining the colony in a pause lights the cave, and leaves the figures as
   expect cave_floor.any(light => light > 100) and roost.count(light => light > 60) >= 6
   expect shows_rock_face(tab)
   expect figures(tab) == paused and not tab.is_visible("Rejoin the colony")
+}
+
+test "in a pause, a chorus shows with a bat that has heard it and with the colony, and not otherwise" {
+  set_time_limit(20m)
+  tab = open_world()
+  var twin = World()
+  pause_with(tab, edit twin)
+  chorus = vec2(104, 65)
+  for label in ["Crickets", "High"] { tab.click(label) }
+  tap(tab, 104, 65)
+  for input in [Input.set_song(:high), :tap(:crickets, vec2(0.5, 0.5))] { twin.obey(input) }
+  tab.click("Play")
+  wait(1s)
+  pause_with(tab, edit twin)
+  near = twin.colony.bats.first_where(bat => {
+    (bat.flight.at - chorus).length() < 20 and is_apart(bat, twin)
+  }) else panic("the stream runs by the chorus")
+
+  join(tab, chamber_bat(twin))
+  develop(tab, frames: 1)
+  expect is_dark(beads(tab, chorus).map(color => max(color.r, color.b)))
+  wait(300ms)
+  expect tab.is_visible("Rejoin the colony") and not tab.has_text(css(".bat-card"), "crickets")
+
+  join(tab, near)
+  develop(tab, frames: 1)
+  expect shows_high_chorus(tab, chorus)
+  wait(300ms)
+  expect tab.has_text(css(".bat-card p"), "Hears crickets")
+
+  join(tab, chamber_bat(twin))
+  wait(300ms)
+  tab.click("Rejoin the colony")
+  zoom_out(tab)
+  develop(tab, frames: 1)
+  expect shows_high_chorus(tab, chorus)
 }
 
 const windows = [(1248, 780), (832, 520), (390, 780), (780, 390)]

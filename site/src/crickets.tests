@@ -1,7 +1,9 @@
 // What the page does with the Crickets tool.
-import shading { vec2 }
+import shading { direction, vec2 }
 import test_tabs { BrowserTab, becomes_true, css, wait }
-import ./looking { figure, open_world, pause_with, tap }
+import ./looking {
+  colors_around, dark, develop, figure, open_world, pause_with, shows_high_chorus, tap,
+}
 import ./rules/hearing { Source }
 import ./world { World }
 
@@ -103,4 +105,48 @@ test "Deaf counts the flying bats that have no recent echo, as two songs jam the
   })
 
   expect deaf > 50 and figure(tab, "Deaf") == deaf
+}
+
+test "a chorus that's set down in a pause shows once a bat hears it, and never if none can" {
+  set_time_limit(12m)
+  tab = open_world(is_paused: true)
+  develop(tab, frames: 1)
+  before = colors_around(tab, 115, 76, 1.2)
+  tab.press("c")
+  tab.click("High")
+  tap(tab, 115, 76)
+  expect choruses(tab) == 1 and tab.count(css(".ripple")) == 1
+  tap(tab, 110, 12)
+  develop(tab, frames: 1)
+  expect colors_around(tab, 115, 76, 1.2) == before and not shows_high_chorus(tab, vec2(115, 76))
+
+  tab.click("Play")
+  wait(500ms)
+  develop(tab, frames: 1)
+  expect shows_high_chorus(tab, vec2(115, 76)) and choruses(tab) == 2
+  expect colors_around(tab, 110, 12, 0.8).all(color => max(color.r, color.b) < dark)
+}
+
+// The red and the blue in the ribbon round (115, 76), leaving out the chorus itself.
+fn red_and_blue(tab: BrowserTab) -> (Int, Int) {
+  colors = List.filled_by(200, k => {
+    pixel = (vec2(115, 76) + direction(F32(k) * 2.4) * (4 + F32(k) / 25)) * 4
+    tab.color_at(css("canvas"), F64(pixel.x), F64(pixel.y))
+  })
+
+  (colors.sum(color => color.r), colors.sum(color => color.b))
+}
+
+test "the ribbon looks blue by a Low chorus, and orange and red by a High one" {
+  set_time_limit(20m)
+  song = each("Low", "High")
+  tab = open_world()
+  tab.press("c")
+  tab.click(song)
+  wait(10s)
+  tap(tab, 115, 76)
+  wait(6s)
+  develop(tab)
+  (red, blue) = red_and_blue(tab)
+  expect if song == "Low" { blue > red * 3 / 2 } else { red > blue * 5 / 4 }
 }

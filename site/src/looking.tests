@@ -1,4 +1,5 @@
 // Helpers for tests that look at the picture. Places are in the world's units.
+import math
 import shading { Vec2, vec2 }
 import test_tabs { BrowserTab, TestColor, css, open_blank_tab, wait }
 import ./life/land
@@ -180,4 +181,17 @@ pub fn everywhere() -> List<Vec2> {
 // Those of the places that aren't dark.
 pub fn lit_among(tab: BrowserTab, places: [Vec2]) -> List<Vec2> {
   places.filter(at => light_at(tab, F64(at.x), F64(at.y)) >= dark)
+}
+
+// The colors where a chorus's six beads would be.
+pub fn beads(tab: BrowserTab, at: Vec2) -> List<TestColor> {
+  List.filled_by(6, k => {
+    pixel = (at + shading.direction(F32(k) * math.tau / 6) * 1.6) * F32(pixels_per_unit)
+    tab.color_at(css("canvas"), F64(pixel.x), F64(pixel.y))
+  })
+}
+
+// A bat may be flying over a bead or two.
+pub fn shows_high_chorus(tab: BrowserTab, at: Vec2) -> Bool {
+  beads(tab, at).count(color => color.b > 190 and color.b > color.r + 30) >= 4
 }

@@ -3,6 +3,7 @@ import ./life/bat { Bat }
 import ./life/colony { Colony }
 import ./life/night { Census, Hour }
 import ./look/camera { Camera }
+import ./look/sight { Sight }
 import ./rules/calls { Tick }
 import ./rules/pitch { Band, band_count }
 import ./rules/steering { Tactic }
@@ -10,14 +11,22 @@ import ./rules/steering { Tactic }
 pub type Doing = groping | hunting | flying(Tactic)
 
 // `across` is where the bat is in the window, from 0 at the left to 1 at the right.
-pub data BatReport { number: Int, band: Band, energy: Int, doing: Doing, across: F32 }
+pub data BatReport {
+  number: Int,
+  band: Band,
+  energy: Int,
+  doing: Doing,
+  hears_crickets: Bool,
+  across: F32,
+}
 
-fn BatReport.new(bat: Bat, now: Tick, camera: Camera) -> BatReport {
+fn BatReport.new(bat: Bat, now: Tick, camera: Camera, hears_crickets: Bool = false) -> BatReport {
   BatReport {
     number: bat.index + 1,
     band: bat.band,
     energy: bat.store.level,
     doing: doing(bat, now),
+    hears_crickets,
     across: camera.to_window(bat.flight.at).x,
   }
 }
@@ -56,7 +65,7 @@ fn EchoTally.percent_masked(self) -> Int? {
   if @all < 1.0 { none } else { (100.0 * @masked / @all).round().to_int() }
 }
 
-pub fn Report.new(colony: Colony, tally: EchoTally, companion: Int?, camera: Camera) -> Report {
+pub fn Report.new(colony: Colony, tally: EchoTally, sight: Sight, camera: Camera) -> Report {
   var bands = [0; band_count]
   for bat in colony.bats {
     if bat.is_flying() { bands[bat.band] += 1 }
@@ -72,6 +81,9 @@ pub fn Report.new(colony: Colony, tally: EchoTally, companion: Int?, camera: Cam
     moths_aloft: colony.air.swarm.aloft(),
     moths_eaten: colony.air.swarm.eaten,
     choruses: colony.air.crickets.choruses.size,
-    companion: companion.map(index => BatReport(colony.bats[index], colony.now, camera)),
+    companion: sight.companion.map(index => {
+      hears_crickets = not sight.lit_choruses(colony.air.crickets, colony.now).is_empty()
+      BatReport(colony.bats[index], colony.now, camera, hears_crickets: hears_crickets)
+    }),
   }
 }

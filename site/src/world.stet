@@ -5,6 +5,7 @@ import ./life/crickets
 import ./life/land
 import ./look/camera { Camera }
 import ./look/sight { Sight }
+import ./look/singers { LitChorus }
 import ./report { EchoTally, Report }
 import ./rules/calls { Call, ticks_per_second }
 import ./rules/pitch { Song }
@@ -68,6 +69,10 @@ pub fn World.step(edit self) {
   @keep_up()
 }
 
+pub fn World.lit_choruses(self) -> List<LitChorus> {
+  @sight.lit_choruses(@colony.air.crickets, @colony.now)
+}
+
 // The call to play aloud for this tick. It's any of the companion's, or a sample of the colony's.
 pub fn World.audible_call(self) -> Call? {
   if @sight.companion is none and random(@colony.now) > 0.2 { return none }
@@ -78,7 +83,7 @@ pub fn World.audible_call(self) -> Call? {
   heard.get(@colony.now % max(heard.size, 1))
 }
 
-pub fn World.report(self) -> Report { Report(@colony, @tally, @sight.companion, @camera) }
+pub fn World.report(self) -> Report { Report(@colony, @tally, @sight, @camera) }
 
 pub fn World.obey(edit self, input: Input) {
   // Joining a bat or leaving it changes nothing about any bat, or the air that they fly in.

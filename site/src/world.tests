@@ -189,6 +189,33 @@ test "on every tick from the tap on, the lines are the echoes that the bat has j
   expect lines > 100
 }
 
+test "a chorus shows, and the card says so, just when the viewer's bat has heard it lately" {
+  var world = World(colony_size: 300), last_heard = Map<Int, Int>(), answers = List<Bool>()
+  world.obey(:tap(:crickets, spot(115, 60)))
+  for tick in 0..240 {
+    world.step()
+    for sounding in world.colony.soundings {
+      is_near = (sounding.call.from - vec2(115, 60)).length() < 30
+      if is_near { last_heard[sounding.call.caller] = tick }
+    }
+
+    if tick % 40 != 39 { continue }
+    for index in 0..300 by 5 {
+      if not world.colony.bats[index].is_flying() { continue }
+      world.join(index)
+      has_heard = last_heard.get(index) is some(when) and tick - when < 45
+      expect world.lit_choruses().is_empty() != has_heard
+      expect world.report().companion?.hears_crickets == has_heard
+      answers.push(has_heard)
+    }
+
+    world.obey(:rejoin)
+    expect world.lit_choruses().size == 1
+  }
+
+  expect answers.count(answer => answer) > 50 and answers.count(answer => not answer) > 50
+}
+
 test "joining a bat, changing to another and rejoining don't change what any bat does" {
   var watched = World(colony_size: 300), unwatched = World(colony_size: 300)
   for tick in 0..120 {

@@ -33,6 +33,7 @@ pub fn draw(canvas: HTMLCanvasElement, scenery: Scenery, world: World, ticks: F3
     draw_sleepers(edit pass, world, scenery, lit, grain)
     draw_branches(edit pass, world, lit, grain)
     draw_returns(edit pass, world, grain)
+    draw_choruses(edit pass, world, grain)
     draw_bats(edit pass, world, flyers, grain)
     draw_moths(edit pass, world, grain)
   })
@@ -79,6 +80,15 @@ fn draw_branches(edit pass: RenderPass, world: World, lit: Light, grain: F32) {
       at = pixel.position_2d()
       foliage.color_at(branch, at, lit.at(at) + lit.around(at), grain)
     },
+  )
+}
+
+fn draw_choruses(edit pass: RenderPass, world: World, grain: F32) {
+  pass.draw_quads(
+    gpu.Buffer.of(world.lit_choruses()),
+    :alpha,
+    chorus => chorus.quad(),
+    (pixel, chorus) => chorus.color_at(pixel.position_2d(), grain),
   )
 }
 

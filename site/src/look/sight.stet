@@ -2,12 +2,14 @@
 import shading { Rgb, Vec2, black, smoothstep, white }
 import ../life/air { Sounding }
 import ../life/colony { Catch }
+import ../life/crickets { Chorus, Crickets }
 import ../life/moths { Moth, Swarm, most_moths }
-import ../rules/calls { Call, Tick }
+import ../rules/calls { Call, Tick, ticks_per_second }
 import ../rules/hearing { Echo, Source }
 import ./colors
 import ./prey { LitMoth, Puff, puff_ticks }
 import ./rings { Ring, ring_ticks }
+import ./singers { LitChorus, song_ticks }
 
 // There are thousands of calls a second, so only one in this many is drawn as a ring.
 const calls_per_ring = 23
@@ -18,8 +20,8 @@ pub const glimmer_ticks = 14
 // A creature that's been heard shows for this many ticks.
 const glint_ticks = 30
 
-// Nothing in a Sight lasts longer than a puff.
-const remembered_ticks = puff_ticks
+// Nothing in a Sight lasts longer than a puff or a chorus.
+const remembered_ticks = max(puff_ticks, song_ticks)
 
 // A patch of surface at `at`, lit by a call that its `hearer` made `from` somewhere. Its age is in
 // ticks.
@@ -80,7 +82,7 @@ pub fn Sight.new(colony_size: Size) -> Sight { Sight { wings: List.filled(colony
 
 // Shows what the viewer would see now, had they been with this companion all along.
 pub fn Sight.listen_with(edit self, companion: Int?) {
-  claim @companion == companion
+  claim @companion == companion and identical(@past, old @past)
   claim every glimmer in @glimmers {
     any events in old @past { glimmer.was_received(events.soundings) }
   }
@@ -133,6 +135,12 @@ pub fn Sight.take_in(edit self, soundings: [Sounding], catches: [Catch], now: Ti
     identical(glint, (old @moths)[slot]) or @is_heard(:moth, slot, soundings)
   }
 
+  // Nothing is remembered as heard that wasn't, or as later than it was.
+  claim every events in @past {
+    (events.tick == now and identical(events.soundings, soundings))
+      or any before in old @past { identical(before, events) }
+  }
+
   events = Events { tick: now, soundings, catches }
   @show(events)
   @past.push(events)
@@ -182,6 +190,43 @@ pub fn Sight.lit_moths(self, swarm: Swarm, now: Tick) -> List<LitMoth> {
   }
 
   lit
+}
+
+// Whether a bat that the viewer hears with has heard a chorus, at that place, in the last 0.75
+// seconds.
+spec fn Sight.has_heard_sing(self, chorus: Chorus, now: Tick) -> Bool {
+  any events in @past {
+    (now - events.tick) * 4 < ticks_per_second * 3 and any sounding in events.soundings {
+      @hears_with(sounding.call.caller)
+        and any heard in sounding.choruses { identical(heard, chorus) }
+    }
+  }
+}
+
+// One that has been moved shows where it was last heard, and one that's been taken away doesn't.
+pub fn Sight.lit_choruses(self, crickets: Crickets, now: Tick) -> List<LitChorus> {
+  claim every shown in result { @has_heard_sing(shown.chorus, now) }
+  claim every chorus in crickets.choruses {
+    if @has_heard_sing(chorus, now) {
+      any shown in result { shown.chorus.number == chorus.number }
+    }
+  }
+
+  crickets.choruses.filter_map(chorus => @last_heard(chorus.number, now))
+}
+
+fn Sight.last_heard(self, number: Int, now: Tick) -> LitChorus? {
+  for events in reverse @past {
+    if now - events.tick >= song_ticks { continue }
+    for sounding in events.soundings {
+      if not @hears_with(sounding.call.caller) { continue }
+      for chorus in sounding.choruses {
+        if chorus.number == number { return LitChorus(chorus, events.tick, now) }
+      }
+    }
+  }
+
+  none
 }
 
 fn Sight.show(edit self, events: Events) {

@@ -108,3 +108,46 @@ test "a catch flashes for the colony and for its hunter, and for no other bat" {
   sight.take_in([], [Catch { hunter: 1, at: vec2(9, 3) }], 1)
   expect sight.puffs.is_empty() == (companion == 0)
 }
+
+// Bat 0 hears the choruses, and no echo.
+fn hearing(crickets: Crickets) -> Sounding {
+  Sounding { ..sounding([]), choruses: crickets.choruses }
+}
+
+fn Sight.lit_places(self, crickets: Crickets, now: Tick) -> List<Vec2> {
+  @lit_choruses(crickets, now).map(lit => lit.chorus.at)
+}
+
+test "a chorus shows for 0.75 seconds to those who hear with its bat, and lights nothing else" {
+  var sight = Sight(2), crickets = Crickets()
+  crickets.set_down(:low, vec2(9, 3))
+  expect sight.lit_places(crickets, 0) == []
+  sight.take_in([hearing(crickets)], [], 1)
+  expect sight == Sight { ..Sight(2), past: sight.past, ticks_since_cut: 1 }
+
+  for now in 1..=60 {
+    for companion in [some(1), some(0), none] {
+      sight.listen_with(companion)
+      lit = sight.lit_choruses(crickets, now)
+      expect lit.size == (if now <= 45 and companion != 1 { 1 } else { 0 })
+      expect lit.all(shown => shown.glint > (if now <= 25 { 0.99 } else { 0 }))
+    }
+
+    sight.take_in([], [], now + 1)
+  }
+}
+
+test "a chorus shows where it was last heard, goes out when it's taken away, and lights no other" {
+  var sight = Sight(1), crickets = Crickets()
+  crickets.set_down(:low, vec2(9, 3))
+  sight.take_in([hearing(crickets)], [], 1)
+  crickets.move(0, vec2(50, 3))
+  expect sight.lit_places(crickets, 1) == [vec2(9, 3)]
+  sight.take_in([hearing(crickets)], [], 2)
+  expect sight.lit_places(crickets, 2) == [vec2(50, 3)]
+
+  crickets.take_away(0)
+  expect sight.lit_places(crickets, 2) == []
+  crickets.set_down(:low, vec2(50, 3))
+  expect sight.lit_places(crickets, 2) == []
+}

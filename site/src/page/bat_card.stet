@@ -8,13 +8,19 @@ import ./session
 // across the window, the card moves from the right to the left.
 const giving_way_at: F32 = 0.58
 
-table describe(doing: Doing) -> Str {
-  :groping              => "Hears nothing, so it slows"
-  :hunting              => "Chasing a moth"
-  :flying(:cruise)      => "Hears far, and cruises"
-  :flying(:shift_pitch) => "Jammed, so it shifts pitch"
-  :flying(:spread_out)  => "Jammed, so it looks for room"
-  :flying(:follow)      => "Jammed, so it follows the one ahead"
+table describe(doing: Doing, hears_crickets: Bool) -> Str {
+  :groping              | false => "Hears nothing, so it slows"
+  :hunting              | false => "Chasing a moth"
+  :flying(:cruise)      | false => "Hears far, and cruises"
+  :flying(:shift_pitch) | false => "Jammed, so it shifts pitch"
+  :flying(:spread_out)  | false => "Jammed, so it looks for room"
+  :flying(:follow)      | false => "Jammed, so it follows the one ahead"
+  :groping              | true  => "Hears crickets but no echo, so it slows"
+  :hunting              | true  => "Hears crickets, and chases a moth"
+  :flying(:cruise)      | true  => "Hears crickets, but still cruises"
+  :flying(:shift_pitch) | true  => "Hears crickets, and shifts pitch"
+  :flying(:spread_out)  | true  => "Hears crickets, and looks for room"
+  :flying(:follow)      | true  => "Hears crickets, and follows a bat"
 }
 
 pub view BatCard(bat: BatReport) {
@@ -24,7 +30,7 @@ pub view BatCard(bat: BatReport) {
     aria-label="The bat that you're with"
   >
     <h2 class="band-{bat.band}">"Bat {bat.number}, at {kilohertz(bat.band)} kHz"</h2>
-    <p>{describe(bat.doing)}</p>
+    <p>{describe(bat.doing, bat.hears_crickets)}</p>
     <label>"Energy {bat.energy}"<progress max={capacity} value={bat.energy}></progress></label>
     <button class="small" on.click={session.send(:rejoin)}>"Rejoin the colony"</button>
   </section>

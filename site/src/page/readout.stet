@@ -31,7 +31,9 @@ pub view Readout(report: Report) {
           <Figure label="Moths" value={report.moths_aloft.with_commas()}/>
           <Figure label="Eaten" value={report.moths_eaten.with_commas()}/>
         }
-        if report.choruses > 0 { <Figure label="Crickets" value={report.choruses.with_commas()}/> }
+        if report.choruses > 0 {
+          <Figure label="Crickets" value={report.choruses.with_commas()}/>
+        }
       </dl>
       <Spectrum bands={report.bands}/>
     </div>

@@ -43,23 +43,23 @@ pub fn press_key(event: KeyEvent) {
 }
 
 table label(choice: Tool) -> Str {
-  :branch => "Branch"
-  :moths  => "Moths"
-  :listen => "Be a bat"
+  :branch   => "Branch"
+  :moths    => "Moths"
+  :listen   => "Be a bat"
   :crickets => "Crickets"
 }
 
 table icon(choice: Tool) -> icons.Drawing {
-  :branch => icons.leaf
-  :moths  => icons.bug
-  :listen => icons.ear
+  :branch   => icons.leaf
+  :moths    => icons.bug
+  :listen   => icons.ear
   :crickets => icons.music
 }
 
 table hint(choice: Tool) -> Str {
-  :branch => "Tap the stream to hang a branch. Drag one to move it, or tap it to take it down."
-  :moths  => "Tap beside the stream to release moths. They show only when a bat hears them."
-  :listen => "Tap a bat to fly with it, and see by its echoes alone."
+  :branch   => "Tap the stream to hang a branch. Drag one to move it, or tap it to take it down."
+  :moths    => "Tap beside the stream to release moths. They show only when a bat hears them."
+  :listen   => "Tap a bat to fly with it, and see by its echoes alone."
   :crickets => "Tap to set down crickets, which show when heard. Drag them, or tap to take them away."
 }
 
@@ -96,7 +96,7 @@ pub view Toolbar() {
 }
 
 table song_label(choice: Song) -> Str {
-  :low => "Low"
+  :low  => "Low"
   :high => "High"
 }
 
@@ -109,7 +109,9 @@ view SongSwitch() {
           @song = choice
           session.send(:set_song(choice))
         }
-      >{song_label(choice)}</button>
+      >
+        {song_label(choice)}
+      </button>
     }
   </div>
 }
