@@ -120,6 +120,7 @@ test "a chorus that's set down in a pause shows once a bat hears it, and never i
   develop(tab, frames: 1)
   expect colors_around(tab, 115, 76, 1.2) == before and not shows_high_chorus(tab, vec2(115, 76))
 
+  tab.click("Hear the calls")
   tab.click("Play")
   wait(500ms)
   develop(tab, frames: 1)

@@ -1,11 +1,11 @@
 // The colony, together with what the viewer sees of it.
 import shading { Vec2, random }
 import ./life/colony { Colony }
-import ./life/crickets
+import ./life/crickets { Chorus }
 import ./life/land
 import ./look/camera { Camera }
 import ./look/sight { Sight }
-import ./look/singers { LitChorus }
+import ./look/singers { LitChorus, pulse_ticks }
 import ./report { EchoTally, Report }
 import ./rules/calls { Call, ticks_per_second }
 import ./rules/pitch { Song }
@@ -81,6 +81,18 @@ pub fn World.audible_call(self) -> Call? {
   })
 
   heard.get(@colony.now % max(heard.size, 1))
+}
+
+// The choruses that start a trill on this tick. Each one that shows does so once in each pulse,
+// and they take turns.
+pub fn World.trilling(self) -> List<Chorus> {
+  claim every chorus in result {
+    any lit in @lit_choruses() { identical(lit.chorus, chorus) }
+  }
+
+  @lit_choruses().filter_map(lit => {
+    if (@colony.now + lit.chorus.number * 7) % pulse_ticks == 0 { lit.chorus } else { none }
+  })
 }
 
 pub fn World.report(self) -> Report { Report(@colony, @tally, @sight, @camera) }

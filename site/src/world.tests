@@ -216,6 +216,28 @@ test "a chorus shows, and the card says so, just when the viewer's bat has heard
   expect answers.count(answer => answer) > 50 and answers.count(answer => not answer) > 50
 }
 
+// The number of each chorus that trills in the next second, once for each trill.
+fn World.second_of_trills(edit self) -> List<Int> {
+  var numbers = List<Int>()
+  for _ in 0..ticks_per_second {
+    @step()
+    numbers += @trilling().map(chorus => chorus.number)
+  }
+
+  numbers.sorted()
+}
+
+test "each chorus that shows trills twice a second, and one that doesn't is silent" {
+  var world = World(colony_size: 600)
+  for at in [spot(100, 70), spot(110, 5), spot(110, 70)] { world.obey(:tap(:crickets, at)) }
+  world.step()
+  expect world.second_of_trills() == [0, 0, 2, 2]
+
+  // The last to wake is still in the chamber.
+  world.join(world.colony.bats.find_last_where(bat => bat.is_flying()) else panic("hundreds fly"))
+  expect world.second_of_trills() == []
+}
+
 test "joining a bat, changing to another and rejoining don't change what any bat does" {
   var watched = World(colony_size: 300), unwatched = World(colony_size: 300)
   for tick in 0..120 {

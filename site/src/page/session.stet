@@ -63,6 +63,7 @@ pub fn play(canvas: HTMLCanvasElement) {
     for _ in 0..ticks {
       world.step()
       if world.audible_call() is some(call) { detector.chirp(call) }
+      for chorus in world.trilling() { detector.trill(chorus) }
     }
 
     graphics.resize_to_display(canvas, most_pixels: 3_000_000)
