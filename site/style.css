@@ -147,3 +147,29 @@ hgroup [role="status"] { color: #ffb877; }
   main:has(.bat-card) :is(header, .hint) { display: none; }
   .bat-card { margin-top: 0; }
 }
+
+/* The tools close up as the window narrows, so that the crickets' switch needs no row of its own. */
+@media (max-width: 799px), (max-width: 919px) and (pointer: coarse) {
+  .tools { column-gap: 0.25rem; }
+  .segmented svg { display: none; }
+  .segmented button { padding-inline: 0.55rem; }
+}
+
+@media (max-width: 519px) {
+  .tools { row-gap: 0.2rem; padding: 0.2rem; }
+  .segmented button { padding-inline: 0.4rem; font-size: 0.85rem; }
+}
+
+@media (max-height: 419px) { main { padding-block: 0.4rem; } }
+
+/* In a small window the words shrink, or they would push the tools off the screen. */
+@media (max-height: 379px), (max-width: 759px) and (max-height: 679px) {
+  main > header { margin-inline: 0.25rem; gap: 0.1rem 0.75rem; }
+  h1 { font-size: 1.1rem; }
+  hgroup p, .hint { font-size: 0.75rem; line-height: 1.25; }
+  .hint { margin-bottom: 0.2rem; }
+  .figures { display: contents; }
+  .figures dl { order: 1; gap: 0.1rem 0.6rem; }
+  .figures dl div { min-width: 2.1rem; }
+  .figures dd { font-size: 0.85rem; line-height: 1.2; }
+}

@@ -314,8 +314,12 @@ fn card_has_room(tab: BrowserTab, width: Int, height: Int) -> Bool {
 fn expect_card_is_clear(tab: BrowserTab, edit twin: World) {
   wait(2s)
   for (width, height) in windows {
-    expect room_round_bat(tab, edit twin, width, height) > 100
-    expect card_has_room(tab, width, height)
+    // The crickets' switch may give the tools another row.
+    for tool in ["Crickets", "Be a bat"] {
+      tab.click(tool)
+      expect room_round_bat(tab, edit twin, width, height) > 100
+      expect card_has_room(tab, width, height)
+    }
   }
 
   tab.resize(832, 520)
@@ -333,6 +337,11 @@ test "the card is clear of the bat and the controls, from the chamber to the wor
   tab.click("Moths")
   tap(tab, 104, 32.5)
   twin.obey(:tap(:moths, vec2(0.5, 0.25)))
+
+  // So does a chorus. This one is out of the bats' hearing.
+  tab.click("Crickets")
+  tap(tab, 52, 8.125)
+  twin.obey(:tap(:crickets, vec2(0.25, 0.0625)))
 
   // The last tap is well wide of the bat that it picks.
   tab.click("Be a bat")
@@ -367,7 +376,7 @@ test "on a small phone held sideways, the card's button rejoins the colony" {
   expect not tab.is_visible("Rejoin the colony")
 }
 
-// A touch screen has the largest buttons, and moths make the most figures.
+// A touch screen has the largest buttons, and moths make more figures.
 test "in any window from a small phone's up, the card is on the screen and off the other controls" {
   set_time_limit(12m)
   tab = open_world(is_paused: true, has_touch: true)
@@ -384,4 +393,46 @@ test "in any window from a small phone's up, the card is on the screen and off t
   }
 
   expect cramped == []
+}
+
+// Whether all the words and controls are on the screen and off each other.
+fn everything_fits(tab: BrowserTab, width: Int, height: Int) -> Bool {
+  parts = "hgroup, .figures dl, .spectrum, .hint, .bat-card, .tools button, .rush"
+  boxes = tab.bounding_boxes(css(parts)).filter(box => box.width > 0)
+  every k, box in boxes {
+    0 <= box.x <= F64(width) - box.width
+      and 0 <= box.y <= F64(height) - box.height
+      and boxes[..k].all(other => not box.overlaps(other))
+  }
+}
+
+// Moths and a chorus make the most figures, and Crickets has the most controls.
+test "with every figure and the crickets' switch, everything fits, with a bat's card or without" {
+  set_time_limit(12m)
+  has_touch = each(false, true)
+  tab = open_world(has_touch: has_touch)
+  for key in ["m", "t", "c", "t"] { tab.press(key) }
+  wait(1s)
+  tab.press("p")
+  var sizes: List<(Int, Int)> = windows, cramped = List<(Int, Int)>()
+  if has_touch {
+    for long in 480..=1000 by 40 {
+      for short in 280..=520 by 20 { sizes += [(long, short), (short, long)] }
+    }
+  }
+
+  for has_card in [false, true] {
+    if has_card {
+      for key in ["l", "t", "c"] { tab.press(key) }
+    }
+
+    wait(300ms)
+    expect tab.count(css(".figures dd")) == 8 and tab.is_visible("High")
+    for (width, height) in sizes {
+      tab.resize(width, height)
+      if not everything_fits(tab, width, height) { cramped.push((width, height)) }
+    }
+  }
+
+  expect cramped == [] and tab.is_visible("Rejoin the colony")
 }

@@ -6,7 +6,7 @@ pub view About(on.close, children: view()) {
     <div class="stack">
       <h2>"What you're seeing"</h2>
       <p>
-        "Each bat calls, and steers by the echoes that come back. Those echoes are the only light, "
+        "Each bat calls, and steers by the echoes that come back. Those echoes light the scene, "
         "and their color is the caller's pitch. A neighbor's call at the same pitch drowns out the "
         "faint ones."
       </p>
@@ -14,6 +14,11 @@ pub view About(on.close, children: view()) {
         "A bat dims when its picture goes stale. It moves toward the quietest pitch, and then "
         "spreads out or follows the one ahead. With no echo at all it flies straight, slows down "
         "and shouts. Every call costs energy, and moths give it back."
+      </p>
+      <p>
+        "A chorus of crickets drowns out three pitches, Low or High, so the bats that pass it move "
+        "to the other three. Put both together, and they go deaf, with no recent echo at all. A "
+        "chorus shows only while a bat hears it, and you can have four."
       </p>
       <p>"Scroll or pinch to zoom, and drag the sky to look around."</p>
       <p>

@@ -14,7 +14,7 @@ pub view Readout(report: Report) {
   <header>
     <hgroup>
       <h1>"A River of Bats"</h1>
-      <p>"All the light is echoes that a bat has heard."</p>
+      <p>"All the light is echo or song that a bat has heard."</p>
       <p role="status">"Night {report.night}, {caption(report.hour)}"</p>
     </hgroup>
     <div class="figures">

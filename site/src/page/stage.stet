@@ -49,7 +49,7 @@ fn cancel(event: PointerEvent) {
 pub view Stage() {
   <canvas
     role="img"
-    aria-label="A ribbon of bats pours from a cave, lit only by the echoes that they hear."
+    aria-label="A ribbon of bats pours from a cave, lit only by what they hear."
     tabindex="0"
     on.mount={await session.play(element)}
     on.pointerdown={press(event)}

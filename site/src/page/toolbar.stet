@@ -60,7 +60,7 @@ table hint(choice: Tool) -> Str {
   :branch   => "Tap the stream to hang a branch. Drag one to move it, or tap it to take it down."
   :moths    => "Tap beside the stream to release moths. They show only when a bat hears them."
   :listen   => "Tap a bat to fly with it, and see by its echoes alone."
-  :crickets => "Tap to set down crickets, which show when heard. Drag them, or tap to take them away."
+  :crickets => "Tap to set down crickets. They show when heard. Drag to move them, or tap to remove."
 }
 
 pub view Toolbar() {
