@@ -83,16 +83,13 @@ pub fn World.audible_call(self) -> Call? {
   heard.get(@colony.now % max(heard.size, 1))
 }
 
-// The choruses that start a trill on this tick. Each one that shows does so once in each pulse,
-// and they take turns.
+// The choruses that start a trill on this tick. Each one that shows does so once in each pulse.
 pub fn World.trilling(self) -> List<Chorus> {
   claim every chorus in result {
     any lit in @lit_choruses() { identical(lit.chorus, chorus) }
   }
 
-  @lit_choruses().filter_map(lit => {
-    if (@colony.now + lit.chorus.number * 7) % pulse_ticks == 0 { lit.chorus } else { none }
-  })
+  if @colony.now % pulse_ticks == 0 { @lit_choruses().map(lit => lit.chorus) } else { [] }
 }
 
 pub fn World.report(self) -> Report { Report(@colony, @tally, @sight, @camera) }

@@ -212,17 +212,29 @@ pub fn Sight.lit_choruses(self, crickets: Crickets, now: Tick) -> List<LitChorus
     }
   }
 
-  crickets.choruses.filter_map(chorus => @last_heard(chorus.number, now))
+  crickets.choruses.filter_map(chorus => @last_heard(chorus, now))
 }
 
-fn Sight.last_heard(self, number: Int, now: Tick) -> LitChorus? {
-  for events in reverse @past {
-    if now - events.tick >= song_ticks { continue }
-    for sounding in events.soundings {
-      if not @hears_with(sounding.call.caller) { continue }
-      for chorus in sounding.choruses {
-        if chorus.number == number { return LitChorus(chorus, events.tick, now) }
-      }
+fn Sight.last_heard(self, chorus: Chorus, now: Tick) -> LitChorus? {
+  claim if result is some(shown) {
+    shown.chorus.number == chorus.number and @has_heard_sing(shown.chorus, now)
+  } else {
+    not @has_heard_sing(chorus, now)
+  }
+
+  events = try @past.last_where(events => {
+    now - events.tick < song_ticks and @heard_among(events.soundings, chorus) is not none
+  })
+
+  LitChorus(try @heard_among(events.soundings, chorus), events.tick, now)
+}
+
+// The chorus as a bat that the viewer hears with heard it, which may be before it was moved.
+fn Sight.heard_among(self, soundings: [Sounding], chorus: Chorus) -> Chorus? {
+  for sounding in soundings {
+    if not @hears_with(sounding.call.caller) { continue }
+    for heard in sounding.choruses {
+      if heard.number == chorus.number { return heard }
     }
   }
 
