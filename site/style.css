@@ -173,3 +173,6 @@ hgroup [role="status"] { color: #ffb877; }
   .figures dl div { min-width: 2.1rem; }
   .figures dd { font-size: 0.85rem; line-height: 1.2; }
 }
+
+/* About's heading takes the focus only so that the dialog opens at its top. */
+dialog h2:focus { outline: none; }

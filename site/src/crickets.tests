@@ -151,3 +151,12 @@ test "the ribbon looks blue by a Low chorus, and orange and red by a High one" {
   (red, blue) = red_and_blue(tab)
   expect if song == "Low" { blue > red * 3 / 2 } else { red > blue * 5 / 4 }
 }
+
+test "About tells of the crickets, and opens at its top though it's taller than the window" {
+  set_time_limit(12m)
+  tab = open_world(is_paused: true)
+  tab.click("About")
+  wait(500ms)
+  expect tab.has_text(css("dialog"), "A chorus of crickets") and tab.is_visible("Set down crickets")
+  expect 0 < tab.bounding_box(css("dialog h2")).y < 100
+}

@@ -4,7 +4,8 @@ import widgets/dialog { Dialog }
 pub view About(on.close, children: view()) {
   <Dialog aria-label="About the river" on.close={on.close()}>
     <div class="stack">
-      <h2>"What you're seeing"</h2>
+      // The dialog would otherwise open scrolled down to its button, in a window that it overflows.
+      <h2 tabindex="-1" autofocus>"What you're seeing"</h2>
       <p>
         "Each bat calls, and steers by the echoes that come back. Those echoes light the scene, "
         "and their color is the caller's pitch. A neighbor's call at the same pitch drowns out the "
