@@ -46,8 +46,8 @@ light, in the color of its pitch. A night takes about three minutes.
   stale moves one band toward the least crowded, and stays put only if its own is as quiet as any.
   Nothing else changes its band but waking, and it calls in that band. It cruises exactly when it last
   found its picture fresh, and starts to follow only if it has heard a wing.
-- *Only tested:* that the crowding counts just the calls in earshot, against the same model, and when
-  a bat goes on to spread out or follow the one ahead.
+- *Only tested:* that the calls in the crowding are just those in earshot, against the same model, and
+  when a bat goes on to spread out or follow the one ahead.
 
 **A song reaches a bat only as noise and crowding.** A bat hears a chorus as it finishes listening, if
 it called from less than 30 units away, with no rock or tree between. Branches don't block it. In each
@@ -55,9 +55,21 @@ of its three bands the song is as loud as 30 ordinary calls from that spot, for 
 listening. Like a call, it masks fully in its own band and an eighth as much in the next, and crowds
 only its own. Choruses add up, with each other and with calls. They give no echo, and nobody pays for
 their song. Until one is set down, the bats fly just as they would in a world with no crickets.
+- *Proved:* a bat hears just the choruses that are less than 30 units from where it called, along a
+  line that's found clear. Each adds to the calls' noise and crowding by that rule, and with none,
+  nothing is added. What a bat makes of a listening depends on its echoes and the crowding alone, so a
+  song never freshens its picture, steers it or becomes its prey.
+- *Only tested:* which lines are clear, against a plain walk along them, and how loud a song is. That
+  crickets give no echo, against the model of a crowd. That a night of 300 bats with no chorus ends
+  just as it did before there were crickets. That the river changes pitch by one chorus, and goes deaf
+  by two, at one place on the first dusk.
 
 **A chorus stays where it's put.** Only the Crickets tool touches it, and it lasts from night to night
 and through a loss of the GPU. None can be in rock, a tree or the cave behind its mouth.
+- *Proved:* no tick changes a chorus, and no input does but a tap with Crickets, or a drag that began
+  with it. There are at most four, and a fifth replaces the oldest. One is put or dragged only to a
+  place that's found fit for it.
+- *Only tested:* which places are fit, which chorus a tap or a drag picks, and the switch.
 
 **Every call is paid for from a whole-number energy store.**
 - *Proved:* making a call takes its whole price from the store, no call is free, and a bat in the air
@@ -86,6 +98,11 @@ bat that you're with.
 **A chorus shows only where it was heard in the last 0.75 seconds,** by a bat that the viewer hears
 with. It lights nothing else. While you're with a bat, only that bat's hearing counts, and its card
 says when it hears crickets. With the sound on, a chorus that shows trills softly.
+- *Proved, of what the shaders and the sound are given:* each chorus is at a place where such a bat is
+  remembered to have heard it in that time, and nothing is remembered that wasn't heard. One that's
+  remembered where it now sits is always given to the shaders. Only one that shows can trill.
+- *Only tested:* that every hearing is remembered for the whole 0.75 seconds, how a chorus is drawn,
+  the card, and how often one trills. Nothing listens to the trill.
 
 **An echo is drawn returning to a bat only if that bat received it.** When you join a bat or rejoin
 the colony, the light is at once that of what it heard in the last 0.75 seconds, paused or not. The
@@ -105,15 +122,16 @@ ribbon's trails start again as play goes on.
 left as the bat nears that side. In a tall one it's on top of the tools. It has to be 100 pixels from
 the bat once the view has settled, but only with a mouse, at 1248 by 780, 832 by 520, 390 by 780 and
 780 by 390. In a smaller window the title, the figures and the hint make way for it.
-- *Only tested:* those 100 pixels, and that it's off the other controls from 480 by 280 up, with a
-  touch screen.
+- *Only tested:* those 100 pixels. That all the words and controls are on the screen and off each
+  other, with the card or without, in those four windows, and from 480 by 280 up with a touch screen.
 
 **Each night runs its course.**
 - *Proved:* dusk doesn't end while a bat is on its perch, nor dawn while one is in the fields.
 - *Only tested,* with colonies of 150 to 1,500: that the stream parts round a branch, and that with no
   branches everyone gets home, also if the rush is turned right down. With two across the mouth,
   everyone gets out and nine in ten get home. The last few may take three minutes to get out, and
-  only two placings are tested at dusk, and one at dawn.
+  only two placings are tested at dusk, and one at dawn. With all 3,000 and one chorus on the stream,
+  nine in ten get home.
 
 A proof covers the calls that return, and none rules out a panic. A number's range, such as a
 store's, is part of its type, and is checked at run time wherever the compiler can't prove it.
@@ -132,6 +150,12 @@ store's, is part of its type, and is checked at run time wherever the compiler c
 - With 1,500 bats in the air, the rest wait, whatever the rush.
 - Bats feed in fields that are out of sight. One that runs out of energy drifts until it bumps into
   something, and finds a beetle there. None dies.
+- Deaf counts the flying bats that have no recent echo.
+- A chorus that's moved shows where it was last heard, so one that's dragged in a pause seems to move
+  when play goes on. One that's taken away goes out at once. It can't be dragged out of the world.
+- A bat's card says that it hears crickets for just as long as a chorus shows to it.
+- A pause silences the trills, as it does the calls.
+- With Crickets chosen, a drag still moves a branch that has no chorus within 3 units of the press.
 - The picture is flat, so bats pass over each other without colliding.
 
 ## The code
@@ -141,14 +165,15 @@ It's in site/src, with each module's tests beside it. Start with world.stet.
 | Folder | What's in it |
 |-|-|
 | rules/ | energy, calls, hearing, pitch, the picture and steering, which know nothing of the world |
-| life/ | the land, the air, the bats, the branches and the moths, which all move on the CPU |
+| life/ | the land, the air, the bats, the branches, the moths and the crickets, which all move on the CPU |
 | look/ | the light, and the shaders |
 | page/ | the controls, the figures and the sound |
 
     stet prove --thorough && stet test --thorough --scripts
 
 The page's tests run a twin of the world beside the page, and ask it where to look (looking.tests).
-So a harmless change to how bats fly shouldn't fail them.
+So a harmless change to how bats fly shouldn't fail them. It will fail the one in colony.tests that
+pins a night from before the crickets, whose figures then need renewing.
 
 The page uses Stet's look, icons, dialog, tooltips, shortcuts and extra/gestures. It leaves
 extra/zoomable, which would enlarge the canvas's pixels where the camera draws the scene afresh.
