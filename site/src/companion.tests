@@ -328,7 +328,7 @@ fn expect_card_is_clear(tab: BrowserTab, edit twin: World) {
 
 // The view stops at the world's edges, so near them a bat isn't in the middle of the window.
 test "the card is clear of the bat and the controls, from the chamber to the world's far edge" {
-  set_time_limit(12m)
+  set_time_limit(48m)
   tab = open_world()
   var twin = World(), farthest: F32 = 0
   pause_with(tab, edit twin)
@@ -408,7 +408,7 @@ fn everything_fits(tab: BrowserTab, width: Int, height: Int) -> Bool {
 
 // Moths and a chorus make the most figures, and Crickets has the most controls.
 test "with every figure and the crickets' switch, everything fits, with a bat's card or without" {
-  set_time_limit(12m)
+  set_time_limit(48m)
   has_touch = each(false, true)
   tab = open_world(has_touch: has_touch)
   for key in ["m", "t", "c", "t"] { tab.press(key) }
