@@ -10,8 +10,8 @@ light, in the color of its pitch. A night takes about three minutes.
   takes the place of the oldest. One that's dragged in a pause moves when play goes on.
 - **Moths.** Tap to release twenty, up to 120 in the air. Hungry bats that hear them leave the ribbon
   to hunt.
-- **Be a bat.** Tap a bat to fly with it, and see by its echoes alone. Pause, and you can tap one
-  after another to compare them.
+- **Be a bat.** Tap a bat to fly with it, and see by its echoes alone. Then tap a place to send it
+  there. Pause, and you can tap one bat after another to compare them. T picks one at any time.
 - **Crickets.** Tap open air to set down a chorus, and watch the river change pitch there, or go dark
   and slow. Low sings at 25, 30 and 35 kHz, and High at 40, 45 and 50. Within 3 units of a chorus, a
   drag moves it and a tap takes it away. A fifth takes the place of the oldest.
@@ -113,6 +113,15 @@ ribbon's trails start again as play goes on.
   are drawn, how far back the light goes, and that the rings, the catches and the glints that come
   with a join are also that bat's alone.
 
+**A sent bat makes for the place instead of following its route.** In play, while you're with a bat, a
+tap with Be a bat sends it, unless the tap is in rock or a tree. It still dodges, copes with a jam and
+hunts, and needn't find a way round what's between. There's one sending at a time, and a new one
+replaces it. The card says when its bat has been sent. Until a bat is sent, every bat flies just as it
+would in a world with no sending.
+
+**No sending lasts more than 10 seconds of play.** It ends sooner if the bat comes within 5 units of
+the place, lands or leaves the valley. The bat then goes on with its night like any other.
+
 **Joining a bat, leaving it and pausing never change what any bat does.**
 - *Proved:* joining a bat or leaving it changes nothing in the colony or its air, and what the colony
   does on each tick depends on nothing else. No input of any kind changes a bat directly.
@@ -156,6 +165,10 @@ store's, is part of its type, and is checked at run time wherever the compiler c
 - A bat's card says that it hears crickets for just as long as a chorus shows to it.
 - A pause silences the trills, as it does the calls.
 - With Crickets chosen, a drag still moves a branch that has no chorus within 3 units of the press.
+- A sent bat needs a rock's echo to tell which way the place is, as it does for its route. So one
+  that's deaf flies straight on, and its 10 seconds run all the same.
+- A sending goes on if you leave the bat or join another.
+- A bat takes up its route at the nearest point that's on its own side of the cave's mouth.
 - The picture is flat, so bats pass over each other without colliding.
 
 ## The code
