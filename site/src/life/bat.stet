@@ -145,7 +145,8 @@ pub fn Bat.finished_call(self, now: Tick) -> Call? {
   if now == call.tick + listening_ticks { call } else { none }
 }
 
-pub fn Bat.listen(edit self, sounding: Sounding, route: Flyway, now: Tick) {
+// A bat that's `sent_to` a place makes for that, and not along its route.
+pub fn Bat.listen(edit self, sounding: Sounding, route: Flyway, now: Tick, sent_to: Vec2? = none) {
   // A call whose echoes were all masked teaches a bat nothing, and any other leaves a recent echo.
   claim if sounding.received.is_empty() { identical(@picture, old @picture) }
   claim every received in sounding.received {
@@ -169,8 +170,8 @@ pub fn Bat.listen(edit self, sounding: Sounding, route: Flyway, now: Tick) {
 
   // It takes its bearings from each rock's echo, and from no other.
   claim if any received in sounding.received { received.echo.source == :rock } {
-    any Bearings.update(_, _, at, _, _) returned way {
-      identical(at, @flight.at) and identical(way, @intent.way)
+    any Bearings.update(_, _, at, place, _, _) returned way {
+      identical(at, @flight.at) and identical(place, sent_to) and identical(way, @intent.way)
     }
   } else {
     identical(@intent.way, old @intent.way) and identical(@bearings, old @bearings)
@@ -186,24 +187,35 @@ pub fn Bat.listen(edit self, sounding: Sounding, route: Flyway, now: Tick) {
 
   for received in sounding.received { @picture.note(received, now) }
   if sounding.received.any(received => received.echo.source == :rock) {
-    @intent.way = @bearings.update(route, @flight.at, now, whim: @luck(now / ticks_per_second))
+    whim = @luck(now / ticks_per_second)
+    @intent.way = @bearings.update(route, @flight.at, sent_to, now, whim)
   }
 
   @intent.tactic = if @picture.is_stale(now) { @cope(sounding.crowding, now) } else { :cruise }
 }
 
 // The bat after it has listened, for claims to name.
-fn Bat.having_heard(self, sounding: Sounding, route: Flyway, now: Tick) -> Bat {
+fn Bat.having_heard(self, sounding: Sounding, route: Flyway, now: Tick, sent_to: Vec2?) -> Bat {
   var bat = copy self
-  bat.listen(sounding, route, now)
+  bat.listen(sounding, route, now, sent_to: sent_to)
   bat
 }
 
 // A bat goes by its echoes and the crowding alone, so it can't steer by a chorus or hunt it.
-pub proof fn ignores_choruses(bat: Bat, one: Sounding, other: Sounding, route: Flyway, now: Tick) {
+pub proof fn ignores_choruses(
+  bat: Bat,
+  one: Sounding,
+  other: Sounding,
+  route: Flyway,
+  now: Tick,
+  sent_to: Vec2?,
+) {
   require identical(one.received, other.received) and identical(one.crowding, other.crowding)
 
-  claim identical(bat.having_heard(one, route, now), bat.having_heard(other, route, now))
+  claim identical(
+    bat.having_heard(one, route, now, sent_to),
+    bat.having_heard(other, route, now, sent_to),
+  )
 }
 
 // A bat with a stale picture always makes for a quieter band. If there's none, or that wasn't

@@ -24,7 +24,22 @@ pub fn Bearings.is_near_home(self, route: Flyway) -> Bool {
 }
 
 // Returns the way to go from here. `whim` is a random number from 0 to 1.
-pub fn Bearings.update(edit self, route: Flyway, at: Vec2, now: Tick, whim: F32) -> Vec2 {
+pub fn Bearings.update(
+  edit self,
+  route: Flyway,
+  at: Vec2,
+  sent_to: Vec2?,
+  now: Tick,
+  whim: F32,
+) -> Vec2 {
+  claim if sent_to is some(place) { identical(result, (place - at).normalize_or_zero()) }
+
+  // A sent bat may cross any reach of its route, so it keeps track of where it would take that up.
+  if sent_to is some(place) {
+    (@mark, @spot, @since) = (route.mark_to_rejoin(at), at, now)
+    return (place - at).normalize_or_zero()
+  }
+
   way = @follow(route, at, now)
   if (at - @spot).length() > corner_radius { (@spot, @since) = (at, now) }
 

@@ -6,6 +6,7 @@ import ./air { Air, Sounding }
 import ./bat { Bat }
 import ./flyway { Flyway }
 import ./night { Census, Hour, Night }
+import ./sending { Sending }
 
 pub const usual_size = 3000
 
@@ -26,6 +27,7 @@ pub type Colony {
   pub readonly night: Night = Night(),
   pub readonly soundings: List<Sounding> = [],
   pub readonly catches: List<Catch> = [],
+  pub readonly sending: Sending? = none,
   outward: Flyway = Flyway.outward(0),
   homeward: Flyway = Flyway.homeward(0),
   departures_due: F32 = 0,
@@ -95,12 +97,33 @@ pub fn Colony.step(edit self) {
   claim every index, bat in old @bats { hears_back(bat, @bats[index], @soundings, @now) }
 
   // Each bat is told only what the air brings back of its own call, as that finishes.
-  claim before Bat.listen(bat, sounding, _, now) {
+  claim before Bat.listen(bat, sounding, _, now, _) {
     now == old @now + 1
       and identical(bat.finished_call(now), some(sounding.call))
       and last Air.sound(_, _, ear) returned heard
       and identical(heard, sounding)
       and identical(ear, bat.body())
+  }
+
+  // A sending goes on just while its bat is in the air and over 5 units from the place, for less
+  // than 10 seconds. No tick starts one, or gives it more time.
+  claim if old @sending is some(sent)
+      and @bats[sent.bat].is_flying()
+      and not ((@bats[sent.bat].flight.at - sent.to).length() <= 5)
+      and @now - sent.since < 10 * ticks_per_second {
+    identical(@sending, old @sending)
+  } else {
+    @sending is none
+  }
+
+  // No bat is told of a place unless it's the one that was sent there, within the last 10 seconds.
+  claim before Bat.listen(bat, _, _, now, sent_to) {
+    if sent_to is some(place) {
+      old @sending is some(sent)
+        and sent.bat == bat.index
+        and identical(sent.to, place)
+        and now - sent.since < 10 * ticks_per_second
+    }
   }
 
   @now += 1
@@ -109,6 +132,7 @@ pub fn Colony.step(edit self) {
   if census.flying < most_flying { @set_off() }
   @air.stir(@now)
   @fly()
+  @end_sending()
   @listen()
   @call()
 }
@@ -118,6 +142,15 @@ pub fn Colony.stepped(self) -> Colony {
   var next = copy self
   next.step()
   next
+}
+
+// This takes the place of any other sending.
+pub fn Colony.send(edit self, index: Int, to: Vec2) {
+  require @bats[index].is_flying()
+
+  claim identical(self, Colony { ..old self, sending: Sending { bat: index, to, since: old @now } })
+
+  @sending = Sending { bat: index, to, since: @now }
 }
 
 pub fn Colony.census(self) -> Census {
@@ -184,6 +217,10 @@ fn Colony.fly(edit self) {
   }
 }
 
+fn Colony.end_sending(edit self) {
+  if @sending is some(sent) and sent.is_over(@bats[sent.bat], @now) { @sending = none }
+}
+
 fn Colony.listen(edit self) {
   claim overpaid(@bats, @air) == overpaid(old @bats, old @air)
   claim every index, bat in old @bats {
@@ -192,12 +229,23 @@ fn Colony.listen(edit self) {
 
   claim every index, bat in old @bats { hears_back(bat, @bats[index], @soundings, @now) }
 
+  // The sent bat is told of its place each time that it listens, and the rest keep to their route.
+  claim before Bat.listen(bat, _, _, _, sent_to) {
+    if old @sending is some(sent) and sent.bat == bat.index {
+      identical(sent_to, some(sent.to))
+    } else {
+      sent_to is none
+    }
+  }
+
   @soundings.clear()
   for edit bat in @bats {
     if not bat.is_flying() { continue }
     call = bat.finished_call(@now) else continue
     sounding = @air.sound(call, bat.body())
-    bat.listen(sounding, if bat.errand == :leaving { @outward } else { @homeward }, @now)
+    route = if bat.errand == :leaving { @outward } else { @homeward }
+    place = if @sending?.bat == bat.index { @sending?.to } else { none }
+    bat.listen(sounding, route, @now, sent_to: place)
     @soundings.push(sounding)
   }
 }

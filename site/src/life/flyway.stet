@@ -72,6 +72,14 @@ pub fn Flyway.nearest_mark(self, at: Vec2, last_mark: Int) -> Int {
   best
 }
 
+// The nearest mark of the whole route that isn't on the other side of the cave's wall.
+pub fn Flyway.mark_to_rejoin(self, at: Vec2) -> Int {
+  is_inside = land.cave_distance(at) < 2.5
+  marks = List.filled_by(@marks.size, k => k).filter(k => is_in_cave(@marks[k]) == is_inside)
+  marks.min_by(k => (@marks[k] - at).length_squared())
+    else panic("every route is partly in the cave, and partly outside")
+}
+
 pub fn Flyway.marks_left(self, mark: Int) -> Int { @marks.size - 1 - mark }
 
 // Whether the route has gone into the cave while the bat is still outside.
