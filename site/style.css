@@ -117,6 +117,7 @@ hgroup [role="status"] { color: #ffb877; }
 
 .bat-card h2, .bat-card p { margin: 0; }
 .bat-card h2 { font-size: 0.9rem; }
+.bat-card strong { color: #ffb877; }
 .bat-card label { gap: 0.1rem; font-size: inherit; }
 
 /* In a wide window the card is in the sky, to one side of the bat. */

@@ -129,6 +129,7 @@ fn flying_in_each_band(twin: World) -> List<Int> {
 // wake or change pitch, so the figures tell which it is.
 pub fn pause_with(tab: BrowserTab, edit twin: World) {
   tab.click("Pause")
+  twin.obey(:set_paused(true))
   wait(300ms)
   (roosting, bands) = (figures(tab)[0], spectrum(tab))
   while twin.colony.census().roosting > roosting or flying_in_each_band(twin) != bands {

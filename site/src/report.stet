@@ -17,16 +17,24 @@ pub data BatReport {
   energy: Int,
   doing: Doing,
   hears_crickets: Bool,
+  is_sent: Bool,
   across: F32,
 }
 
-fn BatReport.new(bat: Bat, now: Tick, camera: Camera, hears_crickets: Bool = false) -> BatReport {
+fn BatReport.new(
+  bat: Bat,
+  now: Tick,
+  camera: Camera,
+  hears_crickets: Bool = false,
+  is_sent: Bool = false,
+) -> BatReport {
   BatReport {
     number: bat.index + 1,
     band: bat.band,
     energy: bat.store.level,
     doing: doing(bat, now),
     hears_crickets,
+    is_sent,
     across: camera.to_window(bat.flight.at).x,
   }
 }
@@ -83,7 +91,14 @@ pub fn Report.new(colony: Colony, tally: EchoTally, sight: Sight, camera: Camera
     choruses: colony.air.crickets.choruses.size,
     companion: sight.companion.map(index => {
       hears_crickets = not sight.lit_choruses(colony.air.crickets, colony.now).is_empty()
-      BatReport(colony.bats[index], colony.now, camera, hears_crickets: hears_crickets)
+      is_sent = colony.sending?.bat == index
+      BatReport(
+        colony.bats[index],
+        colony.now,
+        camera,
+        hears_crickets: hears_crickets,
+        is_sent: is_sent,
+      )
     }),
   }
 }

@@ -3,6 +3,7 @@ import shading { Vec2, random }
 import ./life/colony { Colony }
 import ./life/crickets { Chorus }
 import ./life/land
+import ./life/sending { Sending }
 import ./look/camera { Camera }
 import ./look/sight { Sight }
 import ./look/singers { LitChorus, pulse_ticks }
@@ -30,6 +31,7 @@ pub type Input =
   | rejoin
   | set_rush(Int)
   | set_song(Song)
+  | set_paused(Bool)
   | new_gpu
 
 // What a drag would move, by its number.
@@ -42,6 +44,7 @@ pub type World {
   tally: EchoTally = EchoTally(),
   held: Held? = none,
   next_song: Song = :low,
+  is_paused: Bool = false,
 }
 
 pub fn World.new(colony_size: Size = colony.usual_size) -> World {
@@ -95,10 +98,30 @@ pub fn World.trilling(self) -> List<Chorus> {
 pub fn World.report(self) -> Report { Report(@colony, @tally, @sight, @camera) }
 
 pub fn World.obey(edit self, input: Input) {
-  // Joining a bat or leaving it changes nothing about any bat, or the air that they fly in.
-  claim if input is :tap(:listen, _) | :tap_stream(:listen) | :rejoin | :press(_, _) | :release {
+  spec sends = input is :tap(:listen, _) and old @sight.companion is not none and not old @is_paused
+
+  // Joining a bat, leaving it or pausing changes nothing about any bat, or the air that they fly
+  // in.
+  claim if input is :tap(:listen, _) and not sends { identical(@colony, old @colony) }
+  claim if input is :tap_stream(:listen) | :rejoin | :press(_, _) | :release | :set_paused(_) {
     identical(@colony, old @colony)
   }
+
+  // In play, a tap with Be a bat sends the viewer's bat to open air, and the viewer stays with it.
+  claim if sends and input is :tap(_, at) and old @sight.companion is some(bat) {
+    spec to = (old @camera).to_world(at)
+    identical(@sight, old @sight)
+      and identical(@colony.air, old @colony.air)
+      and if (old self).is_open_air(to) {
+        identical(@colony.sending, some(Sending { bat, to, since: @colony.now }))
+      } else {
+        identical(@colony, old @colony)
+      }
+  }
+
+  // Nothing else starts a sending, ends one or gives it more time.
+  claim sends or identical(@colony.sending, old @colony.sending)
+  claim @colony.now == old @colony.now
 
   // Nothing that the viewer does reaches a bat except through its ears or its wings.
   claim identical(@colony.bats, old @colony.bats)
@@ -119,12 +142,21 @@ pub fn World.obey(edit self, input: Input) {
     :press(tool, at) => @held = @thing_at(tool, @camera.to_world(at))
     :drag(from, to, scale) => @drag(from, to, scale)
     :release => @held = none
-    :tap(tool, at) => @use_tool(tool, @camera.to_world(at))
+    :tap(tool, at) => @tap(tool, @camera.to_world(at))
     :tap_stream(tool) => if @place_on_stream(tool) is some(at) { @use_tool(tool, at) }
     :rejoin => @rejoin()
     :set_rush(rush) => @colony.rush = rush
     :set_song(song) => @next_song = song
+    :set_paused(is_paused) => @is_paused = is_paused
     :new_gpu => @sight.cut()
+  }
+}
+
+fn World.tap(edit self, tool: Tool, at: Vec2) {
+  if tool == :listen and not @is_paused and @sight.companion is some(index) {
+    if @is_open_air(at) { @colony.send(index, at) }
+  } else {
+    @use_tool(tool, at)
   }
 }
 

@@ -160,9 +160,13 @@ test "with a companion, the detector plays that bat's calls and no others" {
   expect 7 <= callers.size <= 11 and callers.all(caller => caller == world.sight.companion)
 }
 
+// It takes a pause to change from one bat to another.
 fn World.join(edit self, index: Int) {
   at = @colony.bats[index].flight.at
-  @obey(:tap(:listen, spot(at.x, at.y)))
+  for input in [Input.set_paused(true), :tap(:listen, spot(at.x, at.y)), :set_paused(false)] {
+    @obey(input)
+  }
+
   expect @sight.companion == index
 }
 
@@ -251,6 +255,81 @@ test "joining a bat, changing to another and rejoining don't change what any bat
   expect watched.colony.bats == unwatched.colony.bats and watched.report() == unwatched.report()
 }
 
+fn World.is_card_sent(self) -> Bool? { @report().companion?.is_sent }
+
+test "the card says that a bat has been sent from the tap until it gets there or gives up" {
+  (is_outside, x, y) = each((true, F32(120), F32(40)), (false, F32(20), F32(8)))
+  var world = World { colony: Colony(size: 1), sight: Sight(1) }, ticks = 0
+  for _ in 0..ticks_per_second { world.step() }
+  while is_outside and world.colony.bats[0].flight.at.x <= 90 { world.step() }
+  world.join(0)
+  expect world.is_card_sent() == false
+
+  world.obey(:tap(:listen, spot(x, y)))
+  while world.is_card_sent() == true {
+    world.step()
+    ticks += 1
+  }
+
+  has_arrived = (world.colony.bats[0].flight.at - vec2(x, y)).length() <= 5
+  expect world.is_card_sent() == false and has_arrived == is_outside
+  expect if is_outside { ticks < 300 } else { ticks == 600 }
+}
+
+test "in play, a tap on another bat sends the viewer's there, and no other tap or tool sends it" {
+  var world = World(colony_size: 300)
+  world.join(20)
+  for at in [spot(40, 110), spot(153, 94)] { world.obey(:tap(:listen, at)) }
+  for tool in [Tool.branch, :moths, :crickets] { world.obey(:tap(tool, spot(120, 40))) }
+  expect world.colony.sending is none and world.sight.companion == 20
+  expect world.branch_places() == [vec2(120, 40)]
+
+  world.obey(:tap_stream(:listen))
+  chosen = world.sight.companion else panic("T joins a bat")
+  expect chosen != 20 and world.colony.sending is none
+
+  other = world.colony.bats[280].flight.at
+  world.obey(:tap(:listen, spot(other.x, other.y)))
+  sent = world.colony.sending else panic("the tap was in the air")
+  expect sent.bat == chosen
+    and (sent.to - other).length() < 0.01
+    and world.sight.companion == chosen
+}
+
+test "in a pause or with no bat, a tap joins a bat or rejoins the colony, and sends nobody" {
+  var world = World(colony_size: 300)
+  (first, second) = (world.colony.bats[20].flight.at, world.colony.bats[280].flight.at)
+  world.obey(:tap(:listen, spot(first.x, first.y)))
+  expect world.sight.companion == 20
+  world.obey(:set_paused(true))
+  world.obey(:tap(:listen, spot(second.x, second.y)))
+  expect world.sight.companion == 280
+  world.obey(:tap(:listen, spot(100, 5)))
+  expect world.sight.companion is none and world.colony.sending is none
+}
+
+test "a sending outlasts a change of bat, shows on its own bat's card alone, and gives way to another" {
+  var world = World(colony_size: 300)
+  world.join(20)
+  world.obey(:tap(:listen, spot(90, 20)))
+  var stayed = copy world
+  world.join(280)
+  expect world.is_card_sent() == false
+  for tick in 0..60 {
+    if tick == 30 { world.obey(:rejoin) }
+    world.step()
+    stayed.step()
+  }
+
+  world.join(20)
+  expect world.colony.bats == stayed.colony.bats and world.is_card_sent() == true
+  world.join(280)
+  world.obey(:tap(:listen, spot(90, 20)))
+  expect world.is_card_sent() == true
+  world.join(20)
+  expect world.is_card_sent() == false
+}
+
 fn World.lit_moths(self) -> List<Vec2> {
   @sight.lit_moths(@colony.air.swarm, @colony.now).map(lit => lit.moth.at)
 }
@@ -272,7 +351,7 @@ fn any_input(seed: Int) -> Input {
   dice = List.filled_by(7, k => random(seed * 7 + k))
   (at, to) = (vec2(dice[0], dice[1]) * 1.2 - 0.1, vec2(dice[2], dice[3]) * 1.2 - 0.1)
   tool = Tool.all[(dice[4] * 4).to_int_clamped()]
-  match (dice[5] * 11).to_int_clamped() {
+  match (dice[5] * 12).to_int_clamped() {
     0 => :press(tool, at)
     1 | 2 => :drag(at, to, 0.5 + dice[6])
     3 => :release
@@ -281,13 +360,14 @@ fn any_input(seed: Int) -> Input {
     7 => :rejoin
     8 => :set_rush(2 + (dice[6] * 69).to_int_clamped())
     9 => :set_song(if dice[6] < 0.5 { :low } else { :high })
+    10 => :set_paused(dice[6] < 0.3)
     else => :new_gpu
   }
 }
 
 test "through three nights of any input, the viewer's bat is in the air and shows its own echoes" {
   set_time_limit(3m)
-  var world = World(colony_size: 100), ticks_with_a_bat = 0
+  var world = World(colony_size: 100), ticks_with_a_bat = 0, ticks_sent = 0
   while world.colony.night.number < 3 {
     now = world.colony.now
     expect now < 1800 * ticks_per_second
@@ -295,6 +375,11 @@ test "through three nights of any input, the viewer's bat is in the air and show
     world.step()
     expect world.branch_places().all(at => world.colony.air.land.clearance(at) > -1)
     expect world.chorus_places().all(at => world.colony.air.land.clearance(at) > -1)
+    if world.colony.sending is some(sent) {
+      expect world.colony.bats[sent.bat].is_flying() and world.colony.now - sent.since < 600
+      ticks_sent += 1
+    }
+
     index = world.sight.companion else continue
     bat = world.colony.bats[index]
     expect bat.is_flying() and world.report().companion?.number == index + 1
@@ -302,5 +387,5 @@ test "through three nights of any input, the viewer's bat is in the air and show
     ticks_with_a_bat += 1
   }
 
-  expect ticks_with_a_bat > 1000 and world.colony.air.swarm.eaten > 100
+  expect ticks_with_a_bat > 1000 and ticks_sent > 1000 and world.colony.air.swarm.eaten > 100
 }

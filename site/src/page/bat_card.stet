@@ -30,7 +30,10 @@ pub view BatCard(bat: BatReport) {
     aria-label="The bat that you're with"
   >
     <h2 class="band-{bat.band}">"Bat {bat.number}, at {kilohertz(bat.band)} kHz"</h2>
-    <p>{describe(bat.doing, bat.hears_crickets)}</p>
+    <p>
+      if bat.is_sent { <strong>"Sent. "</strong> }
+      {describe(bat.doing, bat.hears_crickets)}
+    </p>
     <label>"Energy {bat.energy}"<progress max={capacity} value={bat.energy}></progress></label>
     <button class="small" on.click={session.send(:rejoin)}>"Rejoin the colony"</button>
   </section>

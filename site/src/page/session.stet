@@ -25,7 +25,10 @@ var inputs: List<Input> = []
 
 pub fn send(input: Input) { @inputs.push(input) }
 
-pub fn toggle_pause() { @is_paused = not @is_paused }
+pub fn toggle_pause() {
+  @is_paused = not @is_paused
+  send(:set_paused(@is_paused))
+}
 
 // A browser may take its GPU away, as after a long sleep. The world waits until it's back.
 task find_gpu {

@@ -1,0 +1,77 @@
+// What the page does as the viewer sends a bat somewhere.
+import shading { Vec2, vec2 }
+import test_tabs { BrowserTab, becomes_true, css, wait }
+import ./life/land
+import ./looking { develop, light_near, open_world, pause_with, tap, zoom_out }
+import ./world { Input, World }
+
+with test_tabs
+
+fn says_sent(tab: BrowserTab) -> Bool {
+  wait(300ms)
+  tab.has_text(css(".bat-card p"), "Sent. ")
+}
+
+fn bat_number(tab: BrowserTab) -> Text { tab.texts(css(".bat-card h2"))[0].cut(',').0 }
+
+// Zooms out first, since the view closes in on a bat that's joined.
+fn tap_place(tab: BrowserTab, at: Vec2) {
+  zoom_out(tab)
+  tap(tab, F64(at.x), F64(at.y))
+}
+
+test "a tap in play sends the viewer's bat, which shows on its way, and the card says so till it's there" {
+  set_time_limit(12m)
+  tab = open_world()
+  var twin = World()
+  pause_with(tab, edit twin)
+  (start, place) = (vec2(104, 81.25), vec2(117, 32.5))
+  tab.click("Be a bat")
+  tap_place(tab, start)
+  twin.obey(:tap(:listen, start / land.size))
+  expect not says_sent(tab)
+
+  tab.click("Play")
+  tap_place(tab, place)
+  for input in [Input.set_paused(false), :tap(:listen, place / land.size)] { twin.obey(input) }
+  wait(2s)
+  pause_with(tab, edit twin)
+  index = twin.sight.companion else panic("the first tap was on the stream")
+  zoom_out(tab)
+  develop(tab, frames: 1)
+  at = twin.colony.bats[index].flight.at
+  expect (at - place).length() < 25 and light_near(tab, at) > 240
+
+  // A pause doesn't use up its 10 seconds.
+  wait(11s)
+  expect says_sent(tab)
+  tab.click("Play")
+  expect becomes_true(3s, () => not says_sent(tab)) and bat_number(tab) == "Bat {index + 1}"
+}
+
+test "the crosshair's tap sends too, but not a tap in rock, T, or a tap in a pause" {
+  set_time_limit(12m)
+  tab = open_world()
+  tab.press("l")
+  tap(tab, 104, 79)
+  expect not says_sent(tab)
+  first = bat_number(tab)
+
+  tap_place(tab, vec2(40, 110))
+  expect tab.count(css(".ripple")) == 1 and not says_sent(tab) and bat_number(tab) == first
+  tab.press("t")
+  expect not says_sent(tab) and bat_number(tab) != first
+
+  tab.press("p")
+  tap_place(tab, vec2(100, 5))
+  wait(300ms)
+  expect not tab.is_visible("Rejoin the colony")
+
+  for key in ["t", "p"] { tab.press(key) }
+  expect not says_sent(tab)
+  second = bat_number(tab)
+  tab.focus(css("canvas"))
+  for _ in 0..15 { tab.press("up") }
+  tab.press("enter")
+  expect says_sent(tab) and bat_number(tab) == second
+}
