@@ -75,3 +75,23 @@ test "the crosshair's tap sends too, but not a tap in rock, T, or a tap in a pau
   tab.press("enter")
   expect says_sent(tab) and bat_number(tab) == second
 }
+
+test "the hint says how to send a bat only while the viewer is with one, and About tells of it" {
+  set_time_limit(12m)
+  tab = open_world(is_paused: true)
+  joining: List<Text> = ["Tap a bat to fly with it, and see by its echoes alone."]
+  tab.press("l")
+  expect tab.texts(css(".hint")) == joining
+  tab.press("t")
+  wait(300ms)
+  expect tab.texts(css(".hint"))
+    == ["In play, tap a place to send your bat there. To pick another, pause and tap it."]
+  tab.press("b")
+  expect tab.has_text(css(".hint"), "hang a branch")
+  for key in ["l", "escape"] { tab.press(key) }
+  wait(300ms)
+  expect tab.texts(css(".hint")) == joining
+
+  tab.click("About")
+  expect tab.has_text(css("dialog"), "tap a place to send it there")
+}

@@ -103,8 +103,9 @@ test "nine in ten get there from the thick of the stream" {
 }
 
 test "a sending ends when its bat lands" {
-  var colony = homeward_bat(20)
-  while colony.stepped().bats[0].is_flying() { colony.step() }
+  var colony = homeward_bat(50)
+  var ahead = copy colony
+  for _ in 1..fly_on(edit ahead).size { colony.step() }
   expect fly_to(edit colony, vec2(120, 40)).size == 1 and colony.bats[0].errand == :roosting
 }
 

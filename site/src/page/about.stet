@@ -21,6 +21,11 @@ pub view About(on.close, children: view()) {
         "to the other three. Put both together, and they go deaf, with no recent echo at all. A "
         "chorus shows only while a bat hears it, and you can have four."
       </p>
+      <p>
+        "With Be a bat, tap a bat to fly with it. Then tap a place to send it there, and see a tree "
+        "or a spire through its ears. It takes up its route again when it gets there, or after 10 "
+        "seconds. To pick another bat, pause and tap it, or press T."
+      </p>
       <p>"Scroll or pinch to zoom, and drag the sky to look around."</p>
       <p>
         "With a keyboard, Tab to the picture, and the arrows move a crosshair. Enter taps there, "

@@ -56,17 +56,18 @@ table icon(choice: Tool) -> icons.Drawing {
   :crickets => icons.music
 }
 
-table hint(choice: Tool) -> Str {
-  :branch   => "Tap the stream to hang a branch. Drag one to move it, or tap it to take it down."
-  :moths    => "Tap beside the stream to release moths. They show only when a bat hears them."
-  :listen   => "Tap a bat to fly with it, and see by its echoes alone."
-  :crickets => "Tap to set down crickets. They show when heard. Drag to move them, or tap to remove."
+table hint(choice: Tool, is_with_bat: Bool) -> Str {
+  :branch   | _ => "Tap the stream to hang a branch. Drag one to move it, or tap it to take it down."
+  :moths    | _ => "Tap beside the stream to release moths. They show only when a bat hears them."
+  :listen   | false => "Tap a bat to fly with it, and see by its echoes alone."
+  :listen | true => "In play, tap a place to send your bat there. To pick another, pause and tap it."
+  :crickets | _ => "Tap to set down crickets. They show when heard. Drag to move them, or tap to remove."
 }
 
 pub view Toolbar() {
   <footer>
     if session.latest?.companion is some(bat) { <BatCard bat={bat}/> }
-    <p class="hint">{hint(@tool)}</p>
+    <p class="hint">{hint(@tool, session.latest?.companion is not none)}</p>
     <div class="tools row">
       <div class="segmented" role="group" aria-label="What a tap does">
         for choice in Tool.all {
