@@ -149,6 +149,14 @@ hgroup [role="status"] { color: #ffb877; }
   .bat-card { margin-top: 0; }
 }
 
+/* Where there's room, the bar grows to the right for the crickets' switch, so the tools stay still. */
+@media (min-width: 1000px) {
+  .tools { column-gap: 0.5rem; }
+  .song { width: 7rem; }
+  .song button { flex: 1; }
+  .tools:has(.song) { margin-right: -7.5rem; }
+}
+
 /* The tools close up as the window narrows, so that the crickets' switch needs no row of its own. */
 @media (max-width: 799px), (max-width: 919px) and (pointer: coarse) {
   .tools { column-gap: 0.25rem; }

@@ -102,7 +102,7 @@ table song_label(choice: Song) -> Str {
 }
 
 view SongSwitch() {
-  <div class="segmented" role="group" aria-label="The pitch of the next chorus">
+  <div class="segmented song" role="group" aria-label="The pitch of the next chorus">
     for choice in Song.all {
       <button
         aria-pressed={choice == @song}
