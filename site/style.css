@@ -171,6 +171,30 @@ hgroup [role="status"] { color: #ffb877; }
 
 @media (max-height: 419px) { main { padding-block: 0.4rem; } }
 
+/* In a low, wide window the river fills the sky, so the figures go over the ground, by the hint. */
+@media (min-width: 760px) and (min-height: 380px) and (max-height: 499px) {
+  main { grid-template: "header header" "scene scene" minmax(0, 1fr) "figures hint" "tools tools" / auto minmax(0, 1fr); }
+  main > header { display: contents; }
+  hgroup { position: relative; grid-area: header; margin-inline: 0.75rem; }
+
+  .figures {
+    position: relative;
+    grid-area: figures;
+    align-self: end;
+    gap: 0.6rem;
+    margin: 0 0.4rem 0.25rem 0;
+    padding: 0.1rem 0.6rem;
+    border-radius: 0.9rem;
+    background: #0b0a1ce6;
+  }
+
+  .figures dl { gap: 0.65rem; }
+  .figures dl div { min-width: 2.1rem; }
+  .figures dd { font-size: 0.95rem; line-height: 1.2; }
+  .spectrum { height: 2.5rem; line-height: 1.4; }
+  .hint { align-self: end; margin-bottom: 0.25rem; font-size: 0.75rem; line-height: 1.25; }
+}
+
 /* In a small window the words shrink, or they would push the tools off the screen. */
 @media (max-height: 379px), (max-width: 759px) and (max-height: 679px) {
   main > header { margin-inline: 0.25rem; gap: 0.1rem 0.75rem; }
