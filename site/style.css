@@ -139,6 +139,7 @@ hgroup [role="status"] { color: #ffb877; }
     margin-bottom: 0.5rem;
   }
 
+  .bat-card.top { grid-area: scene; align-self: start; margin-block: 0.5rem 0; }
   .bat-card p { grid-area: doing; }
 }
 

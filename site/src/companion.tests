@@ -12,7 +12,7 @@ import ./looking {
   shows_rock_face, tap, zoom_out,
 }
 import ./rules/pitch { Band }
-import ./world { Input, World }
+import ./world { Input, Tool, World }
 
 with test_tabs
 
@@ -365,6 +365,48 @@ test "the card is clear of the bat and the controls, from the chamber to the wor
   expect farthest > 190
 }
 
+// No route runs so low, or so near the top.
+test "the card is clear of a bat that's sent down to the ground, or up into the sky" {
+  set_time_limit(20m)
+  (place, is_down) = each((vec2(117, 105.625), true), (vec2(143, 8.125), false))
+  tab = open_world()
+  var twin = World()
+  pause_with(tab, edit twin)
+  for (tool, label, at) in [
+    (Tool.moths, "Moths", vec2(52, 8.125)),
+    (Tool.crickets, "Crickets", vec2(52, 8.125)),
+    (Tool.listen, "Be a bat", vec2(117, 73.125)),
+  ] {
+    tab.click(label)
+    tap(tab, F64(at.x), F64(at.y))
+    twin.obey(:tap(tool, at / land.size))
+  }
+
+  tab.click("Play")
+  zoom_out(tab)
+  tap(tab, F64(place.x), F64(place.y))
+  for input in [Input.set_paused(false), :tap(:listen, place / land.size)] { twin.obey(input) }
+  pause_with(tab, edit twin)
+  index = twin.sight.companion else panic("the tap was on the stream")
+  play_until(tab, edit twin, ahead => {
+    y = ahead.colony.bats[index].flight.at.y
+    if is_down { y > 98 } else { y < 18 }
+  })
+
+  // The view is now zoomed right out, which leaves the bat nearest to the window's edge.
+  twin.camera.follow_gesture(vec2(0.5, 0.5), vec2(0.5, 0.5), 0.1)
+  twin.camera.head_for(
+    twin.colony.bats[index].flight.at + twin.colony.bats[index].flight.heading * 8
+  )
+  expect_card_is_clear(tab, edit twin)
+  expect tab.has_text(css(".bat-card p"), "Sent. ") and tab.count(css(".figures dd")) == 8
+  for (width, height) in windows {
+    tab.resize(width, height)
+    wait(300ms)
+    expect everything_fits(tab, width, height)
+  }
+}
+
 test "on a small phone held sideways, the card's button rejoins the colony" {
   set_time_limit(12m)
   tab = open_world(is_paused: true, has_touch: true)
@@ -422,8 +464,13 @@ test "with every figure and the crickets' switch, everything fits, with a bat's 
   }
 
   for has_card in [false, true] {
+    // A sent bat's card has the most words.
     if has_card {
-      for key in ["l", "t", "c"] { tab.press(key) }
+      for key in ["l", "t", "p"] { tab.press(key) }
+      tab.resize(832, 520)
+      wait(100ms)
+      tap(tab, 110, 45)
+      for key in ["p", "c"] { tab.press(key) }
     }
 
     wait(300ms)
@@ -435,4 +482,5 @@ test "with every figure and the crickets' switch, everything fits, with a bat's 
   }
 
   expect cramped == [] and tab.is_visible("Rejoin the colony")
+  expect tab.has_text(css(".bat-card p"), "Sent. ")
 }

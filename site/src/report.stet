@@ -1,4 +1,5 @@
 // The figures that the page shows.
+import shading { Vec2 }
 import ./life/bat { Bat }
 import ./life/colony { Colony }
 import ./life/night { Census, Hour }
@@ -10,7 +11,7 @@ import ./rules/steering { Tactic }
 
 pub type Doing = groping | hunting | flying(Tactic)
 
-// `across` is where the bat is in the window, from 0 at the left to 1 at the right.
+// The window runs from (0, 0) at its top left to (1, 1).
 pub data BatReport {
   number: Int,
   band: Band,
@@ -18,7 +19,7 @@ pub data BatReport {
   doing: Doing,
   hears_crickets: Bool,
   is_sent: Bool,
-  across: F32,
+  in_window: Vec2,
 }
 
 fn BatReport.new(
@@ -35,7 +36,7 @@ fn BatReport.new(
     doing: doing(bat, now),
     hears_crickets,
     is_sent,
-    across: camera.to_window(bat.flight.at).x,
+    in_window: camera.to_window(bat.flight.at),
   }
 }
 

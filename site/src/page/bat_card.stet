@@ -8,6 +8,9 @@ import ./session
 // across the window, the card moves from the right to the left.
 const giving_way_at: F32 = 0.58
 
+// In a tall window it moves to the top once the bat is this far down, as one that's sent can be.
+const rising_at: F32 = 0.63
+
 table describe(doing: Doing, hears_crickets: Bool) -> Str {
   :groping              | false => "Hears nothing, so it slows"
   :hunting              | false => "Chasing a moth"
@@ -26,7 +29,8 @@ table describe(doing: Doing, hears_crickets: Bool) -> Str {
 pub view BatCard(bat: BatReport) {
   <section
     class="bat-card"
-    class.left={bat.across > giving_way_at}
+    class.left={bat.in_window.x > giving_way_at}
+    class.top={bat.in_window.y > rising_at}
     aria-label="The bat that you're with"
   >
     <h2 class="band-{bat.band}">"Bat {bat.number}, at {kilohertz(bat.band)} kHz"</h2>
