@@ -186,9 +186,9 @@ hgroup [role="status"] { color: #ffb877; }
     margin: 0 0.4rem 0.25rem 0;
     padding: 0.1rem 0.6rem;
     border-radius: 0.9rem;
-    background: #0b0a1ce6;
   }
 
+  .figures, .hint { background: #0b0a1ce6; }
   .figures dl { gap: 0.65rem; }
   .figures dl div { min-width: 2.1rem; }
   .figures dd { font-size: 0.95rem; line-height: 1.2; }

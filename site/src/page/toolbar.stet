@@ -57,11 +57,11 @@ table icon(choice: Tool) -> icons.Drawing {
 }
 
 table hint(choice: Tool, is_with_bat: Bool) -> Str {
-  :branch   | _ => "Tap the stream to hang a branch. Drag one to move it, or tap it to take it down."
-  :moths    | _ => "Tap beside the stream to release moths. They show only when a bat hears them."
+  :branch   | _     => "Tap the stream to hang a branch. Drag one to move it, or tap it to take it down."
+  :moths    | _     => "Tap beside the stream to release moths. They show only when a bat hears them."
   :listen   | false => "Tap a bat to fly with it, and see by its echoes alone."
-  :listen | true => "In play, tap a place to send your bat there. To pick another, pause and tap it."
-  :crickets | _ => "Tap to set down crickets. They show when heard. Drag to move them, or tap to remove."
+  :listen   | true  => "In play, tap a place to send your bat there. To pick another, pause and tap it."
+  :crickets | _     => "Tap to set down crickets. They show when heard. Drag to move them, or tap to remove."
 }
 
 pub view Toolbar() {
