@@ -30,10 +30,10 @@ light, in the color of its pitch. A night takes about three minutes.
   call. No echo is used more than 0.6 seconds after its bat finished listening.
 - *Proved, of turning:* two bats that are flying alike, with the same recent echoes and the same
   intent, turn alike, whatever they heard earlier and whatever is really there, unless one bounces off
-  rock or a tree. Its route sways a bat only while it has a recent echo of rock, its tactic only with
-  one of a wing, and its hunger only with one of a moth. Once it has set off, it takes its bearings
-  whenever a rock's echo comes in, and at no other time. Those bearings use its true place. It lands
-  only with a recent echo of rock.
+  rock or a tree. Its route, or a place that it's sent to, sways a bat only while it has a recent echo
+  of rock, its tactic only with one of a wing, and its hunger only with one of a moth. Once it has set
+  off, it takes its bearings whenever a rock's echo comes in, and at no other time. Those bearings use
+  its true place. It lands only with a recent echo of rock.
 - *Proved, of slowing:* every bat in the air that has no recent echo lowers its pace on every tick
   until it's at its slowest, and keeps its heading unless it bounces. With one, it never slackens its
   pace, though leaves may drag at it.
@@ -118,21 +118,39 @@ tap with Be a bat sends it, unless the tap is in rock or a tree. It still dodges
 hunts, and needn't find a way round what's between. There's one sending at a time, and a new one
 replaces it. The card says when its bat has been sent. Until a bat is sent, every bat flies just as it
 would in a world with no sending.
+- *Proved:* such a tap on a place that's found to be open air sends the viewer's bat there, and the
+  viewer stays with it. No other input starts, ends or changes a sending. Each time that the sent bat
+  takes its bearings, its way is straight to the place, and no other bat is told of one.
+- *Only tested:* which places are open air, that the page tells the world of a pause, and the card and
+  the hint. That a sent bat dodges, hunts and gets there, which nine in ten do from one place in the
+  thick of the stream. That a night of 300 bats with no sending ends just as it did before.
 
 **No sending lasts more than 10 seconds of play.** It ends sooner if the bat comes within 5 units of
 the place, lands or leaves the valley. The bat then goes on with its night like any other.
+- *Proved:* a sending ends on the first tick on which one of those happens, and on no other. No tick
+  starts one or gives it more time, and no bat is told of a place 10 seconds after it was sent.
+- *Only tested,* with a lone bat on over 450 journeys, by all three routes: that it then
+  lands or leaves the valley within 40 seconds, apart from any time between the last two trees.
 
 **Joining a bat, leaving it and pausing never change what any bat does.**
-- *Proved:* joining a bat or leaving it changes nothing in the colony or its air, and what the colony
-  does on each tick depends on nothing else. No input of any kind changes a bat directly.
-- *Only tested:* that a pause changes nothing.
+- *Proved:* joining a bat, leaving it or being told of a pause changes nothing in the colony or its
+  air, and what the colony does on each tick depends on nothing else. No input of any kind changes a
+  bat directly, not even a sending.
+- *Only tested:* that no tick passes in a pause.
 
 **The bat's card keeps clear of the bat.** In a wide window it's at the top right, and crosses to the
-left as the bat nears that side. In a tall one it's on top of the tools. It has to be 100 pixels from
-the bat once the view has settled, but only with a mouse, at 1248 by 780, 832 by 520, 390 by 780 and
-780 by 390. In a smaller window the title, the figures and the hint make way for it.
+left as the bat nears that side. In a tall one it's on top of the tools, and rises to the figures as
+the bat nears the bottom. It has to be 100 pixels from the bat once the view has settled, but only
+with a mouse, at 1248 by 780, 832 by 520, 390 by 780 and 780 by 390. In a smaller window the title,
+the figures and the hint make way for it.
 - *Only tested:* those 100 pixels. That all the words and controls are on the screen and off each
   other, with the card or without, in those four windows, and from 480 by 280 up with a touch screen.
+
+**The figures keep off the river at 780 by 390,** and in any window that's at least 760 wide and 380
+to 499 high. There they're on a dark strip over the ground, beside the hint. **The four tools stay
+still** whichever is chosen, in a window that's at least 1,000 wide.
+- *Only tested:* where the figures are at 780 by 390, and the tools at widths of 1,000 and 1,248. That
+  the figures can be read was judged from pictures.
 
 **Each night runs its course.**
 - *Proved:* dusk doesn't end while a bat is on its perch, nor dawn while one is in the fields.
@@ -169,6 +187,9 @@ store's, is part of its type, and is checked at run time wherever the compiler c
   that's deaf flies straight on, and its 10 seconds run all the same.
 - A sending goes on if you leave the bat or join another.
 - A bat takes up its route at the nearest point that's on its own side of the cave's mouth.
+- One that's sent out of the valley on its way home is afield, and sets off again while it's dawn.
+- The hollow between the last two trees has a narrow way out, which any bat may take a few minutes to
+  find. A sending can lead one in, and another can lead it out.
 - The picture is flat, so bats pass over each other without colliding.
 
 ## The code
@@ -178,7 +199,7 @@ It's in site/src, with each module's tests beside it. Start with world.stet.
 | Folder | What's in it |
 |-|-|
 | rules/ | energy, calls, hearing, pitch, the picture and steering, which know nothing of the world |
-| life/ | the land, the air, the bats, the branches, the moths and the crickets, which all move on the CPU |
+| life/ | the land, the air, the bats, the branches, the moths, the crickets and the sending, all on the CPU |
 | look/ | the light, and the shaders |
 | page/ | the controls, the figures and the sound |
 
