@@ -22,32 +22,40 @@ light, in the color of its pitch. A night takes about three minutes.
 
 ## The rules
 
+The world moves in *ticks*, 60 to a second of play. A bat's *picture* is the echoes that it remembers,
+and an echo is *recent* for 0.6 seconds. These gaps apply to every proof below:
+- The proofs stop short of the page. It's only tested that the page keeps time, passes on each tap, key
+  and pause, finds the place that a tap points at, and draws and plays what the world gives it.
+- It's only tested that each echo comes from the rock, branch, bat or moth that it's put down to.
+- No proof rules out a crash or a hang. A number's range, such as a store's, is checked as the page
+  runs wherever the compiler can't prove it.
+
 **A bat steers only by echoes that it received, and slows when it has none that are recent.**
 - *Proved, of hearing:* an echo is received exactly when it's louder than the noise that comes with
-  it, and another's call is noise only while it rings, in the same band or the next. The air keeps a
-  call for as long as it could mask anything. Every bat in the air hears back from its call, and
-  nothing else gets into its picture. One that wakes or comes back from the fields gives up its last
-  call. No echo is used more than 0.6 seconds after its bat finished listening.
+  it. A call that a bat overhears is noise only while it rings, in the same band or the next, and is
+  kept for as long as it could mask anything. A bat is never left deaf when an echo of its call gets
+  through, and nothing else gets into its picture. One that wakes or comes back from the fields gives
+  up its last call. No echo is used once it's no longer recent.
 - *Proved, of turning:* two bats that are flying alike, with the same recent echoes and the same
   intent, turn alike, whatever they heard earlier and whatever is really there, unless one bounces off
-  rock or a tree. Its route, or a place that it's sent to, sways a bat only while it has a recent echo
-  of rock, its tactic only with one of a wing, and its hunger only with one of a moth. Once it has set
-  off, it takes its bearings whenever a rock's echo comes in, and at no other time. Those bearings use
-  its true place. It lands only with a recent echo of rock.
+  rock or a tree. A bat needs a recent echo of rock to make for its route, to make for a place that
+  it's sent to, or to land. It needs one of a wing to follow or spread out, and one of a moth to hunt.
+  Once it has set off, it takes its bearings whenever it hears rock, and at no other time. Those
+  bearings use its true place.
 - *Proved, of slowing:* every bat in the air that has no recent echo lowers its pace on every tick
   until it's at its slowest, and keeps its heading unless it bounces. With one, it never slackens its
   pace, though leaves may drag at it.
-- *Only tested:* which calls are in earshot, and which wings and moths echo, against a plain model of
-  a crowd. That each echo comes from something that's there, and how loud and late it is. Which way a
-  bat then turns, and that a lower pace covers less ground.
+- *Only tested:* that neighbors drown a bat out at all, since no proof says which calls it overhears or
+  how loudly. Which things echo, and how loud and late. Which way a bat then turns, and that a lower
+  pace covers less ground.
 
 **It changes pitch toward the least crowded band that it hears.**
-- *Proved:* a picture is stale after 0.4 seconds with no far echo. A bat that listens and finds it
-  stale moves one band toward the least crowded, and stays put only if its own is as quiet as any.
-  Nothing else changes its band but waking, and it calls in that band. It cruises exactly when it last
-  found its picture fresh, and starts to follow only if it has heard a wing.
-- *Only tested:* that the calls in the crowding are just those in earshot, against the same model, and
-  when a bat goes on to spread out or follow the one ahead.
+- *Proved:* a picture is stale after 0.4 seconds with no echo from 14 units or farther. A bat that
+  listens and finds it stale moves one band toward the least crowded, and stays put only if its own is
+  as quiet as any. Nothing else changes its band but waking, and it calls in that band. It cruises
+  exactly when it last found its picture fresh, and starts to follow only if it has heard a wing.
+- *Only tested:* which calls count toward the crowding, and when a bat goes on to spread out or follow
+  the one ahead.
 
 **A song reaches a bat only as noise and crowding.** A bat hears a chorus as it finishes listening, if
 it called from less than 30 units away, with no rock or tree between. Branches don't block it. In each
@@ -60,23 +68,24 @@ their song. Until one is set down, the bats fly just as they would in a world wi
   nothing is added. What a bat makes of a listening depends on its echoes and the crowding alone, so a
   song never freshens its picture, steers it or becomes its prey.
 - *Only tested:* which lines are clear, against a plain walk along them, and how loud a song is. That
-  crickets give no echo, against the model of a crowd. That a night of 300 bats with no chorus ends
-  just as it did before there were crickets. That the river changes pitch by one chorus, and goes deaf
-  by two, at one place on the first dusk.
+  crickets give no echo. That a night of 300 bats with no chorus ends just as it did before there were
+  crickets. That one chorus makes the river change pitch, and two make it deaf, at one place on the
+  first dusk.
 
 **A chorus stays where it's put.** Only the Crickets tool touches it, and it lasts from night to night
 and through a loss of the GPU. None can be in rock, a tree or the cave behind its mouth.
-- *Proved:* no tick changes a chorus, and no input does but a tap with Crickets, or a drag that began
-  with it. There are at most four, and a fifth replaces the oldest. One is put or dragged only to a
-  place that's found fit for it.
-- *Only tested:* which places are fit, which chorus a tap or a drag picks, and the switch.
+- *Proved:* a chorus changes only by a tap with Crickets, or a drag while one is held. Only Crickets can
+  take hold of one. There are at most four, and a fifth replaces the oldest. One is put or dragged only
+  to a place that's found fit for it.
+- *Only tested:* that a chorus is let go after its drag, so that the next tool can't move it. Which
+  places are fit, which chorus a tap or a drag picks, and the switch.
 
 **Every call is paid for from a whole-number energy store.**
 - *Proved:* making a call takes its whole price from the store, no call is free, and a bat in the air
   calls at least every 0.4 seconds unless its store is empty. On every tick, what the whole colony
   spends is the price of the calls that it puts in the air. A store holds from 0 up to its capacity,
   and all that a bat has eaten is either there or spent. Each moth that's released is aloft, eaten or
-  gone. A catch feeds the hunter, and takes a recent echo from that moth's slot since its release.
+  gone. A bat catches only a moth that it has a recent echo of, and the catch feeds it.
 - *Only tested:* that the capacity is 1,000 units, and how close a bat must get to catch a moth.
 
 **The scene is lit only by what the bats perceive.** A received echo lights where it came from, and
@@ -84,34 +93,32 @@ some of that light spills on what's nearby. A bat glows and leaves a trail while
 or a moth glints when it's heard. Some of the calls that bring an echo back show as rings, and a catch
 flashes. The exceptions are a ripple where you tap, the keyboard's crosshair, and a white mark on the
 bat that you're with.
-- *Proved, of what the shaders are given:* each patch of light is where a received echo came from. A
-  bat has a glow only while it has a recent echo, and always does then unless you're with another. As
-  play goes on, a creature starts to glint only when its own echo is received. A bat with no glow, no
-  glint and no mark is black, and a moth is left out unless its slot has been heard lately, and since
-  its release. A call whose echoes were all masked adds no patch, glint or ring.
-- *Only tested:* how soon a patch fades, that the scene hands the shaders these lists, and all that
-  the shaders do. The page's tests look in the picture for each kind of thing, for the rock's face and
-  a tree's crown, and for the color of a pitch. They look for darkness at places 8 units apart,
-  wherever no echo's light can reach, and all over with a bat that's deaf. They don't listen to the
-  sound.
+- *Proved:* each patch of light is where a received echo came from. A bat has a glow only while it has
+  a recent echo, and always does then unless you're with another. As play goes on, a creature starts
+  to glint only when its own echo is received. A bat with no glow, no glint and no mark is black, and
+  a moth shows only if it was heard in the last half second. A call whose echoes were all masked adds
+  no patch, glint or ring.
+- *Only tested:* that a received echo does give light, how soon that fades, and how it's all drawn. The
+  page's tests look on the screen for each kind of thing, for the rock's face and a tree's crown, and
+  for the color of a pitch. They look for darkness at places 8 units apart, wherever no echo's light
+  can reach, and all over with a bat that's deaf. They don't listen to the sound.
 
 **A chorus shows only where it was heard in the last 0.75 seconds,** by a bat that the viewer hears
 with. It lights nothing else. While you're with a bat, only that bat's hearing counts, and its card
 says when it hears crickets. With the sound on, a chorus that shows trills softly.
-- *Proved, of what the shaders and the sound are given:* each chorus is at a place where such a bat is
-  remembered to have heard it in that time, and nothing is remembered that wasn't heard. One that's
-  remembered where it now sits is always given to the shaders. Only one that shows can trill.
-- *Only tested:* that every hearing is remembered for the whole 0.75 seconds, how a chorus is drawn,
-  the card, and how often one trills. Nothing listens to the trill.
+- *Proved:* a chorus shows only at a place where such a bat heard it in that time. Only one that shows
+  can trill.
+- *Only tested:* that a chorus that's heard does show for the whole 0.75 seconds, how it's drawn, the
+  card, and how often one trills. Nothing listens to the trill.
 
 **An echo is drawn returning to a bat only if that bat received it.** When you join a bat or rejoin
 the colony, the light is at once that of what it heard in the last 0.75 seconds, paused or not. The
 ribbon's trails start again as play goes on.
-- *Proved:* an echo joins the list that the lines are drawn from only as one that its bat received.
-  While you're with a bat, that list has none of another's, and nor has the one that lights the land.
-- *Only tested:* that the list has all of the bat's latest echoes of rock and branches, how the lines
-  are drawn, how far back the light goes, and that the rings, the catches and the glints that come
-  with a join are also that bat's alone.
+- *Proved:* while you're with a bat, the returning lines and the patches of light on the land are all
+  for echoes that it received.
+- *Only tested:* that each of its latest echoes of rock and branches has a line, how the lines are
+  drawn, and how far back the light goes. That the colony's light is wiped as you join, so that the
+  rings, the catches and the glints are also that bat's alone.
 
 **A sent bat makes for the place instead of following its route.** In play, while you're with a bat, a
 tap with Be a bat sends it, unless the tap is in rock or a tree. It still dodges, copes with a jam and
@@ -121,21 +128,21 @@ would in a world with no sending.
 - *Proved:* such a tap on a place that's found to be open air sends the viewer's bat there, and the
   viewer stays with it. No other input starts, ends or changes a sending. Each time that the sent bat
   takes its bearings, its way is straight to the place, and no other bat is told of one.
-- *Only tested:* which places are open air, that the page tells the world of a pause, and the card and
-  the hint. That a sent bat dodges, hunts and gets there, which nine in ten do from one place in the
-  thick of the stream. That a night of 300 bats with no sending ends just as it did before.
+- *Only tested:* which places are open air, that a tap in a pause doesn't send, and the card and the
+  hint. That a sent bat dodges, hunts and gets there, which nine in ten do from one place in the thick
+  of the stream. That a night of 300 bats with no sending ends just as it did before.
 
 **No sending lasts more than 10 seconds of play.** It ends sooner if the bat comes within 5 units of
 the place, lands or leaves the valley. The bat then goes on with its night like any other.
-- *Proved:* a sending ends on the first tick on which one of those happens, and on no other. No tick
-  starts one or gives it more time, and no bat is told of a place 10 seconds after it was sent.
-- *Only tested,* with a lone bat on over 450 journeys, by all three routes: that it then
-  lands or leaves the valley within 40 seconds, apart from any time between the last two trees.
+- *Proved:* unless a new one replaces it, a sending ends just when the first of those happens or its
+  10 seconds are up. After that, the bat is no longer told of the place.
+- *Only tested,* with a lone bat on over 450 journeys, by all three routes: that it then lands or
+  leaves the valley, by any edge, within 40 seconds. That leaves out any time in the hollow between
+  the last two trees, which can be minutes.
 
 **Joining a bat, leaving it and pausing never change what any bat does.**
-- *Proved:* joining a bat, leaving it or being told of a pause changes nothing in the colony or its
-  air, and what the colony does on each tick depends on nothing else. No input of any kind changes a
-  bat directly, not even a sending.
+- *Proved:* none of those changes the colony or anything in its air, and nothing that you're shown
+  affects what the colony does next. No input of any kind changes a bat directly, not even a sending.
 - *Only tested:* that no tick passes in a pause.
 
 **The bat's card keeps clear of the bat.** In a wide window it's at the top right, and crosses to the
@@ -154,14 +161,11 @@ still** whichever is chosen, in a window that's at least 1,000 wide.
 
 **Each night runs its course.**
 - *Proved:* dusk doesn't end while a bat is on its perch, nor dawn while one is in the fields.
-- *Only tested,* with colonies of 150 to 1,500: that the stream parts round a branch, and that with no
-  branches everyone gets home, also if the rush is turned right down. With two across the mouth,
-  everyone gets out and nine in ten get home. The last few may take three minutes to get out, and
-  only two placings are tested at dusk, and one at dawn. With all 3,000 and one chorus on the stream,
-  nine in ten get home.
-
-A proof covers the calls that return, and none rules out a panic. A number's range, such as a
-store's, is part of its type, and is checked at run time wherever the compiler can't prove it.
+- *Only tested,* with colonies of 150 to 1,500: that a night ends at all, and that the stream parts
+  round a branch. With no branches everyone gets home, also if the rush is turned right down. With two
+  across the mouth, everyone gets out and nine in ten get home. The last few may take three minutes to
+  get out, and only two placings are tested at dusk, and one at dawn. With all 3,000 and one chorus on
+  the stream, nine in ten get home.
 
 ## Other rules that the brief left open
 
