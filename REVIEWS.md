@@ -33,8 +33,8 @@ Two small bugs. I found no panic, no bat that was stuck for good, and no proved 
 - **One tap can trap your bat for four minutes,** which is longer than a night. A lone bat 16 seconds
   into the first dusk, at (161, 51), is sent to (165, 105), between the last two trees. After the
   sending it takes 242 seconds to leave the valley. README.md admits this hollow, but the ticket says
-  that the bat "goes on with its night like any other", and other bats seldom go there. Of 41,000
-  journeys, half of them aimed near the ground, 4 took over 150 seconds, all from there.
+  that the bat "goes on with its night like any other". Of 41,000 journeys, about half of them aimed
+  near the ground, 4 took over 150 seconds, all from there.
 - **A sending can make a bat leave by the wrong edge,** which ends the viewer's ride. A lone bat on its
   way home, at (161, 53) on the first night, is sent to (19, 72) in the chamber. It slides over the
   hill instead, and just after its 10 seconds goes out by the left edge and counts as afield. Of 9,067
