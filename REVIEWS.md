@@ -40,3 +40,53 @@ Two small bugs. I found no panic, no bat that was stuck for good, and no proved 
   hill instead, and just after its 10 seconds goes out by the left edge and counts as afield. Of 9,067
   journeys after one sending, 72 ended with a homing bat afield, or an outbound one leaving by the top
   or the left.
+
+## 2027-01-08, at c619d13 (the rest: long runs, the other tools, and the browser's settings)
+
+Three small bugs, all in the page. I found no panic, and no night that failed to end. I didn't try
+sending again, and the code hasn't changed, so the last review's findings still stand.
+
+**What I tried**
+- All 3,000 bats, left alone for 51 nights at rushes of 2, 20, 45 and 70. Everyone got home each time.
+- 50 placings of branches, pairs of choruses and moths, for 8 minutes each, and three heaps in the
+  cave or at its mouth. I cleared two of the heaps after 10 minutes, and everyone got home that night.
+- In Chromium: 60 and 144 frames a second, drags that end on the figures or under About, a second
+  button or finger, held keys, full zoom and larger text. The layout in 532 windows, by mouse and by
+  touch, with the card and without. When notes play, and the memory over five nights, which stayed
+  at 7 or 8 MB. With ten branches and 120 moths in the cave, a frame took 12 ms before drawing.
+  I had no real GPU, and didn't listen to the sound.
+
+**Bugs, worst first**
+1. **With larger text, controls go off the screen,** and the page can't be scrolled to them.
+   - *Input:* set the browser's font size to 20 pixels in place of 16, and choose Crickets, at 780 by
+     390 with a touch screen. Or do the same at 1024 by 768 with a mouse.
+   - *Right:* README.md has "all the words and controls" on the screen "from 480 by 280 up with a touch
+     screen", and makes no exception for the size of the text.
+   - *Seen:* at 780 by 390, Pause, the sound and About are wholly below the window. At 1024 by 768,
+     all but 5 pixels of About are past its right edge. With 24-pixel text at 780 by 390, the whole
+     bar is below the window even with Branch, so a finger can't choose a tool. At 16 pixels, all fits.
+2. **On a phone, pausing for a close look slides your bat out of the picture.**
+   - *Input:* at 390 by 844, press L and T 18 seconds into the first dusk. Two seconds later pinch
+     right in, and then tap Pause while the bat is flying level.
+   - *Right:* the bat that you're with stays in view, as it does in play at that zoom.
+   - *Seen:* the view goes on drifting in the pause. Two seconds later, only a sliver of the bat is
+     left, at the window's left edge. It stays in view at 780 by 390.
+3. **Holding P flips between pause and play.**
+   - *Input:* hold P until the key repeats.
+   - *Right:* one press pauses once, as a held Enter on the crosshair taps once.
+   - *Seen:* each repeat flips it, so whether it ends up paused depends on when you let go.
+
+**For the owner to decide**
+- **One branch in the cave sends hundreds of bats away by the wrong edge.** Hang one at (30, 52), 12
+  seconds into the first dusk. That night 272 outbound bats leave by the left edge, behind the hill,
+  and 94 by the top, and all count as afield. With no input it's 4 in all, and at a rush of 70 about
+  90 a night. So this doesn't need a sending, which is where the last review saw it.
+- **At 832 by 520, one chorus puts the figures across the cave and the river.** Set one down at
+  (115, 76), 20 seconds into the first dusk. The figures drop to a second row, with no backing, and
+  the ribbon runs behind the pitch bars. The ticket had this mended only at 780 by 390.
+- **A chorus that's dragged in a pause can't be tapped where it shows.** Pause, drag one 16 units, and
+  tap its beads, which haven't moved. That sets down a second chorus, where the hint says "tap to
+  remove". README.md admits that it shows in its old place, but not this.
+- **T does nothing for about 15 seconds around the first day,** while no bat is outside the cave, though
+  up to 279 are flying in it. README.md says that T "picks one at any time". The ticket keeps T as it
+  was, so it may be README.md's words that should change.
