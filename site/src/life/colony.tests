@@ -154,6 +154,45 @@ test "with branches across the mouth, nine in ten still get home, and the next d
   expect colony.census().roosting >= 450
 }
 
+// Plays on until every bat has flown out, and returns how many of them left by the left edge.
+fn Colony.count_lost_behind_hill(edit self) -> Int {
+  var lost = 0
+  while @night.hour == :dusk or @bats.any(bat => bat.errand == :leaving) {
+    outbound = @bats.filter_map(bat => if bat.errand == :leaving { bat.index } else { none })
+    @step()
+    for index in outbound {
+      if @bats[index].errand == :afield and @bats[index].flight.at.x < 0 { lost += 1 }
+    }
+
+    expect @night.number == 0
+  }
+
+  lost
+}
+
+test "one branch in the chamber doesn't send the colony out by the left edge" {
+  set_time_limit(12m)
+  var colony = Colony()
+  colony.play_to(12)
+  colony.air.thicket.hang(each(vec2(30, 52), vec2(20, 61), vec2(34, 76)))
+  expect colony.count_lost_behind_hill() < 30
+}
+
+test "the highest rush doesn't send the colony out by the left edge" {
+  set_time_limit(6m)
+  var colony = Colony()
+  colony.rush = 70
+  expect colony.count_lost_behind_hill() < 10
+}
+
+test "left alone, all 3,000 get home, and day comes after about three minutes" {
+  set_time_limit(6m)
+  var colony = Colony()
+  while colony.night.hour != :day { colony.step() }
+  expect colony.census() == Census { roosting: 3000 }
+  expect 160 * ticks_per_second <= colony.now <= 200 * ticks_per_second
+}
+
 // These figures are from before there were crickets. Any change to how a bat flies will move them.
 test "with no chorus, a night goes exactly as it did before there were crickets" {
   var colony = Colony(size: 300)
