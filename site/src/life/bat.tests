@@ -1,3 +1,4 @@
+import math
 import ../rules/hearing { Received, Source }
 import ../rules/pitch { Song, kilohertz }
 import ../rules/samples { received }
@@ -98,6 +99,32 @@ test "a bat that has blundered back into the cave gets out again, from any part 
   bat.flight = Flight { at: vec2(51, 52), heading: vec2(1, 0) }
   bat.fly_alone(route, 10 * ticks_per_second)
   expect bat.flight.at.x > land.mouth.x
+}
+
+// A bat that's jammed is carried along by the rest, so its last mark may be anywhere on its route.
+test "outside the cave, an outbound bat that hears rock makes for the fields, whatever its last mark" {
+  set_time_limit(3m)
+  night = each(0..3)
+  (route, ground) = (Flyway.outward(night), Land())
+  var lost = List<(Int, Vec2)>()
+  for mark in 0..route.marks.size {
+    for k in 0..4 {
+      seed = ((night * 200 + mark) * 4 + k) * 3
+      at = vec2(random(seed), random(seed + 1)) * (land.size - 20) + 10
+      if ground.touches(at) or land.cave_distance(at) < 2.5 or at.y > 85 { continue }
+      var bat = Bat { ..Bat(mark), errand: :leaving, bearings: Bearings(mark: mark) }
+      bat.flight = Flight { at, heading: direction(random(seed + 2) * math.tau) }
+      bat.fly_alone(route, 40 * ticks_per_second)
+
+      // High in the sky a bat may hear nothing, and then it can drift out by any edge.
+      has_drifted = bat.flight.pace == steering.slowest
+      if bat.is_flying() or not (bat.flight.at.x > land.size.x or has_drifted) {
+        lost.push((mark, at))
+      }
+    }
+  }
+
+  expect lost == []
 }
 
 test "a bat that's cornered under a tree finds its way out" {
