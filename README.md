@@ -49,7 +49,14 @@ and an echo is *recent* for 0.6 seconds. These gaps apply to every proof below:
   how loudly. Which things echo, and how loud and late. Which way a bat then turns, and that a lower
   pace covers less ground.
 
-**It changes pitch toward the least crowded band that it hears.**
+**An outbound bat that's outside the cave and hears rock makes for the fields,** on the right. It still
+dodges, copes with a jam, hunts and goes where it's sent. One that hears no rock may drift out by any
+edge.
+- *Only tested:* that a lone bat does so from about 1,000 places, whichever part of its route it last
+  knew. That fewer than 30 of the 3,000 leave by the left edge with a branch at any of three places in
+  the chamber, and fewer than 10 at the highest rush.
+
+**A bat changes pitch toward the least crowded band that it hears.**
 - *Proved:* a picture is stale after 0.4 seconds with no echo from 14 units or farther. A bat that
   listens and finds it stale moves one band toward the least crowded, and stays put only if its own is
   as quiet as any. Nothing else changes its band but waking, and it calls in that band. It cruises
@@ -68,9 +75,8 @@ their song. Until one is set down, the bats fly just as they would in a world wi
   nothing is added. What a bat makes of a listening depends on its echoes and the crowding alone, so a
   song never freshens its picture, steers it or becomes its prey.
 - *Only tested:* which lines are clear, against a plain walk along them, and how loud a song is. That
-  crickets give no echo. That a night of 300 bats with no chorus ends just as it did before there were
-  crickets. That one chorus makes the river change pitch, and two make it deaf, at one place on the
-  first dusk.
+  crickets give no echo. That a night of 300 bats with no chorus ends just as it was recorded. That
+  one chorus makes the river change pitch, and two make it deaf, at one place on the first dusk.
 
 **A chorus stays where it's put.** Only the Crickets tool touches it, and it lasts from night to night
 and through a loss of the GPU. None can be in rock, a tree or the cave behind its mouth.
@@ -130,7 +136,7 @@ would in a world with no sending.
   takes its bearings, its way is straight to the place, and no other bat is told of one.
 - *Only tested:* which places are open air, that a tap in a pause doesn't send, and the card and the
   hint. That a sent bat dodges, hunts and gets there, which nine in ten do from one place in the thick
-  of the stream. That a night of 300 bats with no sending ends just as it did before.
+  of the stream. That a night of 300 bats with no sending ends just as it was recorded.
 
 **No sending lasts more than 10 seconds of play.** It ends sooner if the bat comes within 5 units of
 the place, lands or leaves the valley. The bat then goes on with its night like any other.
@@ -211,7 +217,7 @@ It's in site/src, with each module's tests beside it. Start with world.stet.
 
 The page's tests run a twin of the world beside the page, and ask it where to look (looking.tests).
 So a harmless change to how bats fly shouldn't fail them. It will fail the one in colony.tests that
-pins a night from before the crickets, whose figures then need renewing.
+pins a recorded night, whose figures then need renewing.
 
 The page uses Stet's look, icons, dialog, tooltips, shortcuts and extra/gestures. It leaves
 extra/zoomable, which would enlarge the canvas's pixels where the camera draws the scene afresh.

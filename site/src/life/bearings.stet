@@ -56,5 +56,11 @@ fn Bearings.follow(edit self, route: Flyway, at: Vec2, now: Tick) -> Vec2 {
   if route.has_strayed_inside(at, @mark) { @mark = route.mark_at_mouth() }
   if @is_near_home(route) and @home is some(perch) { return (perch - at).normalize_or_zero() }
   @mark = route.nearest_mark(at, @mark)
+
+  // A jammed bat can be swept out of the mouth while its mark is still in the chamber.
+  if @home is none and route.has_missed_mouth(at, @mark) { @mark = route.mark_to_rejoin(at) }
+
+  // A bat can't turn toward a mark that's beyond the hill, and would skim on down its far side.
+  if @home is none and land.is_over_hill(at) { return (land.over_brow - at).normalize_or_zero() }
   route.way(at, @mark, F32(now) * tick_seconds)
 }

@@ -193,17 +193,17 @@ test "left alone, all 3,000 get home, and day comes after about three minutes" {
   expect 160 * ticks_per_second <= colony.now <= 200 * ticks_per_second
 }
 
-// These figures are from before there were crickets. Any change to how a bat flies will move them.
-test "with no chorus, a night goes exactly as it did before there were crickets" {
+// Any change to the land or to how a bat flies will move these figures, and no other change should.
+test "with no chorus and no sending, a night goes exactly as it was recorded" {
   var colony = Colony(size: 300)
   colony.air.thicket.hang(vec2(96, 79))
   colony.air.swarm.release(vec2(118, 94), 20)
   while colony.night.number == 0 { colony.step() }
   places =
     colony.bats.sum(bat => (bat.flight.at.x * 1000 + bat.flight.at.y * 1000).to_int_clamped())
-  expect (colony.now, places) == (4201, 24_842_941)
+  expect (colony.now, places) == (4294, 24_813_812)
   expect (colony.bats.sum(bat => bat.store.spent), colony.bats.sum(bat => bat.band))
-    == (146_597, 746)
+    == (146_761, 743)
 }
 
 fn Colony.play_to(edit self, seconds: Int) {

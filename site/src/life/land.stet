@@ -7,6 +7,9 @@ pub const size = vec2(208, 130)
 pub const chamber = vec2(30, 62)
 pub const mouth = vec2(74, 80)
 
+// A place in the sky that's in plain sight from all of the hilltop, on the valley's side.
+pub const over_brow = vec2(70, 14)
+
 pub fn rock_distance(at: Vec2) -> F32 {
   ground = 109 + sin(at.x * 0.06) * 2.5 - at.y
   hill = taper(at, vec2(12, 68), 46, vec2(32, 74), 44)
@@ -26,6 +29,8 @@ pub fn cave_distance(at: Vec2) -> F32 {
   lips = taper(at, vec2(66, 80), 4.2, vec2(80, 80), 5.5)
   blend(oval(at, chamber, vec2(25, 24)), min(funnel, lips), 5)
 }
+
+pub fn is_over_hill(at: Vec2) -> Bool { at.x < 45 and cave_distance(at) > 2.5 }
 
 // Stalactites hang from the chamber's roof, and stalagmites stand clear of the throat.
 fn dripstone_distance(at: Vec2) -> F32 {
