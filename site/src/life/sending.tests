@@ -202,3 +202,28 @@ test "a bat that's sent into the hollow between two trees gets out, by itself or
   _ = fly_on(edit colony)
   expect is_in_fields(colony.bats[0])
 }
+
+// Sends a lone bat, and returns how many seconds it's still in the air after the sending's end.
+fn seconds_after(start: Colony, place: Vec2) -> Int {
+  var colony = copy start
+  _ = fly_to(edit colony, place)
+  ended = colony.now
+  while colony.bats[0].is_flying() and colony.now - ended < 300 * ticks_per_second { colony.step() }
+  (colony.now - ended).ceil_div(ticks_per_second)
+}
+
+test "a bat that's sent between the last two trees leaves the valley within 40 seconds" {
+  var colony = Colony(size: 1)
+  while colony.now < 16 * ticks_per_second { colony.step() }
+  expect seconds_after(colony, vec2(165, 105)) <= 40
+  expect seconds_after(lone_bat(bat => bat.flight.at.x > 143), vec2(160, 107)) <= 40
+}
+
+test "a bat that's sent to any place near the ground leaves the valley within 40 seconds" {
+  set_time_limit(3m)
+  passed = each(F32(125), 137, 149, 161)
+  colony = lone_bat(bat => bat.flight.at.x > passed)
+  places = List.filled_by(112, k => vec2(F32(96 + k / 2 * 2), F32(102 + k % 2 * 4)))
+  open = places.filter(place => colony.air.land.clearance(place) > 0)
+  expect open.size > 60 and open.filter(place => seconds_after(colony, place) > 40) == []
+}
