@@ -33,19 +33,16 @@ fn nearest(path: [Vec2], place: Vec2) -> F32 {
   path.map(at => (at - place).length()).min() else panic("a sending lasts a tick or more")
 }
 
-// Any bat, sent or not, may take minutes to find the narrow way out from between these two trees.
-fn is_in_hollow(at: Vec2) -> Bool { 153 < at.x < 177 and at.y > 94 }
-
-// Returns where a lone bat is on each tick until it lands or leaves the valley.
+// Returns where a lone bat is on each tick until it lands or leaves the valley, which it has to do
+// within 40 seconds.
 fn fly_on(edit colony: Colony) -> List<Vec2> {
   var path = List<Vec2>()
   while colony.bats[0].is_flying() {
     colony.step()
     path.push(colony.bats[0].flight.at)
-    expect path.size < 300 * ticks_per_second
+    expect path.size < 40 * ticks_per_second
   }
 
-  expect path.count(at => not is_in_hollow(at)) < 40 * ticks_per_second
   path
 }
 
@@ -154,6 +151,9 @@ test "a deaf bat can't tell which way the place is, and flies on as if it hadn't
 test "wherever a bat is sent, at any stage of any route, it then finishes its journey" {
   set_time_limit(5m)
   night = each(0..3)
+
+  // The places are drawn from the whole world, and then from among the trees and the spires.
+  (corner, extent) = each((vec2(0, 0), land.size), (vec2(90, 92), vec2(118, 18)))
   var colony = Colony(size: 1), journeys = 0
   while colony.night.number <= night {
     colony.step()
@@ -161,13 +161,13 @@ test "wherever a bat is sent, at any stage of any route, it then finishes its jo
       continue
     }
 
-    for k in 0..8 {
+    for k in 0..24 {
       var run = copy colony
 
       // Three sendings in a row can take it out of the cave and over the hill, or back inside.
       for turn in 0..=k % 3 {
         seed = (colony.now + k * 3 + turn) * 2
-        place = vec2(random(seed), random(seed + 1)) * land.size
+        place = corner + vec2(random(seed), random(seed + 1)) * extent
         if run.air.land.clearance(place) > 0 and run.bats[0].is_flying() {
           _ = fly_to(edit run, place)
         }
@@ -179,7 +179,32 @@ test "wherever a bat is sent, at any stage of any route, it then finishes its jo
     }
   }
 
-  expect journeys > 150
+  expect journeys > 500
+}
+
+// With an empty store a bat can't call, so it can't steer until it has bumped into a beetle.
+test "a bat that's sent until it's worn out finishes in 40 seconds, apart from any with an empty store" {
+  set_time_limit(3m)
+  var worn_out = 0
+  for trip in 0..60 {
+    var colony = if trip % 2 == 0 { outward_bat() } else { homeward_bat(165) }, seed = trip * 1000
+    while colony.bats[0].is_flying() and colony.bats[0].store.level >= 60 {
+      place = vec2(90, 40) + vec2(random(seed), random(seed + 1)) * vec2(100, 70)
+      if colony.air.land.clearance(place) > 0 { _ = fly_to(edit colony, place) }
+      seed += 2
+    }
+
+    if colony.bats[0].is_flying() { worn_out += 1 }
+    var ticks = 0, ticks_fed = 0
+    while colony.bats[0].is_flying() {
+      colony.step()
+      ticks += 1
+      if colony.bats[0].store.level > 0 { ticks_fed += 1 }
+      expect ticks_fed < 40 * ticks_per_second and ticks < 60 * ticks_per_second
+    }
+  }
+
+  expect worn_out > 40
 }
 
 test "a bat that's led out of the cave and over the hill doesn't make for the chamber again" {
@@ -195,7 +220,7 @@ test "a bat that's led out of the cave and over the hill doesn't make for the ch
 test "a bat that's sent into the hollow between two trees gets out, by itself or when it's sent" {
   var colony = lone_bat(bat => bat.flight.at.x > 160)
   _ = fly_to(edit colony, vec2(165, 109))
-  expect is_in_hollow(colony.bats[0].flight.at)
+  expect (colony.bats[0].flight.at - vec2(165, 109)).length() <= 5
 
   var helped = copy colony
   expect nearest(fly_to(edit helped, vec2(165, 75)), vec2(165, 75)) <= 5
