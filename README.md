@@ -142,9 +142,13 @@ would in a world with no sending.
 the place, lands or leaves the valley. The bat then goes on with its night like any other.
 - *Proved:* unless a new one replaces it, a sending ends just when the first of those happens or its
   10 seconds are up. After that, the bat is no longer told of the place.
-- *Only tested,* with a lone bat on over 450 journeys, by all three routes: that it then lands or
-  leaves the valley, by any edge, within 40 seconds. That leaves out any time in the hollow between
-  the last two trees, which can be minutes.
+
+**Wherever a lone bat is sent, it's home or out of the valley within 40 seconds of the sending's end.**
+A sending may lead a bat out by any edge. Branches, crickets and moths may hold it up for longer, and
+so may an empty store, since a bat that can't call can't steer. It takes many sendings in a row to
+wear one out.
+- *Only tested,* on over 3,000 journeys by all three routes, half of them from among the trees. A bat
+  that's worn out is held to 40 seconds apart from any with an empty store, and to 60 in all.
 
 **Joining a bat, leaving it and pausing never change what any bat does.**
 - *Proved:* none of those changes the colony or anything in its air, and nothing that you're shown
@@ -198,8 +202,8 @@ still** whichever is chosen, in a window that's at least 1,000 wide.
 - A sending goes on if you leave the bat or join another.
 - A bat takes up its route at the nearest point that's on its own side of the cave's mouth.
 - One that's sent out of the valley on its way home is afield, and sets off again while it's dawn.
-- The hollow between the last two trees has a narrow way out, which any bat may take a few minutes to
-  find. A sending can lead one in, and another can lead it out.
+- A bat that's under a tree and hears rock flies out past the crown's edge and up, unless it's sent.
+  The fork between a tree's limbs counts as part of the tree.
 - The picture is flat, so bats pass over each other without colliding.
 
 ## The code

@@ -296,6 +296,22 @@ test "in play, a tap on another bat sends the viewer's there, and no other tap o
     and world.sight.companion == chosen
 }
 
+// The shaders draw the rock and the trees by these same distances. The places stop short of each
+// tree's fork, which is closed.
+test "a tap on any air that's drawn between the last two trees sends the viewer's bat" {
+  var world = World(colony_size: 1), sent = List<Vec2>()
+  world.join(0)
+  for k in 0..21 * 25 {
+    at = vec2(F32(156 + k % 21), F32(88 + k / 21))
+    if min(land.rock_distance(at), land.tree_distance(at)) < 0.1 { continue }
+    world.obey(:tap(:listen, spot(at.x, at.y)))
+    expect world.colony.sending is some(sending) and (sending.to - at).length() < 0.01
+    sent.push(at)
+  }
+
+  expect sent.size > 250 and sent.has(vec2(165, 105)) and sent.has(vec2(160, 107))
+}
+
 test "in a pause or with no bat, a tap joins a bat or rejoins the colony, and sends nobody" {
   var world = World(colony_size: 300)
   (first, second) = (world.colony.bats[20].flight.at, world.colony.bats[280].flight.at)

@@ -40,10 +40,11 @@ pub fn Bearings.update(
     return (place - at).normalize_or_zero()
   }
 
-  way = @follow(route, at, now)
+  along_route = @follow(route, at, now)
+  way = land.way_out_from_under_tree(at) else along_route
   if (at - @spot).length() > corner_radius { (@spot, @since) = (at, now) }
 
-  // Under a tree, the way that a bat wants is blocked, so it has to try others for a while.
+  // The way that a cornered bat wants is blocked, so it has to try others for a while.
   if now - @since > patience_ticks { direction(whim * tau) } else { way }
 }
 

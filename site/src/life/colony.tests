@@ -201,9 +201,9 @@ test "with no chorus and no sending, a night goes exactly as it was recorded" {
   while colony.night.number == 0 { colony.step() }
   places =
     colony.bats.sum(bat => (bat.flight.at.x * 1000 + bat.flight.at.y * 1000).to_int_clamped())
-  expect (colony.now, places) == (4294, 24_813_812)
+  expect (colony.now, places) == (4224, 24_973_115)
   expect (colony.bats.sum(bat => bat.store.spent), colony.bats.sum(bat => bat.band))
-    == (146_761, 743)
+    == (147_644, 750)
 }
 
 fn Colony.play_to(edit self, seconds: Int) {

@@ -8,7 +8,7 @@ fn is_heard(chorus: Vec2, from: Vec2, ground: Land) -> Bool {
 
 test "a chorus that's right on the ground is heard from all over the air above it" {
   ground = Land()
-  var at = vec2(141, 100)
+  var at = vec2(121, 100)
   while ground.clearance(at + vec2(0, 0.02)) > 0 { at.y += 0.02 }
   for k in 0..100 {
     expect is_heard(at, at + vec2(F32(k % 10) - 5, -4 - F32(k / 10) * 0.7), ground)
@@ -17,7 +17,7 @@ test "a chorus that's right on the ground is heard from all over the air above i
 
 test "even a tree's trunk blocks a song" {
   ground = Land()
-  (x, y) = each((F32(153.5), F32(107)), (176.5, 104))
+  (x, y) = each((F32(152.5), F32(107)), (179.5, 104))
   for k in 0..20 {
     expect not is_heard(vec2(x + 3, y), vec2(x - 2 - F32(k) / 10, y), ground)
     expect is_heard(vec2(x - 1.5, y), vec2(x - 2 - F32(k) / 10, y), ground)

@@ -51,16 +51,26 @@ fn dripstone_distance(at: Vec2) -> F32 {
 
 data Tree { root: Vec2, scale: F32 }
 
+// A gap of under about 6 units beside a crown is too narrow for a bat to fly up through.
 const trees = [
   Tree { root: vec2(106, 110), scale: 0.8 },
-  Tree { root: vec2(153, 111), scale: 1.15 },
-  Tree { root: vec2(176, 108), scale: 0.9 },
+  Tree { root: vec2(152, 111), scale: 1.05 },
+  Tree { root: vec2(179, 108), scale: 0.85 },
 ]
 
 pub fn tree_distance(at: Vec2) -> F32 {
   var nearest: F32 = 1000
   for tree in trees { nearest = min(nearest, tree.distance(at)) }
   nearest
+}
+
+// From under a tree's crowns or beside them, the way to the sky is out past their edge, and up.
+pub fn way_out_from_under_tree(at: Vec2) -> Vec2? {
+  tree = trees.min_by(tree => (tree.root.x - at.x).abs()) else panic("there are trees")
+  (offset, past_edge) = (at - tree.root, 10 * tree.scale + 3)
+  if offset.y < -14 * tree.scale or offset.x.abs() > past_edge + 3 { return none }
+  exit = if offset.x < 0 { -past_edge } else { past_edge }
+  vec2(exit - offset.x, -3).normalize_or_zero()
 }
 
 // The gap between a tree's limbs is closed to anything that flies, or it would be a cage.
