@@ -7,8 +7,15 @@ import http from "node:http";
 import os from "node:os";
 import path from "node:path";
 
-const textSizes = [20, 24];
-const windows = { touch: [[780, 390], [390, 780]], mouse: [[832, 520], [1024, 768], [1248, 780]] };
+const namedWindows = [[780, 390], [390, 780], [832, 520], [1024, 768], [1248, 780]];
+
+// Each is a width, a height and a size of text. The named windows get every size, and the rest are
+// spread from a small phone's up, either way round.
+const settings = namedWindows.flatMap(window => [16, 17, 18, 19, 20, 21, 22, 23, 24].map(size => [...window, size]));
+for (let k = 0; k < 120; k++) {
+  const sides = [480 + k * 337 % 1000, 280 + k * 173 % 520];
+  settings.push([...(k % 2 === 0 ? sides : sides.reverse()), 17 + Math.floor(k / 2) % 8]);
+}
 
 const server = http.createServer((request, reply) => {
   const file = path.join(process.env.SITE, request.url === "/" ? "index.html" : request.url);
@@ -68,19 +75,22 @@ async function setWindow(width, height, textSize) {
   await send("Emulation.setDeviceMetricsOverride", { width, height, deviceScaleFactor: 1, mobile: false });
 }
 
-// This runs in the page, and lists the controls that are off the screen or on each other.
-function misfits(expected) {
+// This runs in the page, and lists the controls and words that are off the screen or on each other.
+function misfits(controlCount) {
   const controls = [...document.querySelectorAll(".tools button, .rush, .bat-card button")];
-  const name = element => element.ariaLabel ?? element.textContent;
-  const faults = controls.length === expected ? [] : [`there are ${controls.length} controls`];
-  controls.forEach((control, k) => {
-    const box = control.getBoundingClientRect();
+  const words = [...document.querySelectorAll("hgroup, .figures dl, .spectrum, .hint, .bat-card")];
+  const parts = [...controls, ...words.filter(part => part.checkVisibility())];
+  const name = part => controls.includes(part) ? part.ariaLabel ?? part.textContent : part.className || part.localName;
+  const faults = controls.length === controlCount ? [] : [`there are ${controls.length} controls`];
+  parts.forEach((part, k) => {
+    const box = part.getBoundingClientRect();
     const isInside = box.left >= 0 && box.top >= 0 && box.right <= innerWidth && box.bottom <= innerHeight;
-    if (!isInside || box.width === 0) faults.push(`${name(control)} is off the screen`);
-    for (const other of controls.slice(0, k)) {
+    if (!isInside || box.width === 0) faults.push(`${name(part)} is off the screen`);
+    if (part.scrollWidth > part.clientWidth + 1) faults.push(`${name(part)} doesn't hold its words`);
+    for (const other of parts.slice(0, k).filter(other => !part.contains(other))) {
       const { left, right, top, bottom } = other.getBoundingClientRect();
       const overlaps = left < box.right && box.left < right && top < box.bottom && box.top < bottom;
-      if (overlaps) faults.push(`${name(control)} is on ${name(other)}`);
+      if (overlaps) faults.push(`${name(part)} is on ${name(other)}`);
     }
   });
   return faults;
@@ -92,13 +102,11 @@ async function checkLayouts(pointer, hasCard) {
   for (const [place, key] of [..."bmlc"].entries()) {
     await press(key);
     await waitFor(`.tools > :first-child > :nth-child(${place + 1})[aria-pressed="true"]`);
-    for (const textSize of textSizes) {
-      for (const [width, height] of windows[pointer]) {
-        await setWindow(width, height, textSize);
-        const setting = `${width} by ${height}, ${pointer}, ${textSize}px, key ${key}, card ${hasCard}`;
-        const found = await inPage(misfits, 8 + (key === "c" ? 2 : 0) + (hasCard ? 1 : 0));
-        if (found.length > 0) faults.push(`${setting}: ${found.join(", ")}`);
-      }
+    for (const [width, height, textSize] of settings) {
+      await setWindow(width, height, textSize);
+      const setting = `${width} by ${height}, ${pointer}, ${textSize}px, key ${key}, card ${hasCard}`;
+      const found = await inPage(misfits, 8 + (key === "c" ? 2 : 0) + (hasCard ? 1 : 0));
+      if (found.length > 0) faults.push(`${setting}: ${found.join(", ")}`);
     }
   }
 }
@@ -115,6 +123,8 @@ try {
     await setWindow(832, 520, 16);
     await send("Page.navigate", { url: `http://127.0.0.1:${server.address().port}/` });
     await waitFor(".figures dd", 5);
+    const isCoarse = await inPage(() => matchMedia("(pointer: coarse)").matches);
+    if (isCoarse !== (pointer === "touch")) throw new Error(`Chromium didn't emulate a ${pointer}`);
 
     // Moths and a chorus make the most figures.
     await press("pmtct");
@@ -122,6 +132,15 @@ try {
     await checkLayouts(pointer, false);
     await press("lt");
     await waitFor(".bat-card");
+
+    // A sent bat's card has the most words.
+    await setWindow(832, 520, 16);
+    await press("p");
+    for (const type of ["mousePressed", "mouseReleased"]) {
+      await send("Input.dispatchMouseEvent", { type, x: 416, y: 140, button: "left", clickCount: 1 });
+    }
+    await press("p");
+    await waitFor(".bat-card strong");
     await checkLayouts(pointer, true);
   }
 } finally {
