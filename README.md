@@ -158,14 +158,21 @@ wear one out.
 **The bat's card keeps clear of the bat.** In a wide window it's at the top right, and crosses to the
 left as the bat nears that side. In a tall one it's on top of the tools, and rises to the figures as
 the bat nears the bottom. It has to be 100 pixels from the bat once the view has settled, but only
-with a mouse, at 1248 by 780, 832 by 520, 390 by 780 and 780 by 390. In a smaller window the title,
-the figures and the hint make way for it.
+with a mouse and the usual 16-pixel text, at 1248 by 780, 832 by 520, 390 by 780 and 780 by 390. In a
+smaller window the title, the figures and the hint make way for it.
 - *Only tested:* those 100 pixels. That all the words and controls are on the screen and off each
   other, with the card or without, in those four windows, and from 480 by 280 up with a touch screen.
 
-**The figures keep off the river at 780 by 390,** and in any window that's at least 760 wide and 380
-to 499 high. There they're on a dark strip over the ground, beside the hint. **The four tools stay
-still** whichever is chosen, in a window that's at least 1,000 wide.
+**With text of up to 24 pixels, every control is wholly on the screen and off the others,** in those
+four windows and at 1024 by 768. Larger text gets the layout of a smaller window, so words may make
+way or cover the river. It shrinks, though not below 16 pixels, if even the smallest layout won't fit.
+- *Only tested,* by test/large_text.mjs: each size from 16 to 24 in those five windows, and one size in
+  each of 120 others. That's by mouse and by touch, with each tool, and with the card or without.
+
+**The figures keep off the river at 780 by 390 with the usual text.** There they're on a dark strip
+over the ground, beside the hint. In any other window, or with larger text, they may lie over the
+river. **The four tools stay still** whichever is chosen, with the usual text, in a window that's at
+least 1,000 wide.
 - *Only tested:* where the figures are at 780 by 390, and the tools at widths of 1,000 and 1,248. That
   the figures can be read was judged from pictures.
 

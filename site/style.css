@@ -1,6 +1,9 @@
 @import "stet/look";
 @palette { color: #9560ff }
 
+/* The layout and its breakpoints scale with the browser's text. The smallest layout takes 30rem by
+   17.5rem, so enlarged text shrinks to fit a window that's smaller than that. */
+html { font-size: min(1rem, max(16px, min(100vmax / 30, 100vmin / 17.5))); }
 html, body { height: 100%; overflow: hidden; background: #03040f; }
 canvas { position: fixed; inset: 0; width: 100%; height: 100%; touch-action: none; cursor: crosshair; }
 
@@ -144,14 +147,14 @@ hgroup [role="status"] { color: #ffb877; }
 }
 
 /* A small window has no room for the card and the other words, so those make way for it. */
-@media (max-height: 379px), (max-width: 759px) and (max-height: 499px) {
+@media (height < 23.75em), (width < 47.5em) and (height < 31.25em) {
   main { padding-block: 0.5rem; }
   main:has(.bat-card) :is(header, .hint) { display: none; }
   .bat-card { margin-top: 0; }
 }
 
 /* Where there's room, the bar grows to the right for the crickets' switch, so the tools stay still. */
-@media (min-width: 1000px) {
+@media (width >= 62.5em) {
   .tools { column-gap: 0.5rem; }
   .song { width: 7rem; }
   .song button { flex: 1; }
@@ -159,21 +162,21 @@ hgroup [role="status"] { color: #ffb877; }
 }
 
 /* The tools close up as the window narrows, so that the crickets' switch needs no row of its own. */
-@media (max-width: 799px), (max-width: 919px) and (pointer: coarse) {
+@media (width < 50em), (width < 57.5em) and (pointer: coarse) {
   .tools { column-gap: 0.25rem; }
   .segmented svg { display: none; }
   .segmented button { padding-inline: 0.55rem; }
 }
 
-@media (max-width: 519px) {
+@media (width < 32.5em) {
   .tools { row-gap: 0.2rem; padding: 0.2rem; }
   .segmented button { padding-inline: 0.4rem; font-size: 0.85rem; }
 }
 
-@media (max-height: 419px) { main { padding-block: 0.4rem; } }
+@media (height < 26.25em) { main { padding-block: 0.4rem; } }
 
 /* In a low, wide window the river fills the sky, so the figures go over the ground, by the hint. */
-@media (min-width: 760px) and (min-height: 380px) and (max-height: 499px) {
+@media (width >= 47.5em) and (height >= 23.75em) and (height < 31.25em) {
   main { grid-template: "header header" "scene scene" minmax(0, 1fr) "figures hint" "tools tools" / auto minmax(0, 1fr); }
   main > header { display: contents; }
   hgroup { position: relative; grid-area: header; margin-inline: 0.75rem; }
@@ -197,7 +200,7 @@ hgroup [role="status"] { color: #ffb877; }
 }
 
 /* In a small window the words shrink, or they would push the tools off the screen. */
-@media (max-height: 379px), (max-width: 759px) and (max-height: 679px) {
+@media (height < 23.75em), (width < 47.5em) and (height < 42.5em) {
   main > header { margin-inline: 0.25rem; gap: 0.1rem 0.75rem; }
   h1 { font-size: 1.1rem; }
   hgroup p, .hint { font-size: 0.75rem; line-height: 1.25; }
