@@ -1,4 +1,6 @@
 import shading { vec2 }
+import ./look/wings { Figure }
+import ./rules/steering { Flight }
 
 // Where a place in the world is in the window, before any zoom.
 fn spot(x: F32, y: F32) -> Vec2 { vec2(x, y) / land.size }
@@ -253,6 +255,61 @@ test "joining a bat, changing to another and rejoining don't change what any bat
   }
 
   expect watched.colony.bats == unwatched.colony.bats and watched.report() == unwatched.report()
+}
+
+// Runs the world and its camera as the page does, at 60 frames a second.
+fn World.show_frames(edit self, count: Int) {
+  for _ in 0..count {
+    if not @is_paused { @step() }
+    @camera.glide(1.0 / 60)
+  }
+}
+
+fn World.companion_flight(self) -> Flight {
+  @colony.bats[@sight.companion else panic("the viewer is with a bat")].flight
+}
+
+// Whether all of the viewer's bat is in the window, apart from any that's past the world's edge.
+fn World.shows_whole_bat(self) -> Bool {
+  bat = @colony.bats[@sight.companion else panic("the viewer is with a bat")]
+  quad = Figure(bat, @sight, @colony.now).quad()
+  every across in [quad.across, -quad.across] {
+    every down in [quad.down, -quad.down] {
+      corner = @camera.to_window((quad.center + across + down).max(vec2(0, 0)).min(land.size))
+      -0.001 < corner.x < 1.001 and -0.001 < corner.y < 1.001
+    }
+  }
+}
+
+test "on an upright phone, a pause for a close look keeps the viewer's bat in view" {
+  set_time_limit(2m)
+  rightward = each(F32(1), -1)
+  var world = World()
+  world.camera.resize(390.0 / 844)
+  world.show_frames(8 * ticks_per_second)
+  world.obey(:tap(:listen, world.camera.to_window(vec2(100, 79))))
+  world.show_frames(60)
+  world.obey(:drag(vec2(0.5, 0.5), vec2(0.5, 0.5), 4))
+  world.show_frames(60)
+  while world.companion_flight().heading.x * rightward < 0.99 { world.show_frames(1) }
+
+  world.obey(:set_paused(true))
+  for seconds in [0, 1, 1, 3] {
+    world.show_frames(seconds * 60)
+    expect world.shows_whole_bat() and world.camera.view().size.y == 32.5
+  }
+
+  // The viewer can still drag the view off the bat, and it stays there.
+  before = world.camera.view()
+  world.drag_with(:listen, vec2(0.9, 0.5), vec2(0.1, 0.5))
+  world.show_frames(300)
+  moved = world.camera.view().top_left - before.top_left
+  expect (moved - vec2(before.size.x * 0.8, 0)).length() < 0.01
+
+  world.obey(:tap(:listen, world.camera.to_window(vec2(90, 80))))
+  world.show_frames(300)
+  expect (world.camera.to_window(world.companion_flight().at) - 0.5).length() < 0.01
+  expect world.companion_flight().at.x < 95 and (world.camera.view().size.y - 130 / 1.9).abs() < 0.1
 }
 
 fn World.is_card_sent(self) -> Bool? { @report().companion?.is_sent }
