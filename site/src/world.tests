@@ -312,6 +312,65 @@ test "on an upright phone, a pause for a close look keeps the viewer's bat in vi
   expect world.companion_flight().at.x < 95 and (world.camera.view().size.y - 130 / 1.9).abs() < 0.1
 }
 
+// Two songs and a branch deafen and slow some of the bats, which changes how the view follows them.
+fn hindered_world() -> World {
+  var world = World(colony_size: 60)
+  for input in [
+    Input.tap(:branch, spot(150, 76)),
+    :tap(:crickets, spot(138, 70)),
+    :set_song(:high),
+    :tap(:crickets, spot(142, 70)),
+  ] {
+    world.obey(input)
+  }
+
+  world
+}
+
+// Windows run from five times as tall as they're wide, to five times as wide as they're tall.
+fn any_aspect(seed: Int) -> F32 { shading.exp((random(seed) * 2 - 1) * shading.ln(5)) }
+
+fn World.expect_bat_stays_in_view(edit self) {
+  for _ in 0..3 * 60 {
+    expect @shows_whole_bat()
+    @show_frames(1)
+  }
+}
+
+test "whenever play is paused, at any zoom and in any window, the viewer's bat stays in view" {
+  set_time_limit(3m)
+  start = hindered_world()
+  for trial in 0..200 {
+    var world = copy start
+    world.obey(:tap_stream(:listen))
+    world.camera.resize(any_aspect(trial * 4))
+    world.obey(:drag(vec2(0.5, 0.5), vec2(0.5, 0.5), 1 + random(trial * 4 + 1) * 6))
+    world.show_frames((random(trial * 4 + 2) * 450).to_int_clamped())
+    world.obey(:set_paused(true))
+    world.expect_bat_stays_in_view()
+
+    // The viewer may turn their phone round.
+    world.camera.resize(any_aspect(trial * 4 + 3))
+    world.expect_bat_stays_in_view()
+  }
+}
+
+test "a bat that's tapped in a pause stays in view while the view closes in on it" {
+  var start = World(colony_size: 300), joined = 0
+  for trial in 0..400 {
+    start.show_frames(2)
+    var world = copy start
+    world.camera.resize(any_aspect(trial * 3))
+    world.obey(:set_paused(true))
+    world.obey(:tap(:listen, vec2(random(trial * 3 + 1), random(trial * 3 + 2))))
+    if world.sight.companion is none or not world.shows_whole_bat() { continue }
+    world.expect_bat_stays_in_view()
+    joined += 1
+  }
+
+  expect joined > 100
+}
+
 fn World.is_card_sent(self) -> Bool? { @report().companion?.is_sent }
 
 test "the card says that a bat has been sent from the tap until it gets there or gives up" {
