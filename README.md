@@ -155,6 +155,12 @@ wear one out.
   affects what the colony does next. No input of any kind changes a bat directly, not even a sending.
 - *Only tested:* that no tick passes in a pause.
 
+**Your bat stays wholly in view in a pause,** at any zoom and in any window, unless you move the view
+or it's at the world's edge. The view settles on it. One that you join from out of view, as T may,
+comes in as the view closes in.
+- *Only tested:* on every frame of 200 pauses and over 100 joinings, with windows from five times as
+  tall as they're wide to the reverse, and on the screen at 390 by 844.
+
 **The bat's card keeps clear of the bat.** In a wide window it's at the top right, and crosses to the
 left as the bat nears that side. In a tall one it's on top of the tools, and rises to the figures as
 the bat nears the bottom. It has to be 100 pixels from the bat once the view has settled, but only

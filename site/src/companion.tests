@@ -395,9 +395,7 @@ test "the card is clear of a bat that's sent down to the ground, or up into the 
 
   // The view is now zoomed right out, which leaves the bat nearest to the window's edge.
   twin.camera.follow_gesture(vec2(0.5, 0.5), vec2(0.5, 0.5), 0.1)
-  twin.camera.head_for(
-    twin.colony.bats[index].flight.at + twin.colony.bats[index].flight.heading * 8
-  )
+  twin.camera.head_for(twin.colony.bats[index].flight.at)
   expect_card_is_clear(tab, edit twin)
   expect tab.has_text(css(".bat-card p"), "Sent. ") and tab.count(css(".figures dd")) == 8
   for (width, height) in windows {
@@ -405,6 +403,37 @@ test "the card is clear of a bat that's sent down to the ground, or up into the 
     wait(300ms)
     expect everything_fits(tab, width, height)
   }
+}
+
+// Whether the white mark of the viewer's bat is at this pixel.
+fn shows_mark(tab: BrowserTab, x: F64, y: F64) -> Bool {
+  develop(tab, frames: 2)
+  color = tab.color_at(css("canvas"), x, y)
+  min(color.r, min(color.g, color.b)) > 200
+}
+
+test "zoomed right in on an upright phone, a pause settles on the bat until the view is dragged" {
+  set_time_limit(12m)
+  tab = open_world()
+  tab.resize(390, 844)
+  wait(8s)
+  tab.press("l")
+  tab.point_at(css("canvas"), 338, 494)
+  tab.pointer_down()
+  tab.pointer_up()
+  wait(2s)
+  for _ in 0..20 { tab.scroll_by(css("canvas"), 0, -200) }
+  wait(500ms)
+  tab.click("Pause")
+  wait(2s)
+  expect shows_mark(tab, 195, 422)
+
+  tab.point_at(css("canvas"), 195, 422)
+  tab.pointer_down()
+  tab.point_at(css("canvas"), 295, 422)
+  tab.pointer_up()
+  wait(3s)
+  expect shows_mark(tab, 295, 422) and not shows_mark(tab, 195, 422)
 }
 
 test "on a small phone held sideways, the card's button rejoins the colony" {

@@ -147,7 +147,10 @@ pub fn World.obey(edit self, input: Input) {
     :rejoin => @rejoin()
     :set_rush(rush) => @colony.rush = rush
     :set_song(song) => @next_song = song
-    :set_paused(is_paused) => @is_paused = is_paused
+    :set_paused(is_paused) => {
+      @is_paused = is_paused
+      @keep_up()
+    }
     :new_gpu => @sight.cut()
   }
 }
@@ -245,5 +248,12 @@ fn World.keep_up(edit self) {
   claim identical(@colony, old @colony)
 
   bat = @colony.bats[@sight.companion else return]
-  if bat.is_flying() { @camera.head_for(bat.flight.at + bat.flight.heading * 8) } else { @rejoin() }
+  if not bat.is_flying() { return @rejoin() }
+
+  // The view trails behind its goal, so it aims ahead of a bat that's moving.
+  if @is_paused {
+    @camera.settle_on(bat.flight.at)
+  } else {
+    @camera.head_for(bat.flight.at + bat.flight.heading * 8)
+  }
 }

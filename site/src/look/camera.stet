@@ -4,6 +4,9 @@ import ../life/land
 
 const most_zoom: F32 = 4
 
+// A bat fits within this distance of its middle, with a little to spare.
+const bat_margin: F32 = 2
+
 data Goal { focus: Vec2, zoom: F32 }
 
 // A narrow window starts on the cave's mouth.
@@ -40,11 +43,22 @@ pub fn Camera.follow_gesture(edit self, from: Vec2, to: Vec2, scale: F32) {
   @focus = held - (to - 0.5) * @view().size
 }
 
-pub fn Camera.close_in(edit self, focus: Vec2) { @goal = Goal { focus, zoom: 1.9 } }
+// It sets off from the middle of the view, which the world's edge may have kept from the focus.
+pub fn Camera.close_in(edit self, focus: Vec2) {
+  (@focus, @goal) = (@to_world(vec2(0.5, 0.5)), Goal { focus, zoom: 1.9 })
+}
 
 // This leaves the zoom to the viewer.
 pub fn Camera.head_for(edit self, focus: Vec2) {
   @goal = Goal { focus, zoom: @goal?.zoom else @zoom }
+}
+
+// Heads for a bat that's standing still, and first jumps as far as it must to have all of it in
+// view.
+pub fn Camera.settle_on(edit self, bat: Vec2) {
+  room = (@view().size / 2 - bat_margin).max(Vec2.zero())
+  @focus = @focus.max(bat - room).min(bat + room)
+  @head_for(bat)
 }
 
 pub fn Camera.head_home(edit self) { @goal = home }
