@@ -18,6 +18,9 @@ with test_tabs
 
 const mid_valley = vec2(142, 75)
 
+// A deaf bat shows by its mark alone, which is from 232 to 253 by where it falls among the pixels.
+const bare_mark = 230
+
 // Whether a tap on a bat can pick no other.
 fn is_apart(bat: Bat, twin: World) -> Bool {
   bat.is_flying()
@@ -126,7 +129,7 @@ test "a paused viewer sees what each bat has just heard, and nothing that anothe
 
   join(tab, deaf)
   develop(tab, frames: 1)
-  expect light_near(tab, deaf.flight.at) > 240
+  expect light_near(tab, deaf.flight.at) > bare_mark
   expect is_dark(lights_round(tab, deaf.flight.at, 3))
 
   join(tab, inside)
@@ -167,7 +170,7 @@ test "a bat that hears nothing sees nothing, though others hear the land, a bran
   deaf = deaf_bat(twin) else panic("it was played until then")
   join(tab, deaf)
   develop(tab, frames: 1)
-  expect light_near(tab, deaf.flight.at) > 240
+  expect light_near(tab, deaf.flight.at) > bare_mark
 
   branch = twin.colony.air.thicket.branches[0]
   leaves = List.filled_by(21, k => branch.at + branch.axis * (F32(k) / 2 - 5))
