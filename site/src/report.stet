@@ -50,6 +50,7 @@ fn doing(bat: Bat, now: Tick) -> Doing {
 pub data Report {
   night: Int,
   hour: Hour,
+  is_asleep: Bool,
   census: Census,
   deaf: Int,
   bands: [Int; band_count],
@@ -75,6 +76,10 @@ fn EchoTally.percent_masked(self) -> Int? {
 }
 
 pub fn Report.new(colony: Colony, tally: EchoTally, sight: Sight, camera: Camera) -> Report {
+  // The colony is never said to sleep while a bat is out, and always is on a day when all are home.
+  claim result.is_asleep
+    == (colony.night.hour == :day and every bat in colony.bats { bat.errand == :roosting })
+
   var bands = [0; band_count]
   for bat in colony.bats {
     if bat.is_flying() { bands[bat.band] += 1 }
@@ -83,6 +88,7 @@ pub fn Report.new(colony: Colony, tally: EchoTally, sight: Sight, camera: Camera
   Report {
     night: colony.night.number + 1,
     hour: colony.night.hour,
+    is_asleep: colony.night.hour == :day,
     census: colony.census(),
     deaf: colony.bats.count(bat => bat.is_flying() and bat.picture.is_blank(colony.now)),
     bands,

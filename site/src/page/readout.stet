@@ -3,11 +3,12 @@ import ../life/night { Hour }
 import ../report { Report }
 import ../rules/pitch { band_count, kilohertz }
 
-table caption(hour: Hour) -> Str {
-  :dusk     => "dusk. The colony pours out."
-  :midnight => "midnight. The last leave for the fields."
-  :dawn     => "dawn. The river runs home."
-  :day      => "day. They sleep, so it's dark."
+table caption(hour: Hour, is_asleep: Bool) -> Str {
+  :dusk     | _     => "dusk. The colony pours out."
+  :midnight | _     => "midnight. The last leave for the fields."
+  :dawn     | _     => "dawn. The river runs home."
+  :day      | true  => "day. They sleep, so it's dark."
+  :day      | false => "day. Some are still out."
 }
 
 pub view Readout(report: Report) {
@@ -15,7 +16,7 @@ pub view Readout(report: Report) {
     <hgroup>
       <h1>"A River of Bats"</h1>
       <p>"All the light is echo or song that a bat has heard."</p>
-      <p role="status">"Night {report.night}, {caption(report.hour)}"</p>
+      <p role="status">"Night {report.night}, {caption(report.hour, report.is_asleep)}"</p>
     </hgroup>
     <div class="figures">
       <dl>
