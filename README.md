@@ -190,6 +190,13 @@ least 1,000 wide.
   get out, and only two placings are tested at dusk, and one at dawn. With all 3,000 and one chorus on
   the stream, nine in ten get home.
 
+**The page never says that they sleep while a bat is out.** In the day, while any is off its perch,
+the caption ends "Some are still out."
+- *Proved:* the world reports that the colony is asleep exactly when it's day and every bat is on its
+  perch.
+- *Only tested:* the caption's words, on two first days. No test checks that the caption changes on the
+  very frame that dusk begins.
+
 ## Other rules that the brief left open
 
 - A bat knows its colony's route by heart, but can tell where it is on it only from a rock's echo.

@@ -25,8 +25,14 @@ fn first_day(tab: BrowserTab) -> List<(Text, Int?)> {
 test "with branches across the mouth, the day's caption says that some are still out" {
   set_time_limit(48m)
   tab = open_world()
-  for x in [72.0, 79.0] { tap(tab, x, 80) }
-  expect first_day(tab).all(((words, roosting)) => words == still_out and roosting != 3000)
+
+  // The first branch has to tilt and swing downstream, or the second tap would take it down.
+  for x in [79.0, 72.0] {
+    tap(tab, x, 80)
+    wait(1s)
+  }
+
+  expect first_day(tab).filter(((words, roosting)) => words != still_out or roosting == 3000) == []
 }
 
 test "with no input, the day's caption says from the start that they sleep" {

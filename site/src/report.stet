@@ -80,6 +80,7 @@ pub fn Report.new(colony: Colony, tally: EchoTally, sight: Sight, camera: Camera
   claim result.is_asleep
     == (colony.night.hour == :day and every bat in colony.bats { bat.errand == :roosting })
 
+  census = colony.census()
   var bands = [0; band_count]
   for bat in colony.bats {
     if bat.is_flying() { bands[bat.band] += 1 }
@@ -88,8 +89,8 @@ pub fn Report.new(colony: Colony, tally: EchoTally, sight: Sight, camera: Camera
   Report {
     night: colony.night.number + 1,
     hour: colony.night.hour,
-    is_asleep: colony.night.hour == :day,
-    census: colony.census(),
+    is_asleep: colony.night.hour == :day and census.roosting == colony.bats.size,
+    census,
     deaf: colony.bats.count(bat => bat.is_flying() and bat.picture.is_blank(colony.now)),
     bands,
     percent_masked: tally.percent_masked(),

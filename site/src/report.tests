@@ -26,3 +26,29 @@ test "a bat's card says that it hears nothing, or is hunting, just when it is" {
 
   expect seen.size == 6
 }
+
+fn is_said_to_sleep(colony: Colony) -> Bool {
+  Report(colony, EchoTally(), Sight(colony.bats.size), Camera()).is_asleep
+}
+
+test "a day that comes with a bat still out turns to sleep as that one lands" {
+  var colony = Colony(size: 10)
+
+  // The last bat is kept circling low in the chamber.
+  while colony.night.hour != :day {
+    last = colony.bats[9]
+    if last.errand == :returning and last.flight.at.x < 55 { colony.send(9, vec2(38, 74)) }
+    colony.step()
+  }
+
+  expect colony.census().flying == 1
+  while colony.bats[9].is_flying() {
+    expect not is_said_to_sleep(colony)
+    colony.send(9, colony.bats[9].perch)
+    colony.step()
+  }
+
+  expect colony.night.hour == :day and is_said_to_sleep(colony)
+  while colony.night.hour == :day { colony.step() }
+  expect not is_said_to_sleep(colony)
+}

@@ -73,7 +73,9 @@ pub fn play(canvas: HTMLCanvasElement) {
     world.camera.resize(F32(canvas.width) / F32(max(canvas.height, 1)))
     world.camera.glide(F32(seconds))
     scene.draw(canvas, backdrop, world, F32(ticks))
-    if now >= report_due {
+
+    // A new hour can't wait, or the caption would say that they sleep as the first bats wake.
+    if now >= report_due or @latest?.hour != world.colony.night.hour {
       @latest = world.report()
       report_due = now + milliseconds_per_report
     }
