@@ -11,12 +11,13 @@ light, in the color of its pitch. A night takes about three minutes.
 - **Moths.** Tap to release twenty, up to 120 in the air. Hungry bats that hear them leave the ribbon
   to hunt.
 - **Be a bat.** Tap a bat to fly with it, and see by its echoes alone. Then tap a place to send it
-  there. Pause, and you can tap one bat after another to compare them. T picks one at any time.
+  there. Pause, and you can tap one bat after another to compare them. T picks only among bats
+  outside the cave, and the same one throughout a pause.
 - **Crickets.** Tap open air to set down a chorus, and watch the river change pitch there, or go dark
   and slow. Low sings at 25, 30 and 35 kHz, and High at 40, 45 and 50. Within 3 units of a chorus, a
   drag moves it and a tap takes it away. A fifth takes the place of the oldest.
 - **Rush** sets how fast the bats set off, from a trickle to a jam.
-- Scroll or pinch to zoom, pause, or turn on the sound. `?` lists the keys.
+- Scroll or pinch to zoom, pause, or turn on the sound. `?` lists the keys. A held P or S repeats.
 - With a keyboard, Tab to the picture, and the arrows move a crosshair. Enter taps there, Shift with
   an arrow drags, and + and - zoom.
 
@@ -213,7 +214,8 @@ the caption ends "Some are still out."
   something, and finds a beetle there. None dies.
 - Deaf counts the flying bats that have no recent echo.
 - A chorus that's moved shows where it was last heard, so one that's dragged in a pause seems to move
-  when play goes on. One that's taken away goes out at once. It can't be dragged out of the world.
+  when play goes on. It's tapped at its new place all the same. One that's taken away goes out at
+  once. It can't be dragged out of the world.
 - A bat's card says that it hears crickets for just as long as a chorus shows to it.
 - A pause silences the trills, as it does the calls.
 - With Crickets chosen, a drag still moves a branch that has no chorus within 3 units of the press.
@@ -242,6 +244,8 @@ It's in site/src, with each module's tests beside it. Start with world.stet.
 The page's tests run a twin of the world beside the page, and ask it where to look (looking.tests).
 So a harmless change to how bats fly shouldn't fail them. It will fail the one in colony.tests that
 pins a recorded night, whose figures then need renewing.
+
+A page test can't enlarge the browser's text, so test/large_text.mjs drives Chromium itself.
 
 The page uses Stet's look, icons, dialog, tooltips, shortcuts and extra/gestures. It leaves
 extra/zoomable, which would enlarge the canvas's pixels where the camera draws the scene afresh.

@@ -90,3 +90,26 @@ test "Tab brings up every tooltip that a mouse can" {
 
   expect shown.size == tab.count(css("[data-tip]")) and shown.has("45 bats set off each second")
 }
+
+test "T picks one bat throughout a pause, as About says, and a held P or S repeats" {
+  set_time_limit(12m)
+  tab = open_world(is_paused: true)
+  tab.press("l")
+  picked = List.filled_by(3, _ => {
+    tab.press("t")
+    wait(300ms)
+    tab.texts(css(".bat-card h2"))[0]
+  })
+
+  expect Set.of(picked).size == 1
+  for (key, pressed, repeated) in [("p", "Pause", "Play"), ("s", "Mute", "Hear the calls")] {
+    tab.key_down(key)
+    expect tab.is_visible(pressed)
+    tab.key_repeat(key)
+    expect tab.is_visible(repeated)
+    tab.key_up(key)
+  }
+
+  tab.click("About")
+  expect tab.has_text(css("dialog"), "outside the cave, and the same one throughout a pause")
+}

@@ -24,7 +24,8 @@ pub view About(on.close, children: view()) {
       <p>
         "With Be a bat, tap a bat to fly with it. Then tap a place to send it there, and see a tree "
         "or a spire through its ears. It takes up its route again when it gets there, or after 10 "
-        "seconds. To pick another bat, pause and tap it, or press T."
+        "seconds. To pick another bat, pause and tap it, or press T. T picks only among bats "
+        "outside the cave, and the same one throughout a pause."
       </p>
       <p>"Scroll or pinch to zoom, and drag the sky to look around."</p>
       <p>
