@@ -1,4 +1,4 @@
-// What the page says as day comes.
+// What the page says as the night goes by.
 import test_tabs { BrowserTab, css, wait }
 import ./looking { figure, open_world, tap }
 
@@ -9,17 +9,25 @@ const still_out = "Night 1, day. Some are still out."
 
 fn caption(tab: BrowserTab) -> Text { tab.texts(css(`hgroup [role="status"]`))[0] }
 
-// Plays through the first day, and returns each caption that it had, with how many were roosting.
-fn first_day(tab: BrowserTab) -> List<(Text, Int?)> {
-  var seen = List<(Text, Int?)>()
-  while not caption(tab).contains("dawn") or figure(tab, "Afield") != 0 { wait(2s) }
-  while not caption(tab).starts_with("Night 2") {
-    if caption(tab).contains("day") { seen.push((caption(tab), figure(tab, "Roosting"))) }
-    wait(100ms)
-  }
+// A caption, and how many bats the page said were roosting at the time.
+data Glance { words: Text, roosting: Int? }
 
-  expect seen.size >= 25
-  seen
+// Plays until the second dusk, and looks at the page often once every bat has set off for home.
+fn first_night(tab: BrowserTab) -> List<Glance> {
+  var seen = List<Glance>(), is_day_near = false
+  loop {
+    words = caption(tab)
+    seen.push(Glance { words, roosting: figure(tab, "Roosting") })
+    if words.starts_with("Night 2") { return seen }
+    is_day_near = is_day_near or (words.contains("dawn") and figure(tab, "Afield") == 0)
+    wait(if is_day_near { 100ms } else { 2s })
+  }
+}
+
+fn by_day(seen: [Glance]) -> List<Glance> {
+  day = seen.filter(glance => glance.words.contains("day"))
+  expect day.size >= 25
+  day
 }
 
 test "with branches across the mouth, the day's caption says that some are still out" {
@@ -32,10 +40,25 @@ test "with branches across the mouth, the day's caption says that some are still
     wait(1s)
   }
 
-  expect first_day(tab).filter(((words, roosting)) => words != still_out or roosting == 3000) == []
+  day = by_day(first_night(tab))
+  expect day.filter(glance => glance.words != still_out or glance.roosting == 3000) == []
 }
 
-test "with no input, the day's caption says from the start that they sleep" {
+test "with no input, the captions come in order, and the day's says from the start that they sleep" {
   set_time_limit(30m)
-  expect first_day(open_world()).all(((words, roosting)) => words == asleep and roosting == 3000)
+  seen = first_night(open_world())
+  expect by_day(seen).all(glance => glance.words == asleep and glance.roosting == 3000)
+
+  var captions = List<Text>()
+  for glance in seen {
+    if captions.last() != glance.words { captions.push(glance.words) }
+  }
+
+  expect captions == [
+    "Night 1, dusk. The colony pours out.",
+    "Night 1, midnight. The last leave for the fields.",
+    "Night 1, dawn. The river runs home.",
+    asleep,
+    "Night 2, dusk. The colony pours out.",
+  ]
 }

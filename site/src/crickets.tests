@@ -82,6 +82,27 @@ test "a mouse, a finger and the crosshair can each set down a chorus, drag it an
   expect choruses(tab) is none
 }
 
+test "a pinch that starts on a chorus lets go of it, and zooms" {
+  set_time_limit(12m)
+  tab = open_world(is_paused: true, has_touch: true)
+  canvas = css("canvas")
+  tab.press("c")
+  tab.finger_down(canvas, 480, 200)
+  tab.finger_up()
+  expect choruses(tab) == 1
+
+  tab.finger_down(canvas, 480, 200)
+  tab.finger_down(canvas, 560, 200, finger: 2)
+  tab.finger_move(canvas, 640, 200, finger: 2)
+  for finger in [1, 2] { tab.finger_up(finger: finger) }
+  expect choruses(tab) == 1
+
+  // These 20 pixels were 5 units, and at twice the zoom they're within the 3 that pick a chorus.
+  tab.finger_down(canvas, 460, 200)
+  tab.finger_up()
+  expect choruses(tab) is none
+}
+
 // The twin's songs have to be the page's, or `pause_with` can't find the page's figures in it.
 test "Deaf counts the flying bats that have no recent echo, as two songs jam the stream" {
   set_time_limit(12m)

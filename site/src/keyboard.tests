@@ -1,7 +1,7 @@
 // What a viewer with only a keyboard can do and find out.
 import shading { Vec2, vec2 }
 import test_tabs { BrowserTab, css, role, wait }
-import ./looking { figures, open_world, pause_with }
+import ./looking { figure, figures, open_world, pause_with }
 import ./world { World }
 
 with test_tabs
@@ -75,6 +75,30 @@ test "in a pause, the keys can join one bat and then another" {
   }
 
   expect joined.size == 2
+}
+
+// How many pixels the crosshair's center is from the window's left edge.
+fn crosshair_x(tab: BrowserTab) -> F64 {
+  box = tab.bounding_box(css(".crosshair"))
+  box.x + box.width / 2
+}
+
+test "a held Enter taps once, and the crosshair stops at the window's edge" {
+  set_time_limit(12m)
+  tab = open_world(is_paused: true)
+  tab.press("m")
+  tab.focus(css("canvas"))
+  press_times(tab, "up", 10)
+  tab.key_down("enter")
+  for _ in 0..3 { tab.key_repeat("enter") }
+  tab.key_up("enter")
+  wait(300ms)
+  expect figure(tab, "Moths") == 20
+
+  press_times(tab, "right", 25)
+  expect crosshair_x(tab) == 832
+  tab.press("left")
+  expect crosshair_x(tab).to_fixed(1) == "811.2"
 }
 
 test "Tab brings up every tooltip that a mouse can" {

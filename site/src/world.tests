@@ -466,6 +466,38 @@ fn World.lit_moths(self) -> List<Vec2> {
   @sight.lit_moths(@colony.air.swarm, @colony.now).map(lit => lit.moth.at)
 }
 
+test "Moths releases none in rock or a tree, and otherwise twenty a tap, up to 120" {
+  var world = World(colony_size: 0)
+  for at in [spot(40, 110), spot(153, 94)] { world.obey(:tap(:moths, at)) }
+  expect world.report().moths_aloft == 0
+  for aloft in [20, 40, 60, 80, 100, 120, 120] {
+    world.obey(:tap(:moths, spot(140, 20)))
+    expect world.report().moths_aloft == aloft
+  }
+}
+
+test "a tree's fork is drawn as air, but no tool works there" {
+  fork = vec2(152, 101)
+  expect land.rock_distance(fork) > 0 and land.tree_distance(fork) > 0
+  var world = World(colony_size: 300)
+  world.join(20)
+  for tool in Tool.all { world.obey(:tap(tool, spot(fork.x, fork.y))) }
+  expect world.branch_places() == [] and world.chorus_places() == []
+  expect world.report().moths_aloft == 0
+  expect world.colony.sending is none and world.sight.companion == 20
+}
+
+test "T does nothing with any tool while every flying bat is in the cave" {
+  var world = World { colony: Colony(size: 300), sight: Sight(300) }
+  for _ in 0..ticks_per_second { world.step() }
+  flying = world.colony.bats.filter(bat => bat.is_flying())
+  expect not flying.is_empty() and flying.all(bat => land.cave_distance(bat.flight.at) < 0)
+
+  before = world.report()
+  world.obey(:tap_stream(each(Tool.all)))
+  expect world.report() == before and world.branch_places() == []
+}
+
 // A new moth takes the slot of the last one that was eaten, and once took its light too.
 test "moths that no bat can hear are dark, even if they're released just after a catch" {
   var world = World(colony_size: 300)

@@ -1,6 +1,6 @@
 import shading { vec2 }
 import ../rules/calls { ticks_per_second }
-import ../rules/pitch { Song }
+import ../rules/pitch { Song, kilohertz }
 import ./land
 import ./night { Hour }
 
@@ -183,6 +183,40 @@ test "the highest rush doesn't send the colony out by the left edge" {
   var colony = Colony()
   colony.rush = 70
   expect colony.count_lost_behind_hill() < 10
+}
+
+test "at the highest rush, the rest wait while 1,500 are in the air, and dusk still ends" {
+  set_time_limit(6m)
+  var colony = Colony(), most = 0
+  colony.rush = 70
+  while colony.night.hour == :dusk {
+    before = colony.census()
+    colony.step()
+    after = colony.census()
+    if before.flying >= 1500 { expect after.roosting == before.roosting }
+    most = max(most, after.flying)
+    expect colony.now < 200 * ticks_per_second
+  }
+
+  expect 1500 <= most <= 1501
+}
+
+test "whatever pitch a bat went to sleep at, its first call of the next dusk is at 25 kHz" {
+  var colony = Colony(size: 300), first_calls = Map<Int, Int>()
+  while colony.night.number == 0 { colony.step() }
+  expect colony.bats.count(bat => kilohertz(bat.band) != 25) > 150
+  while colony.night.hour == :dusk {
+    for bat in colony.bats {
+      if bat.is_flying() and not first_calls.has(bat.index) and bat.awaited is some(call) {
+        expect call.tick == colony.now
+        first_calls[bat.index] = kilohertz(call.band)
+      }
+    }
+
+    colony.step()
+  }
+
+  expect first_calls.values() == List.filled(300, 25)
 }
 
 test "left alone, all 3,000 get home, and day comes after about three minutes" {
