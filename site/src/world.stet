@@ -176,7 +176,7 @@ fn World.use_tool(edit self, tool: Tool, at: Vec2) {
 fn World.place_on_stream(self, tool: Tool) -> Vec2? {
   places = @colony.bats.filter_map(bat => {
     if tool == :crickets and not crickets.may_sit(bat.flight.at, @colony.air.land) { return none }
-    if bat.is_flying() and bat.flight.at.x > land.mouth.x { bat.flight.at } else { none }
+    if bat.is_flying() and land.is_past_mouth(bat.flight.at) { bat.flight.at } else { none }
   })
 
   places.get((random(@colony.now) * F32(places.size)).to_int_clamped())

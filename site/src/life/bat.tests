@@ -84,7 +84,7 @@ test "a bat with an empty store is silent until it blunders into something to ea
 
 test "a bat that misses the mouth and strays over the hill still gets home" {
   route = Flyway.homeward(0)
-  mark = each(route.first_mark_in_cave(), route.marks.size - 1)
+  mark = each(route.mark_at_mouth(), route.marks.size - 1)
   var bat = Bat { ..Bat(1), errand: :returning, bearings: Bearings(mark: mark, home: perch_of(1)) }
   bat.flight = Flight { at: vec2(55, 28), heading: vec2(-1, 0) }
   bat.fly_alone(route, 1500)

@@ -10,8 +10,15 @@ import ./land
 const corner_radius: F32 = 14
 const patience_ticks = 3 * ticks_per_second
 
-// `home` is the perch of a bat that's returning. The bat has been near `spot` ever `since`.
-pub type Bearings { mark: Int, home: Vec2? = none, spot: Vec2 = Vec2.zero(), since: Tick = 0 }
+// `home` is the perch of a bat that's returning, and `beeline` is a place that it makes straight
+// for while its route is no help. The bat has been near `spot` ever `since`.
+pub type Bearings {
+  mark: Int,
+  home: Vec2? = none,
+  beeline: Vec2? = none,
+  spot: Vec2 = Vec2.zero(),
+  since: Tick = 0,
+}
 
 pub fn Bearings.new(mark: Int = 0, home: Vec2? = none) -> Bearings { Bearings { mark, home } }
 
@@ -40,28 +47,44 @@ pub fn Bearings.update(
     return (place - at).normalize_or_zero()
   }
 
-  along_route = @follow(route, at, now)
-  way = land.way_out_from_under_tree(at) else along_route
+  if @home is some(perch) { @track_homeward(route, at, perch) } else { @track_outbound(route, at) }
   if (at - @spot).length() > corner_radius { (@spot, @since) = (at, now) }
-
-  // The way that a cornered bat wants is blocked, so it has to try others for a while.
-  if now - @since > patience_ticks { direction(whim * tau) } else { way }
+  @way(route, at, now, whim)
 }
 
-fn Bearings.follow(edit self, route: Flyway, at: Vec2, now: Tick) -> Vec2 {
-  if @home is not none and route.has_missed_mouth(at, @mark) {
-    @mark = route.first_mark_in_cave()
-    return (land.mouth + vec2(8, 0) - at).normalize_or_zero()
-  }
-
-  if route.has_strayed_inside(at, @mark) { @mark = route.mark_at_mouth() }
-  if @is_near_home(route) and @home is some(perch) { return (perch - at).normalize_or_zero() }
-  @mark = route.nearest_mark(at, @mark)
+fn Bearings.track_outbound(edit self, route: Flyway, at: Vec2) {
+  @move_mark(route, at)
 
   // A jammed bat can be swept out of the mouth while its mark is still in the chamber.
-  if @home is none and route.has_missed_mouth(at, @mark) { @mark = route.mark_to_rejoin(at) }
+  if route.is_outside_with_mark_inside(at, @mark) { @mark = route.mark_to_rejoin(at) }
 
   // A bat can't turn toward a mark that's beyond the hill, and would skim on down its far side.
-  if @home is none and land.is_over_hill(at) { return (land.over_brow - at).normalize_or_zero() }
+  @beeline = if land.is_over_hill(at) { land.over_brow } else { none }
+}
+
+fn Bearings.track_homeward(edit self, route: Flyway, at: Vec2, perch: Vec2) {
+  if route.is_outside_with_mark_inside(at, @mark) {
+    // It has missed the mouth, and comes round to try again.
+    (@mark, @beeline) = (route.mark_at_mouth(), land.before_mouth)
+  } else if @is_near_home(route) {
+    @beeline = perch
+  } else {
+    @move_mark(route, at)
+    @beeline = none
+  }
+}
+
+fn Bearings.move_mark(edit self, route: Flyway, at: Vec2) {
+  // A bat that has blundered into the cave would fly at the wall that's between it and its mark.
+  if route.is_inside_with_mark_outside(at, @mark) { @mark = route.mark_at_mouth() }
+  @mark = route.nearest_mark(at, @mark)
+}
+
+// The most pressing need comes first.
+fn Bearings.way(self, route: Flyway, at: Vec2, now: Tick, whim: F32) -> Vec2 {
+  // The way that a cornered bat wants is blocked, so it has to try others for a while.
+  if now - @since > patience_ticks { return direction(whim * tau) }
+  if land.way_out_from_under_tree(at) is some(way) { return way }
+  if @beeline is some(place) { return (place - at).normalize_or_zero() }
   route.way(at, @mark, F32(now) * tick_seconds)
 }

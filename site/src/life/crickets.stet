@@ -51,8 +51,7 @@ pub fn Crickets.move(edit self, number: Int, to: Vec2) {
 // A chorus needs open air outside the cave. Far past the world's edge, no tap could pick it again.
 pub fn may_sit(at: Vec2, ground: Land) -> Bool {
   is_in_world = -1 < at.x < land.size.x + 1 and -1 < at.y < land.size.y + 1
-  is_in_cave = at.x < land.mouth.x and land.cave_distance(at) < 2.5
-  is_in_world and not is_in_cave and ground.clearance(at) > 0
+  is_in_world and not land.is_behind_mouth(at) and ground.clearance(at) > 0
 }
 
 // The choruses that a bat hears if it calls from this place.

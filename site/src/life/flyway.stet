@@ -63,6 +63,9 @@ fn smoothed(points: [Vec2]) -> List<Vec2> {
   })
 }
 
+pub fn Flyway.marks_left(self, mark: Int) -> Int { @marks.size - 1 - mark }
+
+// The usual way to pick a bat's mark, which is from those near its last one.
 pub fn Flyway.nearest_mark(self, at: Vec2, last_mark: Int) -> Int {
   var best = last_mark
   for mark in max(last_mark - search_marks, 0)..min(last_mark + search_marks + 1, @marks.size) {
@@ -72,36 +75,34 @@ pub fn Flyway.nearest_mark(self, at: Vec2, last_mark: Int) -> Int {
   best
 }
 
-// The nearest mark of the whole route that isn't on the other side of the cave's wall.
+// For a bat whose last mark is no guide, this picks from the whole route. It passes over any mark
+// that's on the other side of the cave's wall.
 pub fn Flyway.mark_to_rejoin(self, at: Vec2) -> Int {
-  is_inside = land.cave_distance(at) < 2.5
-  marks = List.filled_by(@marks.size, k => k).filter(k => is_in_cave(@marks[k]) == is_inside)
+  is_inside = land.is_in_cave(at)
+  marks = List.filled_by(@marks.size, k => k).filter(k => is_cave_mark(@marks[k]) == is_inside)
   marks.min_by(k => (@marks[k] - at).length_squared())
     else panic("every route is partly in the cave, and partly outside")
 }
 
-pub fn Flyway.marks_left(self, mark: Int) -> Int { @marks.size - 1 - mark }
-
-// Whether the route has gone into the cave while the bat is still outside.
-pub fn Flyway.has_missed_mouth(self, at: Vec2, mark: Int) -> Bool {
-  is_in_cave(@marks[mark]) and land.cave_distance(at) > 2.5
-}
-
-// Whether the bat is deep in the cave while its mark is out in the valley.
-pub fn Flyway.has_strayed_inside(self, at: Vec2, mark: Int) -> Bool {
-  not is_in_cave(@marks[mark]) and at.x < land.mouth.x - 16 and land.cave_distance(at) < 2.5
-}
-
+// For a bat that has to go through the mouth next, wherever it is now. This is where the route
+// comes into the mouth, from either side.
 pub fn Flyway.mark_at_mouth(self) -> Int {
-  @marks.find_where(mark => is_in_cave(mark) and mark.x > land.mouth.x - 8)
+  @marks.find_where(mark => is_cave_mark(mark) and mark.x > land.mouth.x - 8)
     else panic("every route passes through the mouth")
 }
 
-pub fn Flyway.first_mark_in_cave(self) -> Int {
-  @marks.find_where(is_in_cave) else panic("every route passes through the cave")
+pub fn Flyway.is_outside_with_mark_inside(self, at: Vec2, mark: Int) -> Bool {
+  is_cave_mark(@marks[mark]) and land.is_out_of_cave(at)
 }
 
-fn is_in_cave(mark: Vec2) -> Bool { mark.x < land.mouth.x + 4 }
+// A bat that's only just inside can still make for a mark in the valley, so it doesn't count.
+pub fn Flyway.is_inside_with_mark_outside(self, at: Vec2, mark: Int) -> Bool {
+  not is_cave_mark(@marks[mark]) and land.is_deep_in_cave(at)
+}
+
+// Unlike a bat, a route is never over the hill, so a mark's x tells which side it's on. The cave's
+// stretch of a route ends among the lips.
+fn is_cave_mark(mark: Vec2) -> Bool { mark.x < land.mouth.x + 4 }
 
 // The direction to fly from a place near a mark. In the open, a route holds bats only loosely, so
 // the width of the stream is up to them.

@@ -23,3 +23,10 @@ test "whoever keeps to the way gets to the end of the route, even where it cross
     List.filled_by(route.marks.size - 1, k => (route.marks[k + 1] - route.marks[k]).length()).sum()
   expect length * 0.85 < F32(steps) < length
 }
+
+test "on the way home, the mark at the mouth is the first in the cave, and far from the roost" {
+  route = Flyway.homeward(each(0..3))
+  expect route.marks.find_where(is_cave_mark) == route.mark_at_mouth()
+  expect route.marks[route.mark_at_mouth()..].all(is_cave_mark)
+  expect route.marks_left(route.mark_at_mouth()) > outer_lap
+}

@@ -7,6 +7,9 @@ pub const size = vec2(208, 130)
 pub const chamber = vec2(30, 62)
 pub const mouth = vec2(74, 80)
 
+// A place in the open air that's in line with the throat.
+pub const before_mouth = mouth + vec2(8, 0)
+
 // A place in the sky that's in plain sight from all of the hilltop, on the valley's side.
 pub const over_brow = vec2(70, 14)
 
@@ -30,7 +33,25 @@ pub fn cave_distance(at: Vec2) -> F32 {
   blend(oval(at, chamber, vec2(25, 24)), min(funnel, lips), 5)
 }
 
-pub fn is_over_hill(at: Vec2) -> Bool { at.x < 45 and cave_distance(at) > 2.5 }
+// The rock is rough, so the cave's air reaches up to this far beyond that smooth hollow.
+const cave_margin: F32 = 2.5
+
+// The cave takes in its lips, which stand out a little past the mouth.
+pub fn is_in_cave(at: Vec2) -> Bool { cave_distance(at) < cave_margin }
+
+// A place that's exactly on the margin is neither in the cave nor out of it.
+pub fn is_out_of_cave(at: Vec2) -> Bool { cave_distance(at) > cave_margin }
+
+// The cave without its lips.
+pub fn is_behind_mouth(at: Vec2) -> Bool { at.x < mouth.x and is_in_cave(at) }
+
+// The chamber and the wide end of the throat, which are too far in to fly straight out of.
+pub fn is_deep_in_cave(at: Vec2) -> Bool { at.x < mouth.x - 16 and is_in_cave(at) }
+
+// This leaves out the sky over the hill, as well as all that's behind the mouth.
+pub fn is_past_mouth(at: Vec2) -> Bool { at.x > mouth.x }
+
+pub fn is_over_hill(at: Vec2) -> Bool { at.x < 45 and is_out_of_cave(at) }
 
 // Stalactites hang from the chamber's roof, and stalagmites stand clear of the throat.
 fn dripstone_distance(at: Vec2) -> F32 {
@@ -51,7 +72,14 @@ fn dripstone_distance(at: Vec2) -> F32 {
 
 data Tree { root: Vec2, scale: F32 }
 
-// A gap of under about 6 units beside a crown is too narrow for a bat to fly up through.
+// At a scale of 1, a tree's two side crowns reach about this far from its trunk, and their tops are
+// about this high. Tree.distance has their shapes.
+const crown_reach: F32 = 10
+const crown_height: F32 = 14
+
+// A bat needs a lane about this wide to fly up past a crown, so the trees stand that far apart.
+const lane_width: F32 = 6
+
 const trees = [
   Tree { root: vec2(106, 110), scale: 0.8 },
   Tree { root: vec2(152, 111), scale: 1.05 },
@@ -64,13 +92,17 @@ pub fn tree_distance(at: Vec2) -> F32 {
   nearest
 }
 
-// From under a tree's crowns or beside them, the way to the sky is out past their edge, and up.
+// From under a tree's crowns or beside them, the way to the sky is up the lane at their edge.
 pub fn way_out_from_under_tree(at: Vec2) -> Vec2? {
   tree = trees.min_by(tree => (tree.root.x - at.x).abs()) else panic("there are trees")
-  (offset, past_edge) = (at - tree.root, 10 * tree.scale + 3)
-  if offset.y < -14 * tree.scale or offset.x.abs() > past_edge + 3 { return none }
-  exit = if offset.x < 0 { -past_edge } else { past_edge }
-  vec2(exit - offset.x, -3).normalize_or_zero()
+  (offset, half_lane) = (at - tree.root, lane_width / 2)
+  to_lane = crown_reach * tree.scale + half_lane
+  if offset.y < -crown_height * tree.scale or offset.x.abs() > to_lane + half_lane { return none }
+
+  // It aims at the lane's middle, half a lane higher up. So its way is nearly level under the
+  // crowns, and within 45 degrees of straight up once it's in the lane.
+  middle = if offset.x < 0 { -to_lane } else { to_lane }
+  vec2(middle - offset.x, -half_lane).normalize_or_zero()
 }
 
 // The gap between a tree's limbs is closed to anything that flies, or it would be a cage.
