@@ -22,20 +22,15 @@ pub data BatReport {
   in_window: Vec2,
 }
 
-fn BatReport.new(
-  bat: Bat,
-  now: Tick,
-  camera: Camera,
-  hears_crickets: Bool = false,
-  is_sent: Bool = false,
-) -> BatReport {
+// `sight` is that of a viewer who is with this bat.
+fn BatReport.new(bat: Bat, colony: Colony, sight: Sight, camera: Camera) -> BatReport {
   BatReport {
     number: bat.index + 1,
     band: bat.band,
     energy: bat.store.level,
-    doing: doing(bat, now),
-    hears_crickets,
-    is_sent,
+    doing: doing(bat, colony.now),
+    hears_crickets: not sight.lit_choruses(colony.air.crickets, colony.now).is_empty(),
+    is_sent: colony.sending?.bat == bat.index,
     in_window: camera.to_window(bat.flight.at),
   }
 }
@@ -97,16 +92,6 @@ pub fn Report.new(colony: Colony, tally: EchoTally, sight: Sight, camera: Camera
     moths_aloft: colony.air.swarm.aloft(),
     moths_eaten: colony.air.swarm.eaten,
     choruses: colony.air.crickets.choruses.size,
-    companion: sight.companion.map(index => {
-      hears_crickets = not sight.lit_choruses(colony.air.crickets, colony.now).is_empty()
-      is_sent = colony.sending?.bat == index
-      BatReport(
-        colony.bats[index],
-        colony.now,
-        camera,
-        hears_crickets: hears_crickets,
-        is_sent: is_sent,
-      )
-    }),
+    companion: sight.companion.map(index => BatReport(colony.bats[index], colony, sight, camera)),
   }
 }

@@ -10,12 +10,13 @@ test "the tally gives the share that's masked, and none once all has gone quiet"
 
 test "a bat's card says that it hears nothing, or is hunting, just when it is" {
   var crowd = Colony(size: 300), seen = Set<Doing>()
+  sight = Sight(300)
   crowd.air.swarm.release(vec2(84, 80), 40)
   for _ in 0..480 {
     crowd.step()
     for bat in crowd.bats {
       if not bat.is_flying() { continue }
-      card = BatReport(bat, crowd.now, Camera())
+      card = BatReport(bat, crowd, sight, Camera())
       has_moth = bat.picture.recall(:moth, crowd.now) is not none
       expect (card.doing == :groping) == bat.picture.is_blank(crowd.now)
       expect (card.doing == :hunting) == (has_moth and bat.intent.is_hungry)

@@ -1,5 +1,5 @@
 import shading { vec2 }
-import ./look/wings { Figure }
+import ./look/wings { LitBat }
 import ./rules/steering { Flight }
 
 // Where a place in the world is in the window, before any zoom.
@@ -272,7 +272,7 @@ fn World.companion_flight(self) -> Flight {
 // Whether all of the viewer's bat is in the window, apart from any that's past the world's edge.
 fn World.shows_whole_bat(self) -> Bool {
   bat = @colony.bats[@sight.companion else panic("the viewer is with a bat")]
-  quad = Figure(bat, @sight, @colony.now).quad()
+  quad = LitBat(bat, @sight, @colony.now).quad()
   every across in [quad.across, -quad.across] {
     every down in [quad.down, -quad.down] {
       corner = @camera.to_window((quad.center + across + down).max(vec2(0, 0)).min(land.size))

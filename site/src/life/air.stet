@@ -174,7 +174,7 @@ fn Air.is_in_beam(self, body: Body, at: Vec2, range: F32) -> Bool {
   offset = at - body.at
   offset.dot(body.heading) > 0
     and offset.length_squared() < range * range
-    and surfaces.is_open_between(body.at, at, @land)
+    and surfaces.lets_echo_through(body.at, at, @land)
 }
 
 fn echo_from(source: Source, target: Body, call: Call, ear: Vec2) -> Echo {

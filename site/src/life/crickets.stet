@@ -57,10 +57,10 @@ pub fn may_sit(at: Vec2, ground: Land) -> Bool {
 // The choruses that a bat hears if it calls from this place.
 pub fn Crickets.heard_from(self, at: Vec2, ground: Land) -> List<Chorus> {
   claim identical(result, @choruses.filter(chorus => {
-    (chorus.at - at).length() < 30 and surfaces.is_clear_line(at, chorus.at, ground)
+    (chorus.at - at).length() < 30 and surfaces.lets_song_through(at, chorus.at, ground)
   }))
 
   @choruses.filter(chorus => {
-    (chorus.at - at).length() < earshot and surfaces.is_clear_line(at, chorus.at, ground)
+    (chorus.at - at).length() < earshot and surfaces.lets_song_through(at, chorus.at, ground)
   })
 }

@@ -3,7 +3,10 @@
 import shading { Vec2, noise, random, sin, vec2 }
 import ./shapes { blend, oval, taper }
 
-pub const size = vec2(208, 130)
+pub const width = 208
+pub const height = 130
+pub const size = vec2(width, height)
+
 pub const chamber = vec2(30, 62)
 pub const mouth = vec2(74, 80)
 
@@ -58,9 +61,9 @@ fn dripstone_distance(at: Vec2) -> F32 {
   var nearest: F32 = 1000
   for k in 0..7 {
     x = F32(k) * 5.6 - 18 + random(k) * 3
-    height = (600 - x * x).sqrt() + 1
+    dome = (600 - x * x).sqrt() + 1
     length = 4.5 + random(k + 10) * 4.5
-    (roof, floor) = (chamber + vec2(x, -height), chamber + vec2(x, height + 1))
+    (roof, floor) = (chamber + vec2(x, -dome), chamber + vec2(x, dome + 1))
     nearest = min(nearest, taper(at, roof, 1.6, roof + vec2(0, length), 0.1))
     if x < 8 {
       nearest = min(nearest, taper(at, floor, 1.8, floor - vec2(0, length * 0.7), 0.3))
@@ -124,8 +127,8 @@ fn Tree.distance(self, place: Vec2) -> F32 {
 // The land's distances, worked out once at each whole unit, since every call asks for dozens.
 pub type Land { distances: List<F32> }
 
-const columns = 209
-const rows = 131
+const columns = width + 1
+const rows = height + 1
 
 pub fn Land.new() -> Land {
   distances = List.filled_by(columns * rows, k => {

@@ -51,14 +51,15 @@ fn first_echo(call: Call, ear: Vec2, ray: Vec2, ground: Land, hung: [Branch]) ->
   first
 }
 
-pub fn is_open_between(from: Vec2, to: Vec2, ground: Land) -> Bool {
+// Whether a call's ray gets to a wing or a moth. Like any ray, it stops just short of a surface.
+pub fn lets_echo_through(from: Vec2, to: Vec2, ground: Land) -> Bool {
   offset = to - from
   march(from, offset.normalize_or_zero(), offset.length(), at => ground.clearance(at)) is none
 }
 
-// Whether a line stays out of the rock and the trees. A ray stops just short of a surface, so
-// `is_open_between` would silence a chorus that sits close to one.
-pub fn is_clear_line(from: Vec2, to: Vec2, ground: Land) -> Bool {
+// Whether a line stays out of the rock and the trees. It may graze them, as a ray can't, or a
+// chorus that sits close to a surface would be silent.
+pub fn lets_song_through(from: Vec2, to: Vec2, ground: Land) -> Bool {
   (ray, length) = ((to - from).normalize_or_zero(), (to - from).length())
   var distance: F32 = 0
   while distance < length {

@@ -16,30 +16,39 @@ pub const scattering = rgb(0.42, 0.9, 1.6)
 
 const afterglow_layer = 0
 
+// How many pixels the maps of direct light have to each of the world's units.
+const detail = 3
+
 // `ticks` is how many have passed since the last frame.
 pub fn Light.new(edit frame: Frame, sight: Sight, ticks: F32) -> Light {
   // One bat's echoes are few, so each is shown brighter and for longer.
   is_alone = sight.companion is not none
   fading_ticks: F32 = if is_alone { 22 } else { 5 }
   boost: F32 = if is_alone { 30 } else { 1 }
-  gathered = frame.render_to_persistent_texture(afterglow_layer, 624, 390, (edit pass, before) => {
-    pass.camera = whole_world
-    if sight.follows_on(ticks) {
-      kept = exp(-ticks / fading_ticks)
-      gain = (1 - kept) * boost
-      pass.fill(pixel => pixel.sample(before, pixel.uv).rgb() * kept)
-      add_glimmers(edit pass, sight.glimmers, (glimmer, at) => strength(glimmer, at) * gain)
-    } else {
-      pass.fill(_ => black)
-      add_glimmers(
-        edit pass,
-        sight.past_glimmers(),
-        (glimmer, at) => afterglow(glimmer, at, fading_ticks) * boost,
-      )
-    }
-  })
+  (width, height) = (land.width * detail, land.height * detail)
+  gathered = frame.render_to_persistent_texture(
+    afterglow_layer,
+    width,
+    height,
+    (edit pass, before) => {
+      pass.camera = whole_world
+      if sight.follows_on(ticks) {
+        kept = exp(-ticks / fading_ticks)
+        gain = (1 - kept) * boost
+        pass.fill(pixel => pixel.sample(before, pixel.uv).rgb() * kept)
+        add_glimmers(edit pass, sight.glimmers, (glimmer, at) => strength(glimmer, at) * gain)
+      } else {
+        pass.fill(_ => black)
+        add_glimmers(
+          edit pass,
+          sight.past_glimmers(),
+          (glimmer, at) => afterglow(glimmer, at, fading_ticks) * boost,
+        )
+      }
+    },
+  )
 
-  direct = frame.render_to_texture(624, 390, transparent, (edit pass) => {
+  direct = frame.render_to_texture(width, height, transparent, (edit pass) => {
     pass.fill(pixel => softened(pixel.sample(gathered, pixel.uv).rgb()))
   })
 
@@ -100,8 +109,8 @@ pub fn blurred(
   pixels_per_unit: Int = 1,
 ) -> Texture {
   frame.render_to_texture(
-    208 * pixels_per_unit,
-    130 * pixels_per_unit,
+    land.width * pixels_per_unit,
+    land.height * pixels_per_unit,
     transparent,
     (edit pass) => {
       pass.fill(pixel => {

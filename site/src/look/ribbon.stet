@@ -7,10 +7,11 @@ import ../life/shapes { taper }
 import ../rules/calls { tick_seconds }
 import ./light { whole_world }
 import ./sight { Sight }
-import ./wings { Figure }
+import ./wings { LitBat }
 
 const threads_layer = 1
 const thread_radius: F32 = 0.16
+const pixels_per_unit = 10
 
 // A thread loses about two thirds of its light in this many ticks.
 const fading_ticks: F32 = 20
@@ -21,24 +22,30 @@ pub type Ribbon { threads: Texture, haze: Texture }
 pub fn Ribbon.new(
   edit frame: Frame,
   sight: Sight,
-  flyers: gpu.Buffer<Figure>,
+  flyers: gpu.Buffer<LitBat>,
   ticks: F32,
 ) -> Ribbon {
   kept = if sight.follows_on(ticks) { exp(-ticks / fading_ticks) } else { 0 }
   seconds = ticks * tick_seconds
-  threads = frame.render_to_persistent_texture(threads_layer, 2080, 1300, (edit pass, before) => {
-    pass.camera = whole_world
-    pass.fill(pixel => pixel.sample(before, pixel.uv).rgb() * kept)
-    pass.draw_quads(
-      flyers,
-      :max,
-      bat => Quad.stroke(bat.at - bat.velocity * seconds, bat.at, thread_radius),
-      (pixel, bat) => {
-        distance = taper(pixel.position_2d(), bat.at - bat.velocity * seconds, 0, bat.at, 0)
-        (bat.glow * smoothstep(thread_radius, 0, distance)).opaque()
-      },
-    )
-  })
+  (width, height) = (land.width * pixels_per_unit, land.height * pixels_per_unit)
+  threads = frame.render_to_persistent_texture(
+    threads_layer,
+    width,
+    height,
+    (edit pass, before) => {
+      pass.camera = whole_world
+      pass.fill(pixel => pixel.sample(before, pixel.uv).rgb() * kept)
+      pass.draw_quads(
+        flyers,
+        :max,
+        bat => Quad.stroke(bat.at - bat.velocity * seconds, bat.at, thread_radius),
+        (pixel, bat) => {
+          distance = taper(pixel.position_2d(), bat.at - bat.velocity * seconds, 0, bat.at, 0)
+          (bat.glow * smoothstep(thread_radius, 0, distance)).opaque()
+        },
+      )
+    },
+  )
 
   soft = light.blurred(edit frame, threads, 1.2, pixels_per_unit: 2)
   Ribbon { threads, haze: light.blurred(edit frame, soft, 6) }

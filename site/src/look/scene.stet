@@ -10,7 +10,7 @@ import ./light { Light }
 import ./ribbon { Ribbon }
 import ./rings
 import ./scenery { Scenery }
-import ./wings { Figure }
+import ./wings { LitBat }
 
 // The color of wherever nothing is heard.
 const darkness = rgb(0.001, 0.0012, 0.0045)
@@ -20,7 +20,7 @@ pub fn draw(canvas: HTMLCanvasElement, scenery: Scenery, world: World, ticks: F3
   var frame = Frame.new(canvas)
   camera = world.camera.view()
   grain = camera.size.y / F32(frame.height)
-  flyers = gpu.Buffer.of(figures(world))
+  flyers = gpu.Buffer.of(lit_bats(world))
   lit = Light(edit frame, world.sight, ticks)
   ribbon = Ribbon(edit frame, world.sight, flyers, ticks)
   picture = frame.render_to_texture(frame.width, frame.height, transparent, (edit pass) => {
@@ -34,7 +34,8 @@ pub fn draw(canvas: HTMLCanvasElement, scenery: Scenery, world: World, ticks: F3
     draw_branches(edit pass, world, lit, grain)
     draw_returns(edit pass, world, grain)
     draw_choruses(edit pass, world, grain)
-    draw_bats(edit pass, world, flyers, grain)
+    draw_rings(edit pass, world, grain)
+    draw_bats(edit pass, flyers, grain)
     draw_moths(edit pass, world, grain)
   })
 
@@ -49,10 +50,10 @@ fn exposed(color: Rgb) -> Rgb {
   color.map(channel => 1 - exp(-(channel + overflow) * 1.3))
 }
 
-fn figures(world: World) -> List<Figure> {
+fn lit_bats(world: World) -> List<LitBat> {
   world.colony.bats.filter_map(bat => {
     if not bat.is_flying() { return none }
-    Figure(bat, world.sight, world.colony.now)
+    LitBat(bat, world.sight, world.colony.now)
   })
 }
 
@@ -92,13 +93,16 @@ fn draw_choruses(edit pass: RenderPass, world: World, grain: F32) {
   )
 }
 
-fn draw_bats(edit pass: RenderPass, world: World, flyers: gpu.Buffer<Figure>, grain: F32) {
+fn draw_rings(edit pass: RenderPass, world: World, grain: F32) {
   pass.draw_quads(
     gpu.Buffer.of(world.sight.rings),
     :add,
     ring => ring.quad(),
     (pixel, ring) => ring.color_at(pixel.position_2d(), grain),
   )
+}
+
+fn draw_bats(edit pass: RenderPass, flyers: gpu.Buffer<LitBat>, grain: F32) {
   pass.draw_quads(flyers, :alpha, bat => bat.quad(), (pixel, bat) => bat.color_at(pixel.uv, grain))
 }
 

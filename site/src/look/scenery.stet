@@ -6,14 +6,16 @@ import ../life/land
 import ./colors
 import ./light { Light }
 
+const pixels_per_unit = 6
+
 // The texture holds the distances to the rock, the trees and the cave, in that order.
 pub type Scenery { distances: Texture }
 
 pub fn Scenery.new() -> Scenery {
   sampler = graphics.Sampler { repeats: false, mipmaps: false }
   distances = graphics.create_texture_by_drawing(
-    1248,
-    780,
+    land.width * pixels_per_unit,
+    land.height * pixels_per_unit,
     transparent,
     sampler: sampler,
     (edit pass) => {

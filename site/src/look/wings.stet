@@ -13,11 +13,11 @@ const half_span: F32 = 1.2
 
 // `beat` is the angle that the wings have reached in their stroke, and `glow` is the part of the
 // color that's the bat's own.
-pub data Figure { at: Vec2, velocity: Vec2, beat: F32, glow: Rgb, color: Rgb }
+pub data LitBat { at: Vec2, velocity: Vec2, beat: F32, glow: Rgb, color: Rgb }
 
 // A bat glows in its own pitch while it hears, and glints in another's when it's heard. One that
 // does neither can't be seen, unless it's the viewer's companion, which is marked in white.
-pub fn Figure.new(bat: Bat, sight: Sight, now: Tick) -> Figure {
+pub fn LitBat.new(bat: Bat, sight: Sight, now: Tick) -> LitBat {
   spec is_hearing = sight.hears_with(bat.index) and not bat.picture.is_blank(now)
   spec is_heard = sight.wings[bat.index].light(now) != black
   claim (result.glow == black) == not is_hearing
@@ -35,7 +35,7 @@ pub fn Figure.new(bat: Bat, sight: Sight, now: Tick) -> Figure {
   mark = shading.gray(if sight.companion == bat.index { 0.7 } else { 0 })
   beat_ticks = 17 + bat.index % 5
   beat = F32((now + bat.index * 7) % beat_ticks) / F32(beat_ticks) * math.tau
-  Figure {
+  LitBat {
     at: bat.flight.at,
     velocity: bat.flight.velocity(),
     beat,
@@ -49,13 +49,13 @@ fn clarity(picture: Picture, now: Tick) -> F32 {
   if picture.is_stale(now) { 0.45 } else { 1.1 }
 }
 
-pub fn Figure.quad(self) -> Quad {
+pub fn LitBat.quad(self) -> Quad {
   forward = @velocity.normalize_or_zero() * half_span
   Quad { center: @at, across: forward * 0.6, down: forward.perpendicular() }
 }
 
 // `grain` is the width of a pixel, in the world's units.
-pub fn Figure.color_at(self, uv: Vec2, grain: F32) -> Rgba {
+pub fn LitBat.color_at(self, uv: Vec2, grain: F32) -> Rgba {
   // x runs toward the nose, and y out along either wing.
   at = vec2((uv.x * 2 - 1) * 0.6, abs(uv.y * 2 - 1))
   trunk = taper(at, vec2(-0.2, 0), 0.07, vec2(0.17, 0), 0.1)
