@@ -92,10 +92,8 @@ pub fn Air.sound(self, call: Call, body: Body) -> Sounding {
   claim identical(result.choruses, @crickets.heard_from(call.from, @land))
   claim identical(result.call, call) and result.crowding == around.crowding
 
-  // No echo gets round the noise of the calls and songs that are in the air.
-  claim every heard in result.received { heard.echo.strength > around.noise[heard.echo.delay] }
-
-  // What's received is just those of the call's echoes that are louder than that noise.
+  // What's received is just those of the call's echoes that are louder than the noise of the calls
+  // and songs that are in the air.
   claim identical(
     result.received.map(heard => heard.echo),
     @echoes(call, body).filter(echo => echo.strength > around.noise[echo.delay]),

@@ -280,8 +280,7 @@ pub fn Bat.quarry(self, now: Tick) -> Int? {
 
 // Returns whether it caught a moth.
 pub fn Bat.hunt(edit self, edit swarm: Swarm, now: Tick) -> Bool {
-  // A bat can't catch what it hasn't heard, and gains nothing from a miss.
-  claim if result { not @picture.is_blank(now) } else { identical(@store, old @store) }
+  // A bat can't catch what it hasn't heard.
   claim if result {
     @picture.memories[Int(Source.moth)] is some(heard)
       and (old swarm).slots.get(heard.received.echo.index) is some(some(moth))
@@ -289,8 +288,11 @@ pub fn Bat.hunt(edit self, edit swarm: Swarm, now: Tick) -> Bool {
       and swarm.slots[heard.received.echo.index] is none
   }
 
+  // A catch feeds it, and it gains nothing from a miss.
   claim if result {
     @store.level == min(old @store.level + moth_energy, energy.capacity)
+  } else {
+    identical(@store, old @store)
   }
 
   claim swarm.eaten == old swarm.eaten + (if result { 1 } else { 0 })
