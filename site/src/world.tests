@@ -1,4 +1,5 @@
 import shading { vec2 }
+import ./life/fixtures { first_reach, percent_in_reach, play_to }
 import ./look/wings { LitBat }
 import ./rules/steering { Flight }
 
@@ -118,26 +119,20 @@ test "T sets a chorus down by a bat, even while some are past the world's edge" 
 
 test "two songs together deafen their reach of the river, until they're taken away" {
   set_time_limit(3m)
-  var world = World(), near = 0, deaf = 0
-  while world.colony.now < 20 * ticks_per_second { world.step() }
-  world.obey(:tap(:crickets, spot(113, 76)))
-  world.obey(:set_song(:high))
-  world.obey(:tap(:crickets, spot(117, 76)))
-  while world.colony.now < 40 * ticks_per_second {
-    world.step()
-    if world.colony.now <= 25 * ticks_per_second { continue }
-    for bat in world.colony.bats {
-      if not bat.is_flying() or (bat.flight.at - vec2(115, 76)).length() >= 12 { continue }
-      near += 1
-      if bat.picture.is_blank(world.colony.now) { deaf += 1 }
-    }
+  var world = World()
+  (low, high) = (spot(first_reach.x - 2, first_reach.y), spot(first_reach.x + 2, first_reach.y))
+  play_to(edit world.colony, 20)
+  for input in [Input.tap(:crickets, low), :set_song(:high), :tap(:crickets, high)] {
+    world.obey(input)
   }
 
-  figure = world.report().deaf
-  expect deaf * 4 > near * 3 and figure > 250
-  for x in [F32(113), 117] { world.obey(:tap(:crickets, spot(x, 76))) }
-  for _ in 0..5 * ticks_per_second { world.step() }
-  expect world.report().choruses == 0 and world.report().deaf * 2 < figure
+  play_to(edit world.colony, 25)
+  expect percent_in_reach(edit world.colony, 40, (bat, now) => bat.picture.is_blank(now)) > 75
+
+  deaf = world.report().deaf
+  for at in [low, high] { world.obey(:tap(:crickets, at)) }
+  play_to(edit world.colony, 45)
+  expect deaf > 250 and world.report().choruses == 0 and world.report().deaf * 2 < deaf
 }
 
 test "the viewer joins the bat that's tapped, and rejoins the colony when it leaves" {

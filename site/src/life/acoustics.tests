@@ -1,13 +1,7 @@
-import ../rules/energy { Store }
-import ../rules/calls { Voice }
-
-fn call_in(voice: Voice) -> Call {
-  var store = Store(100)
-  calls.make(edit store, 0, voice, 0, Vec2.zero(), 0) else panic("the store can pay")
-}
+import ../rules/samples
 
 fn echo_of(voice: Voice, source: Source, distance: F32) -> Echo {
-  echo(call_in(voice), source, Vec2.zero(), Vec2.zero(), distance)
+  echo(samples.call(0, 0, voice: voice), source, Vec2.zero(), Vec2.zero(), distance)
 }
 
 test "the farther a thing is, the fainter its echo and the later" {
@@ -23,13 +17,15 @@ test "the farther a thing is, the fainter its echo and the later" {
 }
 
 test "a neighbor's call drowns out far rock, but not near rock or the echo of a shout" {
-  neighbor = overheard(call_in(:search), 6)
+  neighbor = overheard(samples.call(0, 0), 6)
   expect echo_of(:search, :rock, 30).strength < neighbor < echo_of(:search, :rock, 5).strength
-  expect neighbor < echo_of(:shout, :rock, 30).strength < overheard(call_in(:shout), 6)
-  expect overheard(call_in(:search), 12) < echo_of(:search, :rock, 30).strength
+  expect neighbor
+    < echo_of(:shout, :rock, 30).strength
+    < overheard(samples.call(0, 0, voice: :shout), 6)
+  expect overheard(samples.call(0, 0), 12) < echo_of(:search, :rock, 30).strength
 }
 
 test "a song is as loud as 30 ordinary calls" {
   distance = F32(each(0..60)) / 2
-  expect song(distance) == 30 * overheard(call_in(:search), distance)
+  expect song(distance) == 30 * overheard(samples.call(0, 0), distance)
 }

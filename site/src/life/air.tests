@@ -1,24 +1,19 @@
 import shading { vec2 }
 import ../rules/calls { ticks_per_second }
-import ../rules/energy { Store }
 import ../rules/pitch { Band, Song, kilohertz }
+import ../rules/samples
 import ./colony { Colony }
 
 // A bat that's flying east, high over the valley.
 const flyer = Body { index: 0, at: vec2(140, 60), heading: vec2(1, 0) }
-
-fn call_from(caller: Int, band: Band, tick: Tick, at: Vec2 = flyer.at) -> Call {
-  var store = Store(100)
-  calls.make(edit store, caller, :search, band, at, tick) else panic("the store can pay")
-}
 
 test "in silence a bat hears the land, and the wing ahead but not the one behind" {
   var air = Air()
   air.add_wing(flyer)
   air.add_wing(Body { ..flyer, index: 1, at: vec2(144, 60) })
   air.add_wing(Body { ..flyer, index: 2, at: vec2(138, 60) })
-  air.carry(call_from(0, 0, 0))
-  sounding = air.sound(call_from(0, 0, 0), flyer)
+  air.carry(samples.call(0, 0, from: flyer.at))
+  sounding = air.sound(samples.call(0, 0, from: flyer.at), flyer)
   echoes = sounding.received.map(heard => heard.echo)
   rocks = echoes.filter(echo => echo.source == :rock)
 
@@ -29,28 +24,31 @@ test "in silence a bat hears the land, and the wing ahead but not the one behind
 
 test "neighbors drown out a bat's echoes in their own band, and not in a distant one" {
   var air = Air()
-  for tick in 0..listening_ticks { air.carry(call_from(1 + tick, 0, tick)) }
+  for tick in 0..listening_ticks {
+    air.carry(samples.call(0, tick, caller: 1 + tick, from: flyer.at))
+  }
+
   air.begin_tick(listening_ticks)
-  jammed = air.sound(call_from(0, 0, 0), flyer)
+  jammed = air.sound(samples.call(0, 0, from: flyer.at), flyer)
   expect jammed.received.is_empty() and jammed.masked >= 2
-  expect air.sound(call_from(0, 3, 0), flyer).received.size == jammed.masked
+  expect air.sound(samples.call(3, 0, from: flyer.at), flyer).received.size == jammed.masked
 }
 
 test "a moth behind a rock gives no echo" {
   var air = Air()
   air.swarm.release(vec2(138, 102), 1)
   air.swarm.release(vec2(124, 84), 1)
-  sounding = air.sound(call_from(0, 0, 0), Body { ..flyer, at: vec2(118, 102) })
+  sounding = air.sound(samples.call(0, 0, from: flyer.at), Body { ..flyer, at: vec2(118, 102) })
   heard = sounding.received.filter(received => received.echo.source == :moth)
   expect heard.map(received => received.echo.index) == [1]
 }
 
 test "a call at the very end of its ring still masks an echo that comes back at once" {
   var air = Air()
-  air.carry(call_from(1, 0, 99))
+  air.carry(samples.call(0, 99, caller: 1, from: flyer.at))
   for now in 100..=108 { air.begin_tick(now) }
   air.add_wing(Body { ..flyer, index: 1, at: vec2(144, 60) })
-  sounding = air.sound(call_from(0, 0, 100), flyer)
+  sounding = air.sound(samples.call(0, 100, from: flyer.at), flyer)
   expect sounding.masked == 1 and sounding.received.all(heard => heard.echo.source == :rock)
 }
 
@@ -59,7 +57,7 @@ fn pitches_that_hear(to_chorus: F32, to_rock: F32) -> List<Int> {
   var air = Air(), pitches = List<Int>()
   air.crickets.set_down(:low, flyer.at + vec2(to_chorus, 0))
   for band in 0..6 {
-    call = call_from(0, band, 0)
+    call = samples.call(band, 0, from: flyer.at)
     din = air.din(call, air.sound(call, flyer).choruses)
     echo = acoustics.echo(call, :rock, flyer.at + vec2(0, to_rock), vec2(0, -1), to_rock)
     if din.receive(echo) is not none { pitches.push(kilohertz(band)) }
@@ -83,9 +81,9 @@ test "a spire blocks a song, and a branch doesn't" {
 
   // It's where the bat called from that counts, and not where it has got to.
   (above, behind) = (vec2(123, 85), vec2(138, 101))
-  heard = air.sound(call_from(0, 0, 0, at: above), Body { ..flyer, at: behind })
+  heard = air.sound(samples.call(0, 0, from: above), Body { ..flyer, at: behind })
   expect heard.choruses == air.crickets.choruses and heard.crowding == [1020, 1020, 1020, 0, 0, 0]
-  unheard = air.sound(call_from(0, 0, 0, at: behind), Body { ..flyer, at: above })
+  unheard = air.sound(samples.call(0, 0, from: behind), Body { ..flyer, at: above })
   expect unheard.choruses == [] and unheard.crowding == [0; 6]
 }
 
@@ -120,7 +118,7 @@ fn plain_crowding(own: Call, others: [(Call, Int)], band: Int) -> Int {
 fn song_as_calls(own: Call, chorus: Chorus, tick: Int) -> List<(Call, Int)> {
   bands: List<Band> = if chorus.song == :low { [0, 1, 2] } else { [3, 4, 5] }
   bands.map(band => {
-    call = call_from(-1, band, tick)
+    call = samples.call(band, tick, caller: -1)
     (call, 30 * acoustics.overheard(call, (chorus.at - own.from).length()))
   })
 }

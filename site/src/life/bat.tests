@@ -3,18 +3,11 @@ import ../rules/hearing { Received, Source }
 import ../rules/pitch { Song, kilohertz }
 import ../rules/samples { received }
 import ./air { Air }
+import ./fixtures
 
 // The bat hears these echoes, and finds the top band the least crowded.
 fn Bat.hear(edit self, echoes: List<Received>, now: Tick) {
-  crowding = [9, 9, 9, 9, 9, 0]
-  sounding = Sounding {
-    call: samples.call(@band, now),
-    heading: vec2(1, 0),
-    received: echoes,
-    masked: 0,
-    crowding,
-  }
-
+  sounding = fixtures.sounding(echoes, band: @band, tick: now, crowding: [9, 9, 9, 9, 9, 0])
   @listen(sounding, Flyway.outward(0), now)
 }
 

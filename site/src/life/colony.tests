@@ -1,6 +1,7 @@
 import shading { vec2 }
 import ../rules/calls { ticks_per_second }
 import ../rules/pitch { Song, kilohertz }
+import ./fixtures { first_reach, percent_in_reach, play_to }
 import ./land
 import ./night { Hour }
 
@@ -63,7 +64,7 @@ test "the stream parts round a branch" {
 
 test "moths draw bats out of the stream, and feed the ones that catch them" {
   var colony = Colony(size: 300), caught = 0
-  for _ in 0..10 * ticks_per_second { colony.step() }
+  play_to(edit colony, 10)
   fed_before = colony.bats.sum(bat => bat.store.eaten)
   colony.air.swarm.release(vec2(118, 94), 20)
   for _ in 0..15 * ticks_per_second {
@@ -173,7 +174,7 @@ fn Colony.count_lost_behind_hill(edit self) -> Int {
 test "one branch in the chamber doesn't send the colony out by the left edge" {
   set_time_limit(12m)
   var colony = Colony()
-  colony.play_to(12)
+  play_to(edit colony, 12)
   colony.air.thicket.hang(each(vec2(30, 52), vec2(20, 61), vec2(34, 76)))
   expect colony.count_lost_behind_hill() < 30
 }
@@ -240,40 +241,21 @@ test "with no chorus and no sending, a night goes exactly as it was recorded" {
     == (147_644, 750)
 }
 
-fn Colony.play_to(edit self, seconds: Int) {
-  while @now < seconds * ticks_per_second { @step() }
-}
-
-// Plays on, and returns the percentage of the bats within 12 units of (115, 76) that are like this.
-fn Colony.percent_in_reach(edit self, until: Int, is_counted: fn(Bat, Tick) -> Bool) -> Int {
-  var counted = 0, all = 0
-  while @now < until * ticks_per_second {
-    @step()
-    for bat in @bats {
-      if not bat.is_flying() or (bat.flight.at - vec2(115, 76)).length() >= 12 { continue }
-      all += 1
-      if is_counted(bat, @now) { counted += 1 }
-    }
-  }
-
-  counted * 100 / all
-}
-
 test "with no chorus, about half of the bats on the first reach are in the low bands" {
   set_time_limit(3m)
   var colony = Colony()
-  colony.play_to(25)
-  expect 40 < colony.percent_in_reach(55, (bat, _) => bat.band < 3) < 60
+  play_to(edit colony, 25)
+  expect 40 < percent_in_reach(edit colony, 55, (bat, _) => bat.band < 3) < 60
 }
 
 test "a chorus turns its reach of the river to the other bands, and the night still ends" {
   set_time_limit(12m)
   (song, lowest) = each((Song.low, 0), (Song.high, 3))
   var colony = Colony()
-  colony.play_to(20)
-  colony.air.crickets.set_down(song, vec2(115, 76))
-  colony.play_to(25)
-  expect colony.percent_in_reach(55, (bat, _) => lowest <= bat.band < lowest + 3) < 30
+  play_to(edit colony, 20)
+  colony.air.crickets.set_down(song, first_reach)
+  play_to(edit colony, 25)
+  expect percent_in_reach(edit colony, 55, (bat, _) => lowest <= bat.band < lowest + 3) < 30
 
   while colony.night.number == 0 {
     colony.step()
@@ -281,5 +263,5 @@ test "a chorus turns its reach of the river to the other bands, and the night st
   }
 
   expect colony.census().roosting >= 2700 and colony.night.hour == :dusk
-  expect colony.air.crickets.choruses.map(chorus => chorus.at) == [vec2(115, 76)]
+  expect colony.air.crickets.choruses.map(chorus => chorus.at) == [first_reach]
 }

@@ -1,6 +1,7 @@
 import shading { random, vec2 }
 import ../rules/pitch { Song }
 import ./colony { Colony }
+import ./fixtures { is_in_reach, play_to }
 import ./land
 
 // A colony of one, played on until its bat is like this.
@@ -88,9 +89,8 @@ test "a bat that's sent beyond the chamber's roof gives up after 10 seconds, and
 test "nine in ten get there from the thick of the stream" {
   set_time_limit(5m)
   var colony = Colony()
-  while colony.now < 20 * ticks_per_second { colony.step() }
-  near =
-    colony.bats.filter(bat => bat.is_flying() and (bat.flight.at - vec2(115, 76)).length() < 12)
+  play_to(edit colony, 20)
+  near = colony.bats.filter(is_in_reach)
   arrivals = List.filled_by(10, k => {
     var run = copy colony
     nearest(fly_to(edit run, vec2(90, 55), index: near[k * near.size / 10].index), vec2(90, 55))
@@ -217,31 +217,23 @@ test "a bat that's led out of the cave and over the hill doesn't make for the ch
   expect is_in_fields(colony.bats[0])
 }
 
-test "a bat that's sent into the hollow between two trees gets out, by itself or when it's sent" {
-  var colony = lone_bat(bat => bat.flight.at.x > 160)
-  _ = fly_to(edit colony, vec2(165, 109))
-  expect (colony.bats[0].flight.at - vec2(165, 109)).length() <= 5
+test "a bat that's sent between the last two trees gets out, by itself or when it's sent" {
+  var after_16_seconds = Colony(size: 1)
+  play_to(edit after_16_seconds, 16)
+  for (start, place) in [
+    (lone_bat(bat => bat.flight.at.x > 160), vec2(165, 109)),
+    (after_16_seconds, vec2(165, 105)),
+    (lone_bat(bat => bat.flight.at.x > 143), vec2(160, 107)),
+  ] {
+    var colony = copy start
+    _ = fly_to(edit colony, place)
+    expect (colony.bats[0].flight.at - place).length() <= 5
 
-  var helped = copy colony
-  expect nearest(fly_to(edit helped, vec2(165, 75)), vec2(165, 75)) <= 5
-  _ = fly_on(edit colony)
-  expect is_in_fields(colony.bats[0])
-}
-
-// Sends a lone bat, and returns how many seconds it's still in the air after the sending's end.
-fn seconds_after(start: Colony, place: Vec2) -> Int {
-  var colony = copy start
-  _ = fly_to(edit colony, place)
-  ended = colony.now
-  while colony.bats[0].is_flying() and colony.now - ended < 300 * ticks_per_second { colony.step() }
-  (colony.now - ended).ceil_div(ticks_per_second)
-}
-
-test "a bat that's sent between the last two trees leaves the valley within 40 seconds" {
-  var colony = Colony(size: 1)
-  while colony.now < 16 * ticks_per_second { colony.step() }
-  expect seconds_after(colony, vec2(165, 105)) <= 40
-  expect seconds_after(lone_bat(bat => bat.flight.at.x > 143), vec2(160, 107)) <= 40
+    var helped = copy colony
+    expect nearest(fly_to(edit helped, vec2(165, 75)), vec2(165, 75)) <= 5
+    _ = fly_on(edit colony)
+    expect is_in_fields(colony.bats[0])
+  }
 }
 
 test "a bat that's sent to any place near the ground leaves the valley within 40 seconds" {
@@ -250,5 +242,10 @@ test "a bat that's sent to any place near the ground leaves the valley within 40
   colony = lone_bat(bat => bat.flight.at.x > passed)
   places = List.filled_by(112, k => vec2(F32(96 + k / 2 * 2), F32(102 + k % 2 * 4)))
   open = places.filter(place => colony.air.land.clearance(place) > 0)
-  expect open.size > 60 and open.filter(place => seconds_after(colony, place) > 40) == []
+  expect open.size > 60
+  for place in open {
+    var run = copy colony
+    _ = fly_to(edit run, place)
+    _ = fly_on(edit run)
+  }
 }

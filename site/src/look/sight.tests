@@ -1,11 +1,6 @@
 import shading { vec2 }
-import ../rules/hearing { Received, Source }
+import ../life/fixtures { sounding }
 import ../rules/samples
-
-// A call by bat 0 in band 4, which is one of those that get a ring.
-fn sounding(received: List<Received>) -> Sounding {
-  Sounding { call: samples.call(4, 0), heading: vec2(1, 0), received, masked: 9, crowding: [0; 6] }
-}
 
 test "a call whose echoes were all masked lights nothing" {
   var sight = Sight(1)
@@ -56,7 +51,7 @@ fn Sight.live_through(edit self, step: Step, edit now: Tick) {
   match step {
     :hear(hearer, source, target) => {
       received = [samples.received(source, at, index: target)]
-      soundings.push(Sounding { ..sounding(received), call: samples.call(hearer, now, hearer) })
+      soundings.push(sounding(received, caller: hearer, band: hearer, tick: now))
     }
     :catch_moth(hunter) => catches.push(Catch { hunter, at })
     :wait(ticks) => for _ in 0..ticks % 50 { @live_through_tick([], [], edit now) }

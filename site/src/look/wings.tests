@@ -1,19 +1,13 @@
-import ../life/air { Sounding }
+import ../life/fixtures { sounding }
 import ../life/flyway { Flyway }
-import ../rules/hearing { Received }
 import ../rules/samples { received }
-
-fn sounding(caller: Int, echoes: List<Received>) -> Sounding {
-  call = samples.call(4, 0, caller)
-  Sounding { call, heading: vec2(1, 0), received: echoes, masked: 9, crowding: [0; 6] }
-}
 
 test "a bat glows in its own pitch, dims as its picture goes stale, and is dark once it's deaf" {
   var bat = Bat(0)
   sight = Sight(1)
   expect LitBat(bat, sight, 100).color == black
 
-  bat.listen(sounding(0, [received(:rock, vec2(40, 0))]), Flyway.outward(0), 100)
+  bat.listen(sounding([received(:rock, vec2(40, 0))]), Flyway.outward(0), 100)
   expect LitBat(bat, sight, 124).color == colors.of_band(0) * 1.1
   expect LitBat(bat, sight, 136).color == colors.of_band(0) * 0.45
   expect LitBat(bat, sight, 137).color == black
@@ -21,7 +15,7 @@ test "a bat glows in its own pitch, dims as its picture goes stale, and is dark 
 
 test "a deaf bat shows only while another hears it, or as the white mark of a companion" {
   var sight = Sight(2)
-  sight.take_in([sounding(1, [received(:wing, vec2(2, 0), index: 0)])], [], 100)
+  sight.take_in([sounding([received(:wing, vec2(2, 0), index: 0)], caller: 1)], [], 100)
   expect LitBat(Bat(0), sight, 100).color == colors.of_band(4) * 0.16
   expect LitBat(Bat(0), sight, 130).color == black and LitBat(Bat(1), sight, 100).color == black
 

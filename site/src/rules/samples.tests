@@ -1,14 +1,19 @@
 // Calls and echoes for other tests to use.
 import shading { Vec2, vec2 }
-import ./calls { Call }
+import ./calls { Call, Voice }
 import ./energy { Store }
 import ./hearing { Delay, Din, Echo, Loudness, Received, Source }
 import ./pitch { Band }
 
-pub fn call(band: Band, tick: Int, caller: Int = 0) -> Call {
+pub fn call(
+  band: Band,
+  tick: Int,
+  caller: Int = 0,
+  voice: Voice = :search,
+  from: Vec2 = Vec2.zero(),
+) -> Call {
   var store = Store(100)
-  calls.make(edit store, caller, :search, band, Vec2.zero(), tick)
-    else panic("100 units pay for a call")
+  calls.make(edit store, caller, voice, band, from, tick) else panic("100 units pay for a call")
 }
 
 pub fn echo(delay: Delay, strength: Loudness) -> Echo {
