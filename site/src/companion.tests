@@ -12,7 +12,8 @@ import ./looking {
   shows_rock_face, tap, zoom_out,
 }
 import ./rules/pitch { Band }
-import ./world { Input, Tool, World }
+import ./viewer/tools { Tool }
+import ./world { Input, World }
 
 with test_tabs
 

@@ -1,25 +1,20 @@
-// The colony, together with what the viewer sees of it.
-import shading { Vec2, random }
+// The colony, together with what the viewer sees of it. It hands each input on to viewer/, and its
+// claims say what an input may change.
+import shading { Vec2 }
 import ./life/colony { Colony }
-import ./life/crickets { Chorus }
-import ./life/land
+import ./life/crickets
 import ./life/sending { Sending }
 import ./look/camera { Camera }
 import ./look/sight { Sight }
-import ./look/singers { LitChorus, pulse_ticks }
+import ./look/singers { LitChorus }
 import ./report { EchoTally, Report }
-import ./rules/calls { Call, ticks_per_second }
+import ./rules/calls { ticks_per_second }
 import ./rules/pitch { Song }
+import ./viewer/be_a_bat
+import ./viewer/tools { Held, Tool }
 
 // The viewer arrives this many seconds after dusk, when the first bats are over the valley.
 const head_start = 10
-
-const moths_per_tap = 20
-
-// Bats are small and quick, so a tap picks one from this far away.
-const picking_range: F32 = 15
-
-pub type Tool = branch | moths | listen | crickets
 
 // What the viewer or their browser does. Places run from (0, 0) to (1, 1) across the window.
 pub type Input =
@@ -33,9 +28,6 @@ pub type Input =
   | set_song(Song)
   | set_paused(Bool)
   | new_gpu
-
-// What a drag would move, by its number.
-type Held = branch(Int) | chorus(Int)
 
 pub type World {
   pub readonly colony: Colony,
@@ -76,25 +68,6 @@ pub fn World.lit_choruses(self) -> List<LitChorus> {
   @sight.lit_choruses(@colony.air.crickets, @colony.now)
 }
 
-// The call to play aloud for this tick. It's any of the companion's, or a sample of the colony's.
-pub fn World.audible_call(self) -> Call? {
-  if @sight.companion is none and random(@colony.now) > 0.2 { return none }
-  heard = @colony.soundings.filter_map(sounding => {
-    if @sight.hears_with(sounding.call.caller) { sounding.call } else { none }
-  })
-
-  heard.get(@colony.now % max(heard.size, 1))
-}
-
-// The choruses that start a trill on this tick. Each one that shows does so once in each pulse.
-pub fn World.trilling(self) -> List<Chorus> {
-  claim every chorus in result {
-    any lit in @lit_choruses() { identical(lit.chorus, chorus) }
-  }
-
-  if @colony.now % pulse_ticks == 0 { @lit_choruses().map(lit => lit.chorus) } else { [] }
-}
-
 pub fn World.report(self) -> Report { Report(@colony, @tally, @sight, @camera) }
 
 pub fn World.obey(edit self, input: Input) {
@@ -112,7 +85,7 @@ pub fn World.obey(edit self, input: Input) {
     spec to = (old @camera).to_world(at)
     identical(@sight, old @sight)
       and identical(@colony.air, old @colony.air)
-      and if (old self).is_open_air(to) {
+      and if (old @colony.air.land).is_open_air(to) {
         identical(@colony.sending, some(Sending { bat, to, since: @colony.now }))
       } else {
         identical(@colony, old @colony)
@@ -139,12 +112,12 @@ pub fn World.obey(edit self, input: Input) {
   }
 
   match input {
-    :press(tool, at) => @held = @thing_at(tool, @camera.to_world(at))
+    :press(tool, at) => @held = tools.thing_at(@colony.air, tool, @camera.to_world(at))
     :drag(from, to, scale) => @drag(from, to, scale)
     :release => @held = none
-    :tap(tool, at) => @tap(tool, @camera.to_world(at))
-    :tap_stream(tool) => if @place_on_stream(tool) is some(at) { @use_tool(tool, at) }
-    :rejoin => @rejoin()
+    :tap(tool, at) => @use_tool(tool, @camera.to_world(at), may_send: not @is_paused)
+    :tap_stream(tool) => if tools.place_on_stream(@colony, tool) is some(at) { @use_tool(tool, at) }
+    :rejoin => be_a_bat.rejoin(edit @sight, edit @camera)
     :set_rush(rush) => @colony.rush = rush
     :set_song(song) => @next_song = song
     :set_paused(is_paused) => {
@@ -155,105 +128,23 @@ pub fn World.obey(edit self, input: Input) {
   }
 }
 
-fn World.tap(edit self, tool: Tool, at: Vec2) {
-  if tool == :listen and not @is_paused and @sight.companion is some(index) {
-    if @is_open_air(at) { @colony.send(index, at) }
-  } else {
-    @use_tool(tool, at)
-  }
-}
-
-fn World.use_tool(edit self, tool: Tool, at: Vec2) {
+fn World.use_tool(edit self, tool: Tool, at: Vec2, may_send: Bool = false) {
   match tool {
-    :branch => @hang_or_take_down(at)
-    :moths => @release_moths(at)
-    :listen => @join_bat_near(at)
-    :crickets => @set_down_or_take_away(at)
+    :branch => tools.tap_branch(edit @colony.air, at)
+    :moths => tools.tap_moths(edit @colony.air, at)
+    :listen => be_a_bat.tap(edit @colony, edit @sight, edit @camera, at, may_send)
+    :crickets => tools.tap_crickets(edit @colony.air, @next_song, at)
   }
 }
 
-// For a viewer with no pointer, this picks where some bat is flying outside the cave.
-fn World.place_on_stream(self, tool: Tool) -> Vec2? {
-  places = @colony.bats.filter_map(bat => {
-    if tool == :crickets and not crickets.may_sit(bat.flight.at, @colony.air.land) { return none }
-    if bat.is_flying() and land.is_past_mouth(bat.flight.at) { bat.flight.at } else { none }
-  })
-
-  places.get((random(@colony.now) * F32(places.size)).to_int_clamped())
-}
-
-fn World.thing_at(self, tool: Tool, at: Vec2) -> Held? {
-  if tool == :crickets and @colony.air.crickets.number_at(at) is some(number) {
-    return Held.chorus(number)
-  }
-
-  Held.branch(try @colony.air.thicket.number_at(at))
-}
-
+// A drag that has hold of nothing moves the view.
 fn World.drag(edit self, from: Vec2, to: Vec2, scale: F32) {
   held = @held else return @camera.follow_gesture(from, to, scale)
-  at = @camera.to_world(to)
-  match held {
-    :branch(number) => if @is_open_air(at) { @colony.air.thicket.move(number, at) }
-    :chorus(number) => if crickets.may_sit(at, @colony.air.land) {
-      @colony.air.crickets.move(number, at)
-    }
-  }
+  tools.drag(edit @colony.air, held, @camera.to_world(to))
 }
 
-fn World.hang_or_take_down(edit self, at: Vec2) {
-  if @colony.air.thicket.number_at(at) is some(number) {
-    @colony.air.thicket.take_down(number)
-  } else if @is_open_air(at) {
-    @colony.air.thicket.hang(at)
-  }
-}
-
-fn World.set_down_or_take_away(edit self, at: Vec2) {
-  if @colony.air.crickets.number_at(at) is some(number) {
-    @colony.air.crickets.take_away(number)
-  } else if crickets.may_sit(at, @colony.air.land) {
-    @colony.air.crickets.set_down(@next_song, at)
-  }
-}
-
-fn World.release_moths(edit self, at: Vec2) {
-  if @is_open_air(at) { @colony.air.swarm.release(at, moths_per_tap) }
-}
-
-fn World.is_open_air(self, at: Vec2) -> Bool {
-  land.is_in_sight(at) and @colony.air.land.clearance(at) > 0
-}
-
-fn World.join_bat_near(edit self, at: Vec2) {
-  var chosen: Int? = none, nearest = picking_range
-  for bat in @colony.bats {
-    distance = (bat.flight.at - at).length()
-    if bat.is_flying() and distance < nearest { (chosen, nearest) = (bat.index, distance) }
-  }
-
-  index = chosen else return @rejoin()
-  @sight.listen_with(index)
-  @camera.close_in(@colony.bats[index].flight.at)
-}
-
-fn World.rejoin(edit self) {
-  if @sight.companion is none { return }
-  @sight.listen_with(none)
-  @camera.head_home()
-}
-
-// The viewer stays with a bat until it lands or leaves the valley.
 fn World.keep_up(edit self) {
   claim identical(@colony, old @colony)
 
-  bat = @colony.bats[@sight.companion else return]
-  if not bat.is_flying() { return @rejoin() }
-
-  // The view trails behind its goal, so it aims ahead of a bat that's moving.
-  if @is_paused {
-    @camera.settle_on(bat.flight.at)
-  } else {
-    @camera.head_for(bat.flight.at + bat.flight.heading * 8)
-  }
+  be_a_bat.keep_up(@colony, edit @sight, edit @camera, @is_paused)
 }

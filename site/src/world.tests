@@ -1,7 +1,9 @@
-import shading { vec2 }
+import shading { random, vec2 }
 import ./life/fixtures { first_reach, percent_in_reach, play_to }
+import ./life/land
 import ./look/wings { LitBat }
 import ./rules/steering { Flight }
+import ./viewer/sounds
 
 // Where a place in the world is in the window, before any zoom.
 fn spot(x: F32, y: F32) -> Vec2 { vec2(x, y) / land.size }
@@ -151,7 +153,7 @@ test "with a companion, the detector plays that bat's calls and no others" {
   world.obey(:tap_stream(:listen))
   for _ in 0..2 * ticks_per_second {
     world.step()
-    if world.audible_call() is some(call) { callers.push(call.caller) }
+    if sounds.audible_call(world.colony, world.sight) is some(call) { callers.push(call.caller) }
   }
 
   expect 7 <= callers.size <= 11 and callers.all(caller => caller == world.sight.companion)
@@ -222,7 +224,7 @@ fn World.second_of_trills(edit self) -> List<Int> {
   var numbers = List<Int>()
   for _ in 0..ticks_per_second {
     @step()
-    numbers += @trilling().map(chorus => chorus.number)
+    numbers += sounds.trilling(@colony, @sight).map(chorus => chorus.number)
   }
 
   numbers.sorted()

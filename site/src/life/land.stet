@@ -152,6 +152,9 @@ pub fn Land.clearance(self, at: Vec2) -> F32 {
   shading.mix(above, below, down)
 }
 
+// Whether the viewer can put something here, or send a bat here.
+pub fn Land.is_open_air(self, at: Vec2) -> Bool { is_in_sight(at) and @clearance(at) > 0 }
+
 // The direction that leads away from the nearest surface.
 pub fn Land.facing(self, at: Vec2) -> Vec2 {
   (right, down) = (vec2(0.7, 0), vec2(0, 0.7))

@@ -6,6 +6,7 @@ import ../look/scene
 import ../look/scenery { Scenery }
 import ../report { Report }
 import ../rules/calls { ticks_per_second }
+import ../viewer/sounds
 import ../world { Input, World }
 import ./detector
 
@@ -65,8 +66,8 @@ pub fn play(canvas: HTMLCanvasElement) {
     ticks_due -= F64(ticks)
     for _ in 0..ticks {
       world.step()
-      if world.audible_call() is some(call) { detector.chirp(call) }
-      for chorus in world.trilling() { detector.trill(chorus) }
+      if sounds.audible_call(world.colony, world.sight) is some(call) { detector.chirp(call) }
+      for chorus in sounds.trilling(world.colony, world.sight) { detector.trill(chorus) }
     }
 
     graphics.resize_to_display(canvas, most_pixels: 3_000_000)

@@ -3,7 +3,7 @@ import icons { Icon }
 import widgets/shortcuts { Command, Listener }
 import ../life/colony
 import ../rules/pitch { Song }
-import ../world { Tool }
+import ../viewer/tools { Tool }
 import ./about { About }
 import ./bat_card { BatCard }
 import ./detector
