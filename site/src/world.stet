@@ -36,11 +36,15 @@ pub type World {
   tally: EchoTally = EchoTally(),
   held: Held? = none,
   next_song: Song = :low,
-  is_paused: Bool = false,
+  pub readonly is_paused: Bool = false,
+}
+
+pub fn World.at_dusk(colony_size: Size) -> World {
+  World { colony: Colony(colony_size), sight: Sight(colony_size) }
 }
 
 pub fn World.new(colony_size: Size = colony.usual_size) -> World {
-  var world = World { colony: Colony(colony_size), sight: Sight(colony_size) }
+  var world = World.at_dusk(colony_size)
   for _ in 0..head_start * ticks_per_second { world.step() }
   world
 }
