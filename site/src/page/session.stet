@@ -2,17 +2,14 @@
 import browser
 import gpu
 import graphics
+import ../look/camera { Camera }
 import ../look/scene
 import ../look/scenery { Scenery }
 import ../report { Report }
-import ../rules/calls { ticks_per_second }
 import ../viewer/sounds
 import ../world { Input, World }
 import ./detector
-
-// A hidden tab gets no frames, and a slow machine too few, so no frame catches up on more than
-// this.
-const most_ticks_per_frame = 4
+import ./pacer { Pacer }
 
 // Figures that changed on every frame couldn't be read.
 const milliseconds_per_report = 200.0
@@ -48,37 +45,42 @@ task find_gpu {
 
 pub fn play(canvas: HTMLCanvasElement) {
   while @scenery is none { _ = await Window.next_frame() }
-  var world = World()
-
-  // Starting part of the way through a tick keeps a frame's jitter from skipping one.
-  var last_frame = await Window.next_frame(), ticks_due = 0.25, report_due = 0.0
+  var world = World(), pacer = Pacer(), report_due = 0.0
+  var last_frame = await Window.next_frame()
   loop {
     now = await Window.next_frame()
     seconds = (now - replace(edit last_frame, now)) / 1000.0
     for input in replace(edit @inputs, []) { world.obey(input) }
     backdrop = @scenery else continue
 
-    if not @is_paused {
-      ticks_due = min(ticks_due + seconds * ticks_per_second, most_ticks_per_frame + 0.25)
-    }
-
-    ticks = ticks_due.to_int_clamped()
-    ticks_due -= F64(ticks)
+    ticks = if @is_paused { 0 } else { pacer.ticks_for(seconds) }
     for _ in 0..ticks {
       world.step()
-      if sounds.audible_call(world.colony, world.sight) is some(call) { detector.chirp(call) }
-      for chorus in sounds.trilling(world.colony, world.sight) { detector.trill(chorus) }
+      play_sounds(world)
     }
 
-    graphics.resize_to_display(canvas, most_pixels: 3_000_000)
-    world.camera.resize(F32(canvas.width) / F32(max(canvas.height, 1)))
-    world.camera.glide(F32(seconds))
+    aim_camera(edit world.camera, canvas, seconds)
     scene.draw(canvas, backdrop, world, F32(ticks))
+    report_if_due(world, now, edit report_due)
+  }
+}
 
-    // A new hour can't wait, or the caption would say that they sleep as the first bats wake.
-    if now >= report_due or @latest?.hour != world.colony.night.hour {
-      @latest = world.report()
-      report_due = now + milliseconds_per_report
-    }
+fn play_sounds(world: World) {
+  if sounds.audible_call(world.colony, world.sight) is some(call) { detector.chirp(call) }
+  for chorus in sounds.trilling(world.colony, world.sight) { detector.trill(chorus) }
+}
+
+// The canvas and the camera both follow the window's size.
+fn aim_camera(edit camera: Camera, canvas: HTMLCanvasElement, seconds: F64) {
+  graphics.resize_to_display(canvas, most_pixels: 3_000_000)
+  camera.resize(F32(canvas.width) / F32(max(canvas.height, 1)))
+  camera.glide(F32(seconds))
+}
+
+fn report_if_due(world: World, now: F64, edit due: F64) {
+  // A new hour can't wait, or the caption would say that they sleep as the first bats wake.
+  if now >= due or @latest?.hour != world.colony.night.hour {
+    @latest = world.report()
+    due = now + milliseconds_per_report
   }
 }
