@@ -3,15 +3,15 @@ import test_tabs { BrowserTab, becomes_true, css, open_tab, wait }
 import ./life/land
 import ./looking {
   can_light, everywhere, is_clear, is_empty_air, lit_among, play_until, colors_around, dark,
-  develop, figures, light_at, light_near, lights_down, open_world, pause_with, replace_gpu,
-  shows_rock_face, tap, zoom_out,
+  develop, figure, figures, added_figures, usual_labels, shows_throat, light_at, light_near,
+  lights_down, open_world, pause_with, replace_gpu, shows_rock_face, tap, zoom_out,
 }
 import ./world { World }
 
 with test_tabs
 
 fn count_green(tab: BrowserTab, at: Vec2) -> Int {
-  colors_around(tab, F64(at.x), F64(at.y), 0.6).count(color => color.g > 60 and color.g > color.r)
+  colors_around(tab, at, 0.6).count(color => color.g > 60 and color.g > color.r)
 }
 
 // A place just inside the part of a tree's crown that's most heard, and one in the sky above it.
@@ -35,18 +35,17 @@ test "the first screen shows the bats, and the rock and the trees that they hear
   develop(tab)
   pause_with(tab, edit twin)
 
-  cave_floor = lights_down(tab, 60, 83, 86)
-  expect cave_floor.any(light => light > 100) and shows_rock_face(tab)
+  expect shows_throat(tab) and shows_rock_face(tab)
   (crown, sky) = loudest_treetop(twin)
   expect count_green(tab, crown) >= 8 and count_green(tab, sky) == 0
 
   // The sleepers' outlines make the roost change from pixel to pixel, which the bare wall doesn't.
-  roost = List.filled_by(49, k => light_at(tab, 40, 40 + F64(k) / 4))
+  roost = List.filled_by(49, k => light_at(tab, vec2(40, 40 + F32(k) / 4)))
   changes = List.filled_by(48, k => (roost[k + 1] - roost[k]).abs())
   expect changes.count(change => change > 15) >= 24
 
   // The ribbon glows between the bats too, so it has no gaps.
-  expect [82.0, 86.0, 90.0, 94.0].all(x => light_at(tab, x, 80) > 60)
+  expect [F32(82), 86, 90, 94].all(x => light_at(tab, vec2(x, 80)) > 60)
 
   // No echo comes from the empty sky, or from deep in the hill.
   echoes = twin.sight.past_glimmers()
@@ -55,7 +54,7 @@ test "the first screen shows the bats, and the rock and the trees that they hear
   })
 
   expect unheard.size > 40 and lit_among(tab, unheard) == []
-  expect light_at(tab, 30, 112) < dark
+  expect light_at(tab, vec2(30, 112)) < dark
 
   develop(tab, frames: 1)
   leaders = twin.colony.bats.filter(
@@ -74,27 +73,27 @@ test "the wheel zooms in, and the view outlasts the loss of the GPU" {
   set_time_limit(12m)
   tab = open_world()
   develop(tab)
-  expect light_at(tab, 104, 122) < 60
+  expect light_at(tab, vec2(104, 122)) < 60
 
   // Zoomed in on the middle of the world, the ribbon runs along the bottom of the window.
   for _ in 0..20 { tab.scroll_by(css("canvas"), 0, -200) }
   replace_gpu(tab)
   develop(tab)
-  expect lights_down(tab, 104, 110, 129).count(light => light > 70) >= 8
+  expect lights_down(tab, vec2(104, 110), 19).count(light => light > 70) >= 8
 }
 
 test "a page that's paused before its first tick is lit, and again after the loss of the GPU" {
   set_time_limit(12m)
   tab = open_world(is_paused: true)
   develop(tab, frames: 1)
-  expect lights_down(tab, 60, 83, 86).any(light => light > 100) and shows_rock_face(tab)
+  expect shows_throat(tab) and shows_rock_face(tab)
 
   tab.click("Play")
   wait(300ms)
   tab.click("Pause")
   replace_gpu(tab)
   develop(tab, frames: 1)
-  expect lights_down(tab, 60, 83, 86).any(light => light > 100) and shows_rock_face(tab)
+  expect shows_throat(tab) and shows_rock_face(tab)
 }
 
 test "a branch that's hung by the stream shows green" {
@@ -105,25 +104,25 @@ test "a branch that's hung by the stream shows green" {
   pause_with(tab, edit twin)
   beside = List.filled_by(60, k => vec2(F32(96 + k % 15 * 2), F32(66 - k / 15 * 2)))
   at = beside.first_where(at => is_empty_air(twin, at, 3.5)) else panic("few bats stray so far")
-  (x, y) = (F64(at.x), F64(at.y))
-  expect colors_around(tab, x, y, 1.2).all(color => color.g < 80)
-  tap(tab, x, y)
+  expect colors_around(tab, at, 1.2).all(color => color.g < 80)
+  tap(tab, at)
   tab.click("Play")
   wait(600ms)
   develop(tab)
-  expect colors_around(tab, x, y, 1.2).count(color => color.g > 80 and color.g > color.r) >= 5
+  expect colors_around(tab, at, 1.2).count(color => color.g > 80 and color.g > color.r) >= 5
 }
 
 test "moths show yellow where bats can hear them, and not at all where none can" {
   set_time_limit(12m)
   tab = open_world()
   tab.click("Moths")
-  tap(tab, 100, 68)
-  tap(tab, 110, 20)
+  tap(tab, vec2(100, 68))
+  tap(tab, vec2(110, 20))
   develop(tab)
-  expect colors_around(tab, 100, 68, 1).count(color => color.g > 150 and color.g > color.b + 20)
+  expect colors_around(tab, vec2(100, 68), 1)
+      .count(color => color.g > 150 and color.g > color.b + 20)
     >= 3
-  expect colors_around(tab, 110, 20, 1).all(color => color.g < dark)
+  expect colors_around(tab, vec2(110, 20), 1).all(color => color.g < dark)
 }
 
 test "the figures say where the bats are, and follow the controls" {
@@ -131,28 +130,31 @@ test "the figures say where the bats are, and follow the controls" {
   tab = open_world()
   wait(300ms)
   expect tab.is_visible("Night 1, dusk. The colony pours out.")
-  expect tab.texts(css(".figures dt")) == ["Roosting", "Flying", "Afield", "Deaf", "Echoes lost"]
+  expect tab.texts(css(".figures dt")) == usual_labels
   expect tab.texts(css(".spectrum li")) == ["25", "30", "35", "40", "45", "50", "kHz"]
 
   // About 45 bats a second have set off for ten seconds, and none has reached the fields.
-  [roosting, flying, afield, deaf, lost] = figures(tab) else panic("there are five figures")
-  expect 440 < flying < 490 and roosting == 3000 - flying and afield == 0
-  expect 50 < lost < 80 and deaf < flying / 4
+  flying = figure(tab, "Flying")
+  expect 440 < flying < 490 and figure(tab, "Roosting") == 3000 - flying
+  expect figure(tab, "Afield") == 0
+  expect 50 < figure(tab, "Echoes lost") < 80 and figure(tab, "Deaf") < flying / 4
 
   tab.click("Pause")
   wait(300ms)
   paused = figures(tab)
+  roosting = figure(tab, "Roosting")
   tab.press("m")
   tab.press("t")
   wait(1s)
-  expect figures(tab) == paused + [20, 0]
+  expect added_figures(tab) == [("Moths", 20), ("Eaten", 0)]
+  expect usual_labels.all(label => figure(tab, label) == paused.get(label))
 
   tab.type("Rush", "2")
   tab.click("Hear the calls")
   expect tab.is_visible("Mute")
   tab.click("Play")
   wait(2s)
-  expect 1 <= paused[0] - figures(tab)[0] <= 6
+  expect 1 <= roosting - figure(tab, "Roosting") <= 6
 
   tab.click("About")
   expect tab.is_visible("What you're seeing")
@@ -179,7 +181,7 @@ test "with one bat the cave goes dark, and that bat shows with its call, its ech
   var twin = World()
   pause_with(tab, edit twin)
   tab.click("Be a bat")
-  tap(tab, 156, 78)
+  tap(tab, vec2(156, 78))
   twin.obey(:tap(:listen, vec2(0.75, 0.6)))
   develop(tab, frames: 2)
   tab.click("Play")
@@ -191,7 +193,7 @@ test "with one bat the cave goes dark, and that bat shows with its call, its ech
   develop(tab, frames: 1)
   bat = twin.colony.bats[twin.sight.companion else panic("the tap was on the stream")]
   (front, streak) = call_and_echo(twin) else panic("the page was played until then")
-  expect lights_down(tab, 17, 55, 72).all(light => light < dark)
+  expect lights_down(tab, vec2(17, 55), 17).all(light => light < dark)
   expect light_near(tab, bat.flight.at) > 240
   expect light_near(tab, front) > 60 and light_near(tab, streak) > 40
 
@@ -209,14 +211,14 @@ test "a catch flashes where it happened, and is counted" {
   var twin = World()
   pause_with(tab, edit twin)
   tab.click("Moths")
-  tap(tab, 104, 65)
+  tap(tab, vec2(104, 65))
   twin.obey(:tap(:moths, vec2(0.5, 0.5)))
   play_until(tab, edit twin, ahead => ahead.sight.puffs.any(puff => puff.age < 8))
   develop(tab)
   at = twin.sight.puffs.last()?.at else panic("the page was played until then")
-  expect colors_around(tab, F64(at.x), F64(at.y), 0.3).all(color => color.g > 150)
+  expect colors_around(tab, at, 0.3).all(color => color.g > 150)
   eaten = twin.colony.air.swarm.eaten
-  expect eaten > 0 and figures(tab)[5..] == [20 - eaten, eaten]
+  expect eaten > 0 and added_figures(tab) == [("Moths", 20 - eaten), ("Eaten", eaten)]
 }
 
 test "the slider still gives the rush after the GPU has been away for a while" {
@@ -227,9 +229,9 @@ test "the slider still gives the rush after the GPU has been away for a while" {
   expect becomes_true(3s, () => tab.is_visible("This page needs WebGPU."))
   expect becomes_true(3s, () => tab.is_visible("Pause"))
   wait(300ms)
-  roosting = figures(tab)[0]
+  roosting = figure(tab, "Roosting")
   wait(2s)
-  expect 1 <= roosting - figures(tab)[0] <= 6
+  expect 1 <= roosting - figure(tab, "Roosting") <= 6
   expect tab.value("Rush") == "2"
 }
 
@@ -259,10 +261,10 @@ test "a right click, which asks for the browser's menu, isn't a tap" {
   tab.click(css("canvas"))
   tab.key_up("ctrl")
   wait(300ms)
-  expect figures(tab)[5..] == []
+  expect added_figures(tab) == []
   tab.click(css("canvas"))
   wait(300ms)
-  expect figures(tab)[5..] == [20, 0]
+  expect added_figures(tab) == [("Moths", 20), ("Eaten", 0)]
 }
 
 test "at 780 by 390, the figures are in one row over the ground, off the cave and the river" {

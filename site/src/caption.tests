@@ -1,4 +1,5 @@
 // What the page says as the night goes by.
+import shading { vec2 }
 import test_tabs { BrowserTab, css, wait }
 import ./looking { figure, open_world, tap }
 
@@ -10,7 +11,7 @@ const still_out = "Night 1, day. Some are still out."
 fn caption(tab: BrowserTab) -> Text { tab.texts(css(`hgroup [role="status"]`))[0] }
 
 // A caption, and how many bats the page said were roosting at the time.
-data Glance { words: Text, roosting: Int? }
+data Glance { words: Text, roosting: Int }
 
 // Plays until the second dusk, and looks at the page often once every bat has set off for home.
 fn first_night(tab: BrowserTab) -> List<Glance> {
@@ -35,8 +36,8 @@ test "with branches across the mouth, the day's caption says that some are still
   tab = open_world()
 
   // The first branch has to tilt and swing downstream, or the second tap would take it down.
-  for x in [79.0, 72.0] {
-    tap(tab, x, 80)
+  for x in [F32(79), 72] {
+    tap(tab, vec2(x, 80))
     wait(1s)
   }
 

@@ -9,7 +9,7 @@ import ./look/colors { of_band }
 import ./looking {
   beads, shows_high_chorus, colors_around, everywhere, lit_among, can_light, play_until, dark,
   develop, figures, light_at, light_near, lights_down, open_world, pause_with, rock_face,
-  shows_rock_face, tap, zoom_out,
+  shows_rock_face, shows_throat, tap, zoom_out,
 }
 import ./rules/pitch { Band }
 import ./viewer/tools { Tool }
@@ -89,7 +89,7 @@ fn unheard_by(bat: Bat, twin: World) -> List<Vec2> {
 // Taps a bat in a page that's zoomed out, and keeps it zoomed out.
 fn join(tab: BrowserTab, bat: Bat) {
   tab.click("Be a bat")
-  tap(tab, F64(bat.flight.at.x), F64(bat.flight.at.y))
+  tap(tab, bat.flight.at)
   zoom_out(tab)
 }
 
@@ -98,9 +98,9 @@ fn back_wall(tab: BrowserTab) -> List<Int> {
 }
 
 // A line from the chamber to the valley would have to cross this part of the hill.
-fn hill(tab: BrowserTab) -> List<Int> { lights_down(tab, 58, 50, 70) }
+fn hill(tab: BrowserTab) -> List<Int> { lights_down(tab, vec2(58, 50), 20) }
 
-fn ribbon(tab: BrowserTab) -> List<Int> { lights_down(tab, 90, 78, 82) }
+fn ribbon(tab: BrowserTab) -> List<Int> { lights_down(tab, vec2(90, 78), 4) }
 
 fn is_dark(lights: [Int]) -> Bool { lights.all(light => light < dark) }
 
@@ -125,8 +125,8 @@ test "a paused viewer sees what each bat has just heard, and nothing that anothe
   expect light_near(tab, rock_heard_by(outside, twin)) > 60
   unheard = unheard_by(outside, twin)
   expect unheard.size > 150 and lit_among(tab, unheard) == []
-  column = F64(rock_heard_by(outside, twin).x)
-  valley = lights_down(tab, column, 60, 125)
+  column = rock_heard_by(outside, twin).x
+  valley = lights_down(tab, vec2(column, 60), 65)
 
   join(tab, deaf)
   develop(tab, frames: 1)
@@ -141,15 +141,15 @@ test "a paused viewer sees what each bat has just heard, and nothing that anothe
   join(tab, outside)
   develop(tab, frames: 1)
   expect is_dark(hill(tab)) and light_near(tab, rock_heard_by(inside, twin)) < dark
-  expect lights_down(tab, column, 60, 125) == valley
+  expect lights_down(tab, vec2(column, 60), 65) == valley
 }
 
 // The light at each pixel of a circle, which any line to its center has to cross.
 fn lights_round(tab: BrowserTab, center: Vec2, radius: F32) -> List<Int> {
-  List.filled_by(80, k => {
-    at = center + shading.direction(F32(k) / 80 * math.tau) * radius
-    light_at(tab, F64(at.x), F64(at.y))
-  })
+  List.filled_by(
+    80,
+    k => light_at(tab, center + shading.direction(F32(k) / 80 * math.tau) * radius),
+  )
 }
 
 test "a bat that hears nothing sees nothing, though others hear the land, a branch and the moths" {
@@ -157,10 +157,10 @@ test "a bat that hears nothing sees nothing, though others hear the land, a bran
   tab = open_world()
   var twin = World()
   pause_with(tab, edit twin)
-  tap(tab, 104, 65)
+  tap(tab, vec2(104, 65))
   twin.obey(:tap(:branch, vec2(0.5, 0.5)))
   tab.click("Moths")
-  tap(tab, 130, 65)
+  tap(tab, vec2(130, 65))
   twin.obey(:tap(:moths, vec2(0.625, 0.5)))
   play_until(tab, edit twin, ahead => {
     deaf_bat(ahead) is not none
@@ -192,7 +192,7 @@ test "the rock takes the color of the pitch that it's heard in" {
     join(tab, bat)
     develop(tab, frames: 1)
     at = rock_heard_by(bat, twin)
-    patch = colors_around(tab, F64(at.x), F64(at.y), 0.25)
+    patch = colors_around(tab, at, 0.25)
     (red, blue) = (patch.sum(color => color.r), patch.sum(color => color.b))
 
     // The lowest band is ember, and the highest is ice.
@@ -224,7 +224,7 @@ test "rejoining the colony in a pause lights the cave, and leaves the figures as
   set_time_limit(12m)
   tab = open_world()
   tab.click("Be a bat")
-  tap(tab, 142, 75)
+  tap(tab, mid_valley)
   wait(4s)
   develop(tab, frames: 1)
   tab.click("Pause")
@@ -236,8 +236,8 @@ test "rejoining the colony in a pause lights the cave, and leaves the figures as
   zoom_out(tab)
   wait(900ms)
   develop(tab, frames: 1)
-  (cave_floor, roost) = (lights_down(tab, 60, 83, 86), lights_down(tab, 40, 40, 52))
-  expect cave_floor.any(light => light > 100) and roost.count(light => light > 60) >= 6
+  roost = lights_down(tab, vec2(40, 40), 12)
+  expect shows_throat(tab) and roost.count(light => light > 60) >= 6
   expect shows_rock_face(tab)
   expect figures(tab) == paused and not tab.is_visible("Rejoin the colony")
 }
@@ -249,7 +249,7 @@ test "in a pause, a chorus shows with a bat that has heard it and with the colon
   pause_with(tab, edit twin)
   chorus = vec2(104, 65)
   for label in ["Crickets", "High"] { tab.click(label) }
-  tap(tab, 104, 65)
+  tap(tab, vec2(104, 65))
   for input in [Input.set_song(:high), :tap(:crickets, vec2(0.5, 0.5))] { twin.obey(input) }
   tab.click("Play")
   wait(1s)
@@ -299,7 +299,7 @@ test "the card keeps clear of a bat over the middle of the valley" {
   var twin = World()
   pause_with(tab, edit twin)
   tab.click("Be a bat")
-  tap(tab, 142, 75)
+  tap(tab, mid_valley)
   twin.obey(:tap(:listen, mid_valley / land.size))
   wait(2s)
   for (width, height) in windows { expect room_round_bat(tab, edit twin, width, height) > 100 }
@@ -339,12 +339,12 @@ test "the card is clear of the bat and the controls, from the chamber to the wor
 
   // Moths add to the figures, which then take another row in a small window.
   tab.click("Moths")
-  tap(tab, 104, 32.5)
+  tap(tab, vec2(104, 32.5))
   twin.obey(:tap(:moths, vec2(0.5, 0.25)))
 
   // So does a chorus. This one is out of the bats' hearing.
   tab.click("Crickets")
-  tap(tab, 52, 8.125)
+  tap(tab, vec2(52, 8.125))
   twin.obey(:tap(:crickets, vec2(0.25, 0.0625)))
 
   // The last tap is well wide of the bat that it picks.
@@ -352,7 +352,7 @@ test "the card is clear of the bat and the controls, from the chamber to the wor
   for at in [vec2(13, 65), vec2(156, 89.375)] {
     zoom_out(tab)
     twin.camera.follow_gesture(vec2(0.5, 0.5), vec2(0.5, 0.5), 0.1)
-    tap(tab, F64(at.x), F64(at.y))
+    tap(tab, at)
     twin.obey(:tap(:listen, at / land.size))
     expect_card_is_clear(tab, edit twin)
   }
@@ -382,13 +382,13 @@ test "the card is clear of a bat that's sent down to the ground, or up into the 
     (Tool.listen, "Be a bat", vec2(117, 73.125)),
   ] {
     tab.click(label)
-    tap(tab, F64(at.x), F64(at.y))
+    tap(tab, at)
     twin.obey(:tap(tool, at / land.size))
   }
 
   tab.click("Play")
   zoom_out(tab)
-  tap(tab, F64(place.x), F64(place.y))
+  tap(tab, place)
   for input in [Input.set_paused(false), :tap(:listen, place / land.size)] { twin.obey(input) }
   pause_with(tab, edit twin)
   index = twin.sight.companion else panic("the tap was on the stream")
@@ -410,9 +410,9 @@ test "the card is clear of a bat that's sent down to the ground, or up into the 
 }
 
 // Whether the white mark of the viewer's bat is at this pixel.
-fn shows_mark(tab: BrowserTab, x: F64, y: F64) -> Bool {
+fn shows_mark(tab: BrowserTab, pixel: Vec2) -> Bool {
   develop(tab, frames: 2)
-  color = tab.color_at(css("canvas"), x, y)
+  color = tab.color_at(css("canvas"), F64(pixel.x), F64(pixel.y))
   min(color.r, min(color.g, color.b)) > 200
 }
 
@@ -430,14 +430,14 @@ test "zoomed right in on an upright phone, a pause settles on the bat until the 
   wait(500ms)
   tab.click("Pause")
   wait(2s)
-  expect shows_mark(tab, 195, 422)
+  expect shows_mark(tab, vec2(195, 422))
 
   tab.point_at(css("canvas"), 195, 422)
   tab.pointer_down()
   tab.point_at(css("canvas"), 295, 422)
   tab.pointer_up()
   wait(3s)
-  expect shows_mark(tab, 295, 422) and not shows_mark(tab, 195, 422)
+  expect shows_mark(tab, vec2(295, 422)) and not shows_mark(tab, vec2(195, 422))
 }
 
 test "on a small phone held sideways, the card's button rejoins the colony" {
@@ -502,7 +502,7 @@ test "with every figure and the crickets' switch, everything fits, with a bat's 
       for key in ["l", "t", "p"] { tab.press(key) }
       tab.resize(832, 520)
       wait(100ms)
-      tap(tab, 110, 45)
+      tap(tab, vec2(110, 45))
       for key in ["p", "c"] { tab.press(key) }
     }
 

@@ -1,8 +1,10 @@
 // What the page does with the Crickets tool.
 import shading { direction, vec2 }
 import test_tabs { BrowserTab, becomes_true, css, wait }
+import ./life/fixtures { first_reach }
 import ./looking {
-  colors_around, dark, develop, figure, open_world, pause_with, shows_high_chorus, tap,
+  color_at, colors_around, dark, develop, figure, figures, open_world, pause_with,
+  shows_high_chorus, tap,
 }
 import ./rules/hearing { Source }
 import ./world { World }
@@ -11,7 +13,7 @@ with test_tabs
 
 fn choruses(tab: BrowserTab) -> Int? {
   wait(300ms)
-  figure(tab, "Crickets")
+  figures(tab).get("Crickets")
 }
 
 fn chosen(tab: BrowserTab) -> List<Text> { tab.texts(css(`[aria-pressed="true"]`)) }
@@ -20,16 +22,17 @@ test "taps in a pause set down up to four choruses, and the figure counts them" 
   set_time_limit(12m)
   tab = open_world(is_paused: true)
   tab.click("Crickets")
-  for (x, y) in [(30.0, 62.0), (40.0, 110.0), (153.0, 94.0)] { tap(tab, x, y) }
+  (in_cave, in_rock, in_tree) = (vec2(30, 62), vec2(40, 110), vec2(153, 94))
+  for at in [in_cave, in_rock, in_tree] { tap(tab, at) }
   expect choruses(tab) is none
-  for x in [90.0, 110.0, 130.0, 150.0, 170.0] { tap(tab, x, 50) }
+  for x in [F32(90), 110, 130, 150, 170] { tap(tab, vec2(x, 50)) }
   expect choruses(tab) == 4
 
   tab.click("Branch")
-  tap(tab, 130, 50)
+  tap(tab, vec2(130, 50))
   expect choruses(tab) == 4
   tab.press("c")
-  tap(tab, 130, 50)
+  tap(tab, vec2(130, 50))
   expect choruses(tab) == 3
 }
 
@@ -57,12 +60,12 @@ test "a mouse, a finger and the crosshair can each set down a chorus, drag it an
   tab = open_world(is_paused: true, has_touch: true)
   canvas = css("canvas")
   tab.press("c")
-  tap(tab, 120, 50)
+  tap(tab, vec2(120, 50))
   expect choruses(tab) == 1
   tab.pointer_down()
   tab.point_at(canvas, 560, 200)
   tab.pointer_up()
-  tap(tab, 140, 50)
+  tap(tab, vec2(140, 50))
   expect choruses(tab) is none
 
   tab.finger_down(canvas, 480, 200)
@@ -110,11 +113,11 @@ test "Deaf counts the flying bats that have no recent echo, as two songs jam the
   var twin = World()
   pause_with(tab, edit twin)
   tab.press("c")
-  tap(tab, 104, 81.25)
+  tap(tab, vec2(104, 81.25))
   twin.obey(:tap(:crickets, vec2(0.5, 0.625)))
   tab.click("High")
   twin.obey(:set_song(:high))
-  tap(tab, 117, 81.25)
+  tap(tab, vec2(117, 81.25))
   twin.obey(:tap(:crickets, vec2(0.5625, 0.625)))
 
   tab.click("Play")
@@ -132,28 +135,27 @@ test "a chorus that's set down in a pause shows once a bat hears it, and never i
   set_time_limit(12m)
   tab = open_world(is_paused: true)
   develop(tab, frames: 1)
-  before = colors_around(tab, 115, 76, 1.2)
+  before = colors_around(tab, first_reach, 1.2)
   tab.press("c")
   tab.click("High")
-  tap(tab, 115, 76)
+  tap(tab, first_reach)
   expect choruses(tab) == 1 and tab.count(css(".ripple")) == 1
-  tap(tab, 110, 12)
+  tap(tab, vec2(110, 12))
   develop(tab, frames: 1)
-  expect colors_around(tab, 115, 76, 1.2) == before and not shows_high_chorus(tab, vec2(115, 76))
+  expect colors_around(tab, first_reach, 1.2) == before and not shows_high_chorus(tab, first_reach)
 
   tab.click("Hear the calls")
   tab.click("Play")
   wait(500ms)
   develop(tab, frames: 1)
-  expect shows_high_chorus(tab, vec2(115, 76)) and choruses(tab) == 2
-  expect colors_around(tab, 110, 12, 0.8).all(color => max(color.r, color.b) < dark)
+  expect shows_high_chorus(tab, first_reach) and choruses(tab) == 2
+  expect colors_around(tab, vec2(110, 12), 0.8).all(color => max(color.r, color.b) < dark)
 }
 
-// The red and the blue in the ribbon round (115, 76), leaving out the chorus itself.
+// The red and the blue in the ribbon round the first reach, leaving out the chorus itself.
 fn red_and_blue(tab: BrowserTab) -> (Int, Int) {
   colors = List.filled_by(200, k => {
-    pixel = (vec2(115, 76) + direction(F32(k) * 2.4) * (4 + F32(k) / 25)) * 4
-    tab.color_at(css("canvas"), F64(pixel.x), F64(pixel.y))
+    color_at(tab, first_reach + direction(F32(k) * 2.4) * (4 + F32(k) / 25))
   })
 
   (colors.sum(color => color.r), colors.sum(color => color.b))
@@ -166,7 +168,7 @@ test "the ribbon looks blue by a Low chorus, and orange and red by a High one" {
   tab.press("c")
   tab.click(song)
   wait(10s)
-  tap(tab, 115, 76)
+  tap(tab, first_reach)
   wait(6s)
   develop(tab)
   (red, blue) = red_and_blue(tab)

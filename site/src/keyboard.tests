@@ -1,7 +1,7 @@
 // What a viewer with only a keyboard can do and find out.
 import shading { Vec2, vec2 }
 import test_tabs { BrowserTab, css, role, wait }
-import ./looking { figure, figures, open_world, pause_with }
+import ./looking { added_figures, figure, open_world, pause_with }
 import ./world { World }
 
 with test_tabs
@@ -51,7 +51,8 @@ test "the keys hang, move and take down a branch, zoom and pan, and release moth
   wait(2s)
   pause_with(tab, edit twin)
   swarm = twin.colony.air.swarm
-  expect swarm.released == 20 and figures(tab)[5..] == [swarm.aloft(), swarm.eaten]
+  expect swarm.released == 20
+  expect added_figures(tab) == [("Moths", swarm.aloft()), ("Eaten", swarm.eaten)]
 }
 
 test "in a pause, the keys can join one bat and then another" {

@@ -1,4 +1,5 @@
-// Helpers for tests that look at the picture. Places are in the world's units.
+// Helpers for tests that look at the page. Each place is a Vec2 in the world's units, and is found
+// on the screen as it is in an 832 by 520 window that's zoomed right out.
 import math
 import shading { Vec2, vec2 }
 import test_tabs { BrowserTab, TestColor, css, open_blank_tab, wait }
@@ -7,7 +8,7 @@ import ./look/sight { Glimmer }
 import ./rules/calls { ticks_per_second }
 import ./world { World }
 
-const pixels_per_unit = 4.0
+const pixels_per_unit = 4
 
 // Nothing that's unlit is brighter than this.
 pub const dark = 25
@@ -49,36 +50,40 @@ pub fn zoom_out(tab: BrowserTab) {
   for _ in 0..8 { tab.scroll_by(css("canvas"), 0, 200) }
 }
 
+fn pixel_of(at: Vec2) -> (F64, F64) { (F64(at.x * pixels_per_unit), F64(at.y * pixels_per_unit)) }
+
+pub fn color_at(tab: BrowserTab, at: Vec2) -> TestColor {
+  (x, y) = pixel_of(at)
+  tab.color_at(css("canvas"), x, y)
+}
+
 // The brightest channel at a place, from 0 to 255.
-pub fn light_at(tab: BrowserTab, x: F64, y: F64) -> Int {
-  color = tab.color_at(css("canvas"), x * pixels_per_unit, y * pixels_per_unit)
+pub fn light_at(tab: BrowserTab, at: Vec2) -> Int {
+  color = color_at(tab, at)
   max(color.r, max(color.g, color.b))
 }
 
-// The light at each whole unit down a line.
-pub fn lights_down(tab: BrowserTab, x: F64, top: Int, bottom: Int) -> List<Int> {
-  List.filled_by(bottom - top + 1, k => light_at(tab, x, F64(top + k)))
+// The light at each whole unit down a line of this length, with both of its ends.
+pub fn lights_down(tab: BrowserTab, top: Vec2, length: Int) -> List<Int> {
+  List.filled_by(length + 1, k => light_at(tab, top + vec2(0, F32(k))))
 }
 
-pub fn tap(tab: BrowserTab, x: F64, y: F64) {
-  tab.point_at(css("canvas"), x * pixels_per_unit, y * pixels_per_unit)
+pub fn tap(tab: BrowserTab, at: Vec2) {
+  (x, y) = pixel_of(at)
+  tab.point_at(css("canvas"), x, y)
   tab.pointer_down()
   tab.pointer_up()
 }
 
 // The colors at 25 places in a square, `gap` apart.
-pub fn colors_around(tab: BrowserTab, x: F64, y: F64, gap: F64) -> List<TestColor> {
-  List.filled_by(25, k => {
-    (across, down) = (x + F64(k % 5 - 2) * gap, y + F64(k / 5 - 2) * gap)
-    tab.color_at(css("canvas"), across * pixels_per_unit, down * pixels_per_unit)
-  })
+pub fn colors_around(tab: BrowserTab, at: Vec2, gap: F32) -> List<TestColor> {
+  List.filled_by(25, k => color_at(tab, at + vec2(F32(k % 5 - 2), F32(k / 5 - 2)) * gap))
 }
 
 // The brightest light within a pixel of a place.
 pub fn light_near(tab: BrowserTab, at: Vec2) -> Int {
   lights = List.filled_by(9, k => {
-    (right, down) = (F64(k % 3 - 1) / pixels_per_unit, F64(k / 3 - 1) / pixels_per_unit)
-    light_at(tab, F64(at.x) + right, F64(at.y) + down)
+    light_at(tab, at + vec2(F32(k % 3 - 1), F32(k / 3 - 1)) / pixels_per_unit)
   })
 
   lights.max() else panic("there are nine")
@@ -89,6 +94,11 @@ pub fn rock_face(from: Vec2, ray: Vec2) -> Vec2 {
   var at = from
   while land.rock_distance(at) > 0 { at += ray * 0.05 }
   at
+}
+
+// Whether the floor of the throat is lit, as it always is while the colony pours over it.
+pub fn shows_throat(tab: BrowserTab) -> Bool {
+  lights_down(tab, vec2(60, 83), 3).any(light => light > 100)
 }
 
 // Whether the chamber's floor ends where the bats find it, with lit rock under dark air. If the
@@ -102,14 +112,28 @@ pub fn shows_rock_face(tab: BrowserTab) -> Bool {
   contrasts.count(contrast => contrast > 40) >= 14
 }
 
-pub fn figures(tab: BrowserTab) -> List<Int> {
-  tab.texts(css(".figures dd")).filter_map(text => text.replace(",", "").replace("%", "").to_int())
+// Each figure that has a number, by its label.
+pub fn figures(tab: BrowserTab) -> Map<Text, Int> {
+  var found = Map<Text, Int>()
+  values = tab.texts(css(".figures dd"))
+  for k, label in tab.texts(css(".figures dt")) {
+    found[label] = values[k].replace(",", "").replace("%", "").to_int() else continue
+  }
+
+  found
 }
 
-// The figure that has this label, if the page shows it.
-pub fn figure(tab: BrowserTab, label: Str) -> Int? {
-  place = try tab.texts(css(".figures dt")).find_where(text => text == label)
-  figures(tab)[place]
+pub fn figure(tab: BrowserTab, label: Str) -> Int {
+  figures(tab).get(label) else panic("the page has no figure for {label}")
+}
+
+pub const usual_labels: List<Text> = ["Roosting", "Flying", "Afield", "Deaf", "Echoes lost"]
+
+// The figures that the tools have added to the usual ones, in order.
+pub fn added_figures(tab: BrowserTab) -> List<(Text, Int)> {
+  figures(tab)
+    .map((label, value) => (label, value))
+    .filter(((label, _)) => not usual_labels.has(label))
 }
 
 // How many bats the page says are calling in each band.
@@ -131,7 +155,7 @@ pub fn pause_with(tab: BrowserTab, edit twin: World) {
   tab.click("Pause")
   twin.obey(:set_paused(true))
   wait(300ms)
-  (roosting, bands) = (figures(tab)[0], spectrum(tab))
+  (roosting, bands) = (figure(tab, "Roosting"), spectrum(tab))
   while twin.colony.census().roosting > roosting or flying_in_each_band(twin) != bands {
     twin.step()
     expect twin.colony.census().roosting >= roosting
@@ -181,15 +205,12 @@ pub fn everywhere() -> List<Vec2> {
 
 // Those of the places that aren't dark.
 pub fn lit_among(tab: BrowserTab, places: [Vec2]) -> List<Vec2> {
-  places.filter(at => light_at(tab, F64(at.x), F64(at.y)) >= dark)
+  places.filter(at => light_at(tab, at) >= dark)
 }
 
 // The colors where a chorus's six beads would be.
 pub fn beads(tab: BrowserTab, at: Vec2) -> List<TestColor> {
-  List.filled_by(6, k => {
-    pixel = (at + shading.direction(F32(k) * math.tau / 6) * 1.6) * F32(pixels_per_unit)
-    tab.color_at(css("canvas"), F64(pixel.x), F64(pixel.y))
-  })
+  List.filled_by(6, k => color_at(tab, at + shading.direction(F32(k) * math.tau / 6) * 1.6))
 }
 
 // A bat may be flying over a bead or two.

@@ -17,7 +17,7 @@ fn bat_number(tab: BrowserTab) -> Text { tab.texts(css(".bat-card h2"))[0].cut('
 // Zooms out first, since the view closes in on a bat that's joined.
 fn tap_place(tab: BrowserTab, at: Vec2) {
   zoom_out(tab)
-  tap(tab, F64(at.x), F64(at.y))
+  tap(tab, at)
 }
 
 test "a tap in play sends the viewer's bat, which shows on its way, and the card says so till it's there" {
@@ -53,7 +53,7 @@ test "the crosshair's tap sends too, but not a tap in rock, T, or a tap in a pau
   set_time_limit(12m)
   tab = open_world()
   tab.press("l")
-  tap(tab, 104, 79)
+  tap(tab, vec2(104, 79))
   expect not says_sent(tab)
   first = bat_number(tab)
 
