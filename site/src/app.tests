@@ -2,10 +2,11 @@ import shading { Vec2, vec2 }
 import test_tabs { BrowserTab, becomes_true, css, open_tab, wait }
 import ./life/land
 import ./looking {
-  can_light, everywhere, is_clear, is_empty_air, lit_among, play_until, colors_around, dark,
-  develop, figure, figures, added_figures, usual_labels, shows_throat, light_at, light_near,
-  lights_down, open_world, pause_with, replace_gpu, shows_rock_face, tap, zoom_out,
+  above_stream, head_of_stream, can_light, everywhere, is_clear, is_empty_air, lit_among,
+  colors_around, dark, develop, figure, figures, added_figures, usual_labels, shows_throat,
+  light_at, light_near, lights_down, open_world, replace_gpu, shows_rock_face, tap, zoom_out,
 }
+import ./twins { Twins }
 import ./world { World }
 
 with test_tabs
@@ -31,12 +32,12 @@ fn loudest_treetop(twin: World) -> (Vec2, Vec2) {
 test "the first screen shows the bats, and the rock and the trees that they hear" {
   set_time_limit(12m)
   tab = open_world()
-  var twin = World()
+  var both = Twins(tab)
   develop(tab)
-  pause_with(tab, edit twin)
+  both.pause()
 
   expect shows_throat(tab) and shows_rock_face(tab)
-  (crown, sky) = loudest_treetop(twin)
+  (crown, sky) = loudest_treetop(both.twin)
   expect count_green(tab, crown) >= 8 and count_green(tab, sky) == 0
 
   // The sleepers' outlines make the roost change from pixel to pixel, which the bare wall doesn't.
@@ -48,17 +49,17 @@ test "the first screen shows the bats, and the rock and the trees that they hear
   expect [F32(82), 86, 90, 94].all(x => light_at(tab, vec2(x, 80)) > 60)
 
   // No echo comes from the empty sky, or from deep in the hill.
-  echoes = twin.sight.past_glimmers()
+  echoes = both.twin.sight.past_glimmers()
   unheard = everywhere().filter(at => {
-    is_empty_air(twin, at, 9) and not echoes.any(glimmer => can_light(glimmer, at))
+    is_empty_air(both.twin, at, 9) and not echoes.any(glimmer => can_light(glimmer, at))
   })
 
   expect unheard.size > 40 and lit_among(tab, unheard) == []
   expect light_at(tab, vec2(30, 112)) < dark
 
   develop(tab, frames: 1)
-  leaders = twin.colony.bats.filter(
-    bat => bat.flight.at.x > 140 and not bat.picture.is_stale(twin.colony.now)
+  leaders = both.twin.colony.bats.filter(
+    bat => bat.flight.at.x > 140 and not bat.picture.is_stale(both.twin.colony.now)
   )
   expect leaders.size >= 5 and leaders[..5].all(bat => light_near(tab, bat.flight.at) > 230)
 }
@@ -99,11 +100,12 @@ test "a page that's paused before its first tick is lit, and again after the los
 test "a branch that's hung by the stream shows green" {
   set_time_limit(12m)
   tab = open_world()
-  var twin = World()
+  var both = Twins(tab)
   develop(tab)
-  pause_with(tab, edit twin)
+  both.pause()
   beside = List.filled_by(60, k => vec2(F32(96 + k % 15 * 2), F32(66 - k / 15 * 2)))
-  at = beside.first_where(at => is_empty_air(twin, at, 3.5)) else panic("few bats stray so far")
+  at = beside.first_where(at => is_empty_air(both.twin, at, 3.5))
+    else panic("few bats stray so far")
   expect colors_around(tab, at, 1.2).all(color => color.g < 80)
   tap(tab, at)
   tab.click("Play")
@@ -178,21 +180,16 @@ fn call_and_echo(twin: World) -> (Vec2, Vec2)? {
 test "with one bat the cave goes dark, and that bat shows with its call, its echoes and its card" {
   set_time_limit(12m)
   tab = open_world()
-  var twin = World()
-  pause_with(tab, edit twin)
-  tab.click("Be a bat")
-  tap(tab, vec2(156, 78))
-  twin.obey(:tap(:listen, vec2(0.75, 0.6)))
+  var both = Twins(tab)
+  both.pause()
+  both.tap(:listen, head_of_stream)
   develop(tab, frames: 2)
-  tab.click("Play")
-  wait(600ms)
-  pause_with(tab, edit twin)
-  play_until(tab, edit twin, ahead => call_and_echo(ahead) is not none)
+  both.play_for(600ms)
+  (front, streak) = both.play_to_find(call_and_echo)
 
   zoom_out(tab)
   develop(tab, frames: 1)
-  bat = twin.colony.bats[twin.sight.companion else panic("the tap was on the stream")]
-  (front, streak) = call_and_echo(twin) else panic("the page was played until then")
+  bat = both.twin.colony.bats[both.twin.sight.companion else panic("the tap was on the stream")]
   expect lights_down(tab, vec2(17, 55), 17).all(light => light < dark)
   expect light_near(tab, bat.flight.at) > 240
   expect light_near(tab, front) > 60 and light_near(tab, streak) > 40
@@ -208,16 +205,13 @@ test "with one bat the cave goes dark, and that bat shows with its call, its ech
 test "a catch flashes where it happened, and is counted" {
   set_time_limit(12m)
   tab = open_world()
-  var twin = World()
-  pause_with(tab, edit twin)
-  tab.click("Moths")
-  tap(tab, vec2(104, 65))
-  twin.obey(:tap(:moths, vec2(0.5, 0.5)))
-  play_until(tab, edit twin, ahead => ahead.sight.puffs.any(puff => puff.age < 8))
+  var both = Twins(tab)
+  both.pause()
+  both.tap(:moths, above_stream)
+  at = both.play_to_find(ahead => ahead.sight.puffs.last_where(puff => puff.age < 8)?.at)
   develop(tab)
-  at = twin.sight.puffs.last()?.at else panic("the page was played until then")
   expect colors_around(tab, at, 0.3).all(color => color.g > 150)
-  eaten = twin.colony.air.swarm.eaten
+  eaten = both.twin.colony.air.swarm.eaten
   expect eaten > 0 and added_figures(tab) == [("Moths", 20 - eaten), ("Eaten", eaten)]
 }
 
@@ -270,13 +264,13 @@ test "a right click, which asks for the browser's menu, isn't a tap" {
 test "at 780 by 390, the figures are in one row over the ground, off the cave and the river" {
   set_time_limit(20m)
   tab = open_world(has_touch: each(false, true))
-  var twin = World()
-  tab.resize(780, 390)
-  twin.camera.resize(2)
+  var both = Twins(tab)
+  both.resize(780, 390)
   wait(9800ms)
-  pause_with(tab, edit twin)
-  pixels = twin.colony.bats.map(bat => twin.camera.to_window(bat.flight.at) * vec2(780, 390))
-  cave_floor = twin.camera.to_window(land.chamber + vec2(0, 25)).y * 390
+  both.pause()
+  pixels =
+    both.twin.colony.bats.map(bat => both.twin.camera.to_window(bat.flight.at) * vec2(780, 390))
+  cave_floor = both.twin.camera.to_window(land.chamber + vec2(0, 25)).y * 390
   for count in [5, 8] {
     if count == 8 {
       for key in ["m", "t", "c", "t"] { tab.press(key) }

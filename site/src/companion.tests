@@ -3,21 +3,21 @@ import math
 import shading { Vec2, vec2 }
 import test_tabs { BrowserTab, css, wait }
 import ./life/bat { Bat }
+import ./life/fixtures { first_reach }
 import ./life/land
 import ./life/shapes { taper }
 import ./look/colors { of_band }
 import ./looking {
-  beads, shows_high_chorus, colors_around, everywhere, lit_among, can_light, play_until, dark,
-  develop, figures, light_at, light_near, lights_down, open_world, pause_with, rock_face,
-  shows_rock_face, shows_throat, tap, zoom_out,
+  above_hill, above_stream, head_of_stream, mid_stream, beads, shows_high_chorus, colors_around,
+  everywhere, lit_among, can_light, dark, develop, figures, light_at, light_near, lights_down,
+  open_world, rock_face, shows_rock_face, shows_throat, tap, zoom_out,
 }
 import ./rules/pitch { Band }
+import ./twins { Twins }
 import ./viewer/tools { Tool }
 import ./world { Input, World }
 
 with test_tabs
-
-const mid_valley = vec2(142, 75)
 
 // A deaf bat shows by its mark alone, which is from 232 to 253 by where it falls among the pixels.
 const bare_mark = 230
@@ -86,7 +86,8 @@ fn unheard_by(bat: Bat, twin: World) -> List<Vec2> {
   })
 }
 
-// Taps a bat in a page that's zoomed out, and keeps it zoomed out.
+// Taps a bat in a page that's zoomed out, and keeps it zoomed out. The twin stays with the colony,
+// so that it can tell what every other bat has heard.
 fn join(tab: BrowserTab, bat: Bat) {
   tab.click("Be a bat")
   tap(tab, bat.flight.at)
@@ -107,14 +108,12 @@ fn is_dark(lights: [Int]) -> Bool { lights.all(light => light < dark) }
 test "a paused viewer sees what each bat has just heard, and nothing that another did" {
   set_time_limit(20m)
   tab = open_world()
-  var twin = World()
+  var both = Twins(tab)
   develop(tab, frames: 2)
-  pause_with(tab, edit twin)
+  both.pause()
   expect back_wall(tab).all(light => light > 60) and ribbon(tab).any(light => light > 60)
-  play_until(tab, edit twin, ahead => deaf_bat(ahead) is not none and valley_bat(ahead) is not none)
-  (some(outside), some(deaf)) =
-    (valley_bat(twin), deaf_bat(twin)) else panic("it was played until then")
-  inside = chamber_bat(twin)
+  (deaf, outside) = both.play_to_find(ahead => some((try deaf_bat(ahead), try valley_bat(ahead))))
+  inside = chamber_bat(both.twin)
 
   join(tab, outside)
   develop(tab, frames: 1)
@@ -122,10 +121,10 @@ test "a paused viewer sees what each bat has just heard, and nothing that anothe
   wait(900ms)
   develop(tab, frames: 1)
   expect is_dark(back_wall(tab)) and is_dark(ribbon(tab))
-  expect light_near(tab, rock_heard_by(outside, twin)) > 60
-  unheard = unheard_by(outside, twin)
+  expect light_near(tab, rock_heard_by(outside, both.twin)) > 60
+  unheard = unheard_by(outside, both.twin)
   expect unheard.size > 150 and lit_among(tab, unheard) == []
-  column = rock_heard_by(outside, twin).x
+  column = rock_heard_by(outside, both.twin).x
   valley = lights_down(tab, vec2(column, 60), 65)
 
   join(tab, deaf)
@@ -135,12 +134,12 @@ test "a paused viewer sees what each bat has just heard, and nothing that anothe
 
   join(tab, inside)
   develop(tab, frames: 1)
-  expect light_near(tab, rock_heard_by(inside, twin)) > 60
+  expect light_near(tab, rock_heard_by(inside, both.twin)) > 60
 
   // A bat's picture is the same, whichever was shown before it.
   join(tab, outside)
   develop(tab, frames: 1)
-  expect is_dark(hill(tab)) and light_near(tab, rock_heard_by(inside, twin)) < dark
+  expect is_dark(hill(tab)) and light_near(tab, rock_heard_by(inside, both.twin)) < dark
   expect lights_down(tab, vec2(column, 60), 65) == valley
 }
 
@@ -155,28 +154,24 @@ fn lights_round(tab: BrowserTab, center: Vec2, radius: F32) -> List<Int> {
 test "a bat that hears nothing sees nothing, though others hear the land, a branch and the moths" {
   set_time_limit(12m)
   tab = open_world()
-  var twin = World()
-  pause_with(tab, edit twin)
-  tap(tab, vec2(104, 65))
-  twin.obey(:tap(:branch, vec2(0.5, 0.5)))
-  tab.click("Moths")
-  tap(tab, vec2(130, 65))
-  twin.obey(:tap(:moths, vec2(0.625, 0.5)))
-  play_until(tab, edit twin, ahead => {
-    deaf_bat(ahead) is not none
-      and ahead.sight.lit_moths(ahead.colony.air.swarm, ahead.colony.now).size > 10
-      and ahead.sight.glimmers.any(glimmer => (glimmer.at - vec2(104, 65)).length() < 9)
+  var both = Twins(tab)
+  both.pause()
+  both.tap(:branch, above_stream)
+  both.tap(:moths, above_stream + vec2(26, 0))
+  deaf = both.play_to_find(ahead => {
+    moths_heard = ahead.sight.lit_moths(ahead.colony.air.swarm, ahead.colony.now).size
+    is_branch_heard = ahead.sight.glimmers.any(glimmer => (glimmer.at - above_stream).length() < 9)
+    if moths_heard > 10 and is_branch_heard { deaf_bat(ahead) } else { none }
   })
 
-  deaf = deaf_bat(twin) else panic("it was played until then")
   join(tab, deaf)
   develop(tab, frames: 1)
   expect light_near(tab, deaf.flight.at) > bare_mark
 
-  branch = twin.colony.air.thicket.branches[0]
+  branch = both.twin.colony.air.thicket.branches[0]
   leaves = List.filled_by(21, k => branch.at + branch.axis * (F32(k) / 2 - 5))
-  moths = twin.colony.air.swarm.slots.filter_map(slot => slot?.at)
-  bats = twin.colony.bats.filter(bat => bat.index % 15 == 0).map(bat => bat.flight.at)
+  moths = both.twin.colony.air.swarm.slots.filter_map(slot => slot?.at)
+  bats = both.twin.colony.bats.filter(bat => bat.index % 15 == 0).map(bat => bat.flight.at)
   others = (everywhere() + leaves + moths + bats).filter(at => (at - deaf.flight.at).length() > 2)
   expect lit_among(tab, others) == []
 }
@@ -184,14 +179,13 @@ test "a bat that hears nothing sees nothing, though others hear the land, a bran
 test "the rock takes the color of the pitch that it's heard in" {
   set_time_limit(12m)
   tab = open_world()
-  var twin = World()
-  pause_with(tab, edit twin)
+  var both = Twins(tab)
+  both.pause()
   for band in [0, 5] {
-    play_until(tab, edit twin, ahead => steady_bat(ahead, band) is not none)
-    bat = steady_bat(twin, band) else panic("it was played until then")
+    bat = both.play_to_find(ahead => steady_bat(ahead, band))
     join(tab, bat)
     develop(tab, frames: 1)
-    at = rock_heard_by(bat, twin)
+    at = rock_heard_by(bat, both.twin)
     patch = colors_around(tab, at, 0.25)
     (red, blue) = (patch.sum(color => color.r), patch.sum(color => color.b))
 
@@ -203,13 +197,13 @@ test "the rock takes the color of the pitch that it's heard in" {
 test "joining a bat in play doesn't make the rock flare" {
   set_time_limit(12m)
   tab = open_world()
-  var twin = World()
+  var both = Twins(tab)
   develop(tab, frames: 2)
   before = back_wall(tab)
-  pause_with(tab, edit twin)
-  play_until(tab, edit twin, ahead => valley_bat(ahead) is not none)
+  both.pause()
+  bat = both.play_to_find(valley_bat)
   tab.click("Play")
-  join(tab, valley_bat(twin) else panic("it was played until then"))
+  join(tab, bat)
   for _ in 0..2 {
     develop(tab, frames: 1)
     for k, light in back_wall(tab) { expect light <= before[k] }
@@ -224,7 +218,7 @@ test "rejoining the colony in a pause lights the cave, and leaves the figures as
   set_time_limit(12m)
   tab = open_world()
   tab.click("Be a bat")
-  tap(tab, mid_valley)
+  tap(tab, mid_stream)
   wait(4s)
   develop(tab, frames: 1)
   tab.click("Pause")
@@ -245,20 +239,17 @@ test "rejoining the colony in a pause lights the cave, and leaves the figures as
 test "in a pause, a chorus shows with a bat that has heard it and with the colony, and not otherwise" {
   set_time_limit(20m)
   tab = open_world()
-  var twin = World()
-  pause_with(tab, edit twin)
-  chorus = vec2(104, 65)
-  for label in ["Crickets", "High"] { tab.click(label) }
-  tap(tab, vec2(104, 65))
-  for input in [Input.set_song(:high), :tap(:crickets, vec2(0.5, 0.5))] { twin.obey(input) }
-  tab.click("Play")
-  wait(1s)
-  pause_with(tab, edit twin)
-  near = twin.colony.bats.first_where(bat => {
-    (bat.flight.at - chorus).length() < 20 and is_apart(bat, twin)
+  var both = Twins(tab)
+  both.pause()
+  chorus = above_stream
+  both.choose_high_song()
+  both.tap(:crickets, chorus)
+  both.play_for(1s)
+  near = both.twin.colony.bats.first_where(bat => {
+    (bat.flight.at - chorus).length() < 20 and is_apart(bat, both.twin)
   }) else panic("the stream runs by the chorus")
 
-  join(tab, chamber_bat(twin))
+  join(tab, chamber_bat(both.twin))
   develop(tab, frames: 1)
   expect is_dark(beads(tab, chorus).map(color => max(color.r, color.b)))
   wait(300ms)
@@ -270,7 +261,7 @@ test "in a pause, a chorus shows with a bat that has heard it and with the colon
   wait(300ms)
   expect tab.has_text(css(".bat-card p"), "Hears crickets")
 
-  join(tab, chamber_bat(twin))
+  join(tab, chamber_bat(both.twin))
   wait(300ms)
   tab.click("Rejoin the colony")
   zoom_out(tab)
@@ -281,11 +272,11 @@ test "in a pause, a chorus shows with a bat that has heard it and with the colon
 const windows = [(1248, 780), (832, 520), (390, 780), (780, 390)]
 
 // Resizes the window, and returns how many pixels are then between the card and the viewer's bat.
-fn room_round_bat(tab: BrowserTab, edit twin: World, width: Int, height: Int) -> F32 {
-  tab.resize(width, height)
+fn room_round_bat(edit both: Twins, width: Int, height: Int) -> F32 {
+  both.resize(width, height)
   wait(300ms)
-  twin.camera.resize(F32(width) / F32(height))
-  twin.camera.glide(10)
+  both.twin.camera.glide(10)
+  (tab, twin) = (both.tab, both.twin)
   (shown, card) = (twin.camera.view(), tab.bounding_box(css(".bat-card")))
   at = twin.colony.bats[twin.sight.companion else panic("a bat was joined")].flight.at
   pixel = (at - shown.top_left) / shown.size * vec2(F32(width), F32(height))
@@ -296,13 +287,11 @@ fn room_round_bat(tab: BrowserTab, edit twin: World, width: Int, height: Int) ->
 test "the card keeps clear of a bat over the middle of the valley" {
   set_time_limit(12m)
   tab = open_world()
-  var twin = World()
-  pause_with(tab, edit twin)
-  tab.click("Be a bat")
-  tap(tab, mid_valley)
-  twin.obey(:tap(:listen, mid_valley / land.size))
+  var both = Twins(tab)
+  both.pause()
+  both.tap(:listen, mid_stream)
   wait(2s)
-  for (width, height) in windows { expect room_round_bat(tab, edit twin, width, height) > 100 }
+  for (width, height) in windows { expect room_round_bat(edit both, width, height) > 100 }
 }
 
 // Whether the card is all on the screen, holds its words, and is off everything else.
@@ -315,55 +304,43 @@ fn card_has_room(tab: BrowserTab, width: Int, height: Int) -> Bool {
     and others.all(other => not card.overlaps(other))
 }
 
-fn expect_card_is_clear(tab: BrowserTab, edit twin: World) {
+fn expect_card_is_clear(edit both: Twins) {
   wait(2s)
   for (width, height) in windows {
     // The crickets' switch may give the tools another row.
     for tool in ["Crickets", "Be a bat"] {
-      tab.click(tool)
-      expect room_round_bat(tab, edit twin, width, height) > 100
-      expect card_has_room(tab, width, height)
+      both.tab.click(tool)
+      expect room_round_bat(edit both, width, height) > 100
+      expect card_has_room(both.tab, width, height)
     }
   }
 
-  tab.resize(832, 520)
-  twin.camera.resize(1.6)
+  both.resize(832, 520)
 }
 
 // The view stops at the world's edges, so near them a bat isn't in the middle of the window.
 test "the card is clear of the bat and the controls, from the chamber to the world's far edge" {
   set_time_limit(48m)
   tab = open_world()
-  var twin = World(), farthest: F32 = 0
-  pause_with(tab, edit twin)
+  var both = Twins(tab), farthest: F32 = 0
+  both.pause()
 
-  // Moths add to the figures, which then take another row in a small window.
-  tab.click("Moths")
-  tap(tab, vec2(104, 32.5))
-  twin.obey(:tap(:moths, vec2(0.5, 0.25)))
-
-  // So does a chorus. This one is out of the bats' hearing.
-  tab.click("Crickets")
-  tap(tab, vec2(52, 8.125))
-  twin.obey(:tap(:crickets, vec2(0.25, 0.0625)))
+  // Moths and a chorus add to the figures, which then take another row in a small window.
+  both.tap(:moths, above_stream - vec2(0, 32))
+  both.tap(:crickets, above_hill)
 
   // The last tap is well wide of the bat that it picks.
-  tab.click("Be a bat")
-  for at in [vec2(13, 65), vec2(156, 89.375)] {
-    zoom_out(tab)
-    twin.camera.follow_gesture(vec2(0.5, 0.5), vec2(0.5, 0.5), 0.1)
-    tap(tab, at)
-    twin.obey(:tap(:listen, at / land.size))
-    expect_card_is_clear(tab, edit twin)
+  back_of_chamber = vec2(13, 65)
+  for at in [back_of_chamber, head_of_stream + vec2(0, 11)] {
+    both.tap(:listen, at)
+    expect_card_is_clear(edit both)
   }
 
   loop {
-    tab.click("Play")
-    wait(1s)
-    pause_with(tab, edit twin)
-    bat = twin.colony.bats[twin.sight.companion else break]
+    both.play_for(1s)
+    bat = both.twin.colony.bats[both.twin.sight.companion else break]
     farthest = max(farthest, bat.flight.at.x)
-    expect_card_is_clear(tab, edit twin)
+    expect_card_is_clear(edit both)
   }
 
   expect farthest > 190
@@ -372,35 +349,24 @@ test "the card is clear of the bat and the controls, from the chamber to the wor
 // No route runs so low, or so near the top.
 test "the card is clear of a bat that's sent down to the ground, or up into the sky" {
   set_time_limit(20m)
-  (place, is_down) = each((vec2(117, 105.625), true), (vec2(143, 8.125), false))
+  (by_ground, high_sky) = (vec2(117, 106), vec2(143, 8))
+  (place, is_down) = each((by_ground, true), (high_sky, false))
   tab = open_world()
-  var twin = World()
-  pause_with(tab, edit twin)
-  for (tool, label, at) in [
-    (Tool.moths, "Moths", vec2(52, 8.125)),
-    (Tool.crickets, "Crickets", vec2(52, 8.125)),
-    (Tool.listen, "Be a bat", vec2(117, 73.125)),
-  ] {
-    tab.click(label)
-    tap(tab, at)
-    twin.obey(:tap(tool, at / land.size))
-  }
-
-  tab.click("Play")
-  zoom_out(tab)
-  tap(tab, place)
-  for input in [Input.set_paused(false), :tap(:listen, place / land.size)] { twin.obey(input) }
-  pause_with(tab, edit twin)
-  index = twin.sight.companion else panic("the tap was on the stream")
-  play_until(tab, edit twin, ahead => {
+  var both = Twins(tab)
+  both.pause()
+  for tool in [Tool.moths, :crickets] { both.tap(tool, above_hill) }
+  both.tap(:listen, first_reach)
+  both.play()
+  both.tap(:listen, place)
+  both.pause()
+  index = both.twin.sight.companion else panic("the tap was on the stream")
+  both.play_until(ahead => {
     y = ahead.colony.bats[index].flight.at.y
     if is_down { y > 98 } else { y < 18 }
   })
 
   // The view is now zoomed right out, which leaves the bat nearest to the window's edge.
-  twin.camera.follow_gesture(vec2(0.5, 0.5), vec2(0.5, 0.5), 0.1)
-  twin.camera.head_for(twin.colony.bats[index].flight.at)
-  expect_card_is_clear(tab, edit twin)
+  expect_card_is_clear(edit both)
   expect tab.has_text(css(".bat-card p"), "Sent. ") and tab.count(css(".figures dd")) == 8
   for (width, height) in windows {
     tab.resize(width, height)

@@ -3,10 +3,11 @@ import shading { direction, vec2 }
 import test_tabs { BrowserTab, becomes_true, css, wait }
 import ./life/fixtures { first_reach }
 import ./looking {
-  color_at, colors_around, dark, develop, figure, figures, open_world, pause_with,
+  near_stream, color_at, colors_around, dark, develop, figure, figures, open_world,
   shows_high_chorus, tap,
 }
 import ./rules/hearing { Source }
+import ./twins { Twins }
 import ./world { World }
 
 with test_tabs
@@ -106,26 +107,19 @@ test "a pinch that starts on a chorus lets go of it, and zooms" {
   expect choruses(tab) is none
 }
 
-// The twin's songs have to be the page's, or `pause_with` can't find the page's figures in it.
+// The twin's songs have to be the page's, or `pause` can't find the page's figures in it.
 test "Deaf counts the flying bats that have no recent echo, as two songs jam the stream" {
   set_time_limit(12m)
   tab = open_world()
-  var twin = World()
-  pause_with(tab, edit twin)
-  tab.press("c")
-  tap(tab, vec2(104, 81.25))
-  twin.obey(:tap(:crickets, vec2(0.5, 0.625)))
-  tab.click("High")
-  twin.obey(:set_song(:high))
-  tap(tab, vec2(117, 81.25))
-  twin.obey(:tap(:crickets, vec2(0.5625, 0.625)))
-
-  tab.click("Play")
-  wait(2s)
-  pause_with(tab, edit twin)
-  deaf = twin.colony.bats.count(bat => {
+  var both = Twins(tab)
+  both.pause()
+  both.tap(:crickets, near_stream)
+  both.choose_high_song()
+  both.tap(:crickets, near_stream + vec2(13, 0))
+  both.play_for(2s)
+  deaf = both.twin.colony.bats.count(bat => {
     bat.is_flying()
-      and Source.all.all(source => bat.picture.recall(source, twin.colony.now) is none)
+      and Source.all.all(source => bat.picture.recall(source, both.twin.colony.now) is none)
   })
 
   expect deaf > 50 and figure(tab, "Deaf") == deaf

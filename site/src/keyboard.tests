@@ -1,7 +1,8 @@
 // What a viewer with only a keyboard can do and find out.
 import shading { Vec2, vec2 }
 import test_tabs { BrowserTab, css, role, wait }
-import ./looking { added_figures, figure, open_world, pause_with }
+import ./looking { added_figures, figure, open_world }
+import ./twins { Twins }
 import ./world { World }
 
 with test_tabs
@@ -13,44 +14,43 @@ fn press_times(tab: BrowserTab, key: Str, times: Int) {
 // Where the crosshair is after this many steps right and down from the middle of the window.
 fn aim(right: Int, down: Int) -> Vec2 { vec2(F32(20 + right), F32(20 + down)) / 40 }
 
-// The twin gets what a pointer would send. Any branch or moth that's out of place changes who
-// jams whom, and `pause_with` then can't find the page's figures in the twin.
+// The twin is given by hand what a pointer would send, as a model of the keys. Any branch or moth
+// that's out of place changes who jams whom, and `pause` then can't find the page's figures in the
+// twin.
 test "the keys hang, move and take down a branch, zoom and pan, and release moths where they aim" {
   set_time_limit(12m)
   tab = open_world()
-  var twin = World()
+  var both = Twins(tab)
   tab.press("tab")
   expect tab.is_focused(css("canvas")) and tab.count(css(".crosshair")) == 1
-  pause_with(tab, edit twin)
+  both.pause()
   tab.focus(css("canvas"))
 
   tab.press("enter")
-  twin.obey(:tap(:branch, aim(0, 0)))
+  both.twin.obey(:tap(:branch, aim(0, 0)))
   tab.key_down("shift")
   press_times(tab, "down", 4)
   tab.key_up("shift")
-  twin.obey(:press(:branch, aim(0, 0)))
-  twin.obey(:drag(aim(0, 0), aim(0, 4), 1))
-  twin.obey(:release)
+  both.twin.obey(:press(:branch, aim(0, 0)))
+  both.twin.obey(:drag(aim(0, 0), aim(0, 4), 1))
+  both.twin.obey(:release)
 
   press_times(tab, "left", 4)
   press_times(tab, "enter", 2)
-  expect twin.colony.air.thicket.branches.map(branch => branch.rest) == [vec2(104, 78)]
+  expect both.twin.colony.air.thicket.branches.map(branch => branch.rest) == [vec2(104, 78)]
 
   press_times(tab, "+", 2)
   tab.press("-")
-  for scale in [F32(1.25), 1.25, 0.8] { twin.obey(:drag(aim(-4, 4), aim(-4, 4), scale)) }
+  for scale in [F32(1.25), 1.25, 0.8] { both.twin.obey(:drag(aim(-4, 4), aim(-4, 4), scale)) }
   tab.press("shift+right")
-  twin.obey(:drag(aim(-4, 4), aim(-3, 4), 1))
+  both.twin.obey(:drag(aim(-4, 4), aim(-3, 4), 1))
   tab.press("up")
   tab.press("m")
   tab.press("enter")
-  twin.obey(:tap(:moths, aim(-3, 3)))
+  both.twin.obey(:tap(:moths, aim(-3, 3)))
 
-  tab.click("Play")
-  wait(2s)
-  pause_with(tab, edit twin)
-  swarm = twin.colony.air.swarm
+  both.play_for(2s)
+  swarm = both.twin.colony.air.swarm
   expect swarm.released == 20
   expect added_figures(tab) == [("Moths", swarm.aloft()), ("Eaten", swarm.eaten)]
 }
@@ -58,8 +58,8 @@ test "the keys hang, move and take down a branch, zoom and pan, and release moth
 test "in a pause, the keys can join one bat and then another" {
   set_time_limit(12m)
   tab = open_world()
-  var twin = World()
-  pause_with(tab, edit twin)
+  var both = Twins(tab)
+  both.pause()
   tab.focus(css("canvas"))
   tab.press("l")
   press_times(tab, "down", 3)
@@ -68,9 +68,9 @@ test "in a pause, the keys can join one bat and then another" {
     tab.press("right")
     tab.press("enter")
     wait(5s)
-    twin.obey(:tap(:listen, aim(right, 3)))
-    twin.camera.glide(5)
-    index = twin.sight.companion else panic("the stream runs under the crosshair")
+    both.twin.obey(:tap(:listen, aim(right, 3)))
+    both.twin.camera.glide(5)
+    index = both.twin.sight.companion else panic("the stream runs under the crosshair")
     expect tab.has_text(css(".bat-card h2"), "Bat {index + 1},")
     joined.add(index)
   }

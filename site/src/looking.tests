@@ -5,13 +5,23 @@ import shading { Vec2, vec2 }
 import test_tabs { BrowserTab, TestColor, css, open_blank_tab, wait }
 import ./life/land
 import ./look/sight { Glimmer }
-import ./rules/calls { ticks_per_second }
 import ./world { World }
 
 const pixels_per_unit = 4
 
 // Nothing that's unlit is brighter than this.
 pub const dark = 25
+
+// On the first screen, the stream runs through these places, and its leaders are at the last.
+pub const near_stream = vec2(104, 81)
+pub const mid_stream = vec2(142, 75)
+pub const head_of_stream = vec2(156, 78)
+
+// This is clear of the stream, but within its hearing.
+pub const above_stream = vec2(104, 65)
+
+// This is out of every bat's hearing.
+pub const above_hill = vec2(52, 8)
 
 // Drawing is slow in software, so it's off except while `develop` runs, and while the page starts,
 // which is when it draws the shape of the land.
@@ -134,49 +144,6 @@ pub fn added_figures(tab: BrowserTab) -> List<(Text, Int)> {
   figures(tab)
     .map((label, value) => (label, value))
     .filter(((label, _)) => not usual_labels.has(label))
-}
-
-// How many bats the page says are calling in each band.
-fn spectrum(tab: BrowserTab) -> List<Int> {
-  List.filled_by(6, band => {
-    words = tab.name_of(css(".spectrum li:nth-child({band + 1})"))
-    words.cut(' ').0.to_int() else panic("each bar begins with its count")
-  })
-}
-
-fn flying_in_each_band(twin: World) -> List<Int> {
-  List.filled_by(6, band => twin.colony.bats.count(bat => bat.is_flying() and bat.band == band))
-}
-
-// Pauses the page, and brings a twin of its world up to the same tick. The twin then says where
-// everything should have been drawn. A frame isn't always four ticks, but on every tick some bats
-// wake or change pitch, so the figures tell which it is.
-pub fn pause_with(tab: BrowserTab, edit twin: World) {
-  tab.click("Pause")
-  twin.obey(:set_paused(true))
-  wait(300ms)
-  (roosting, bands) = (figure(tab, "Roosting"), spectrum(tab))
-  while twin.colony.census().roosting > roosting or flying_in_each_band(twin) != bands {
-    twin.step()
-    expect twin.colony.census().roosting >= roosting
-  }
-}
-
-// Plays a paused page and its twin on until they have what a test needs, and pauses there. Tests
-// find their bats and places this way, so that they don't hang on one exact flight.
-pub fn play_until(tab: BrowserTab, edit twin: World, is_ready: fn(World) -> Bool) {
-  deadline = twin.colony.now + 20 * ticks_per_second
-  while not is_ready(twin) {
-    var ahead = copy twin
-    while not is_ready(ahead) {
-      for _ in 0..4 { ahead.step() }
-      expect ahead.colony.now < deadline
-    }
-
-    tab.click("Play")
-    wait(1s * (ahead.colony.now - twin.colony.now) / ticks_per_second)
-    pause_with(tab, edit twin)
-  }
 }
 
 // Whether no bat is flying this near to a place.

@@ -2,7 +2,8 @@
 import shading { Vec2, vec2 }
 import test_tabs { BrowserTab, becomes_true, css, wait }
 import ./life/land
-import ./looking { develop, light_near, open_world, pause_with, tap, zoom_out }
+import ./looking { develop, light_near, near_stream, open_world, tap, zoom_out }
+import ./twins { Twins }
 import ./world { Input, World }
 
 with test_tabs
@@ -23,24 +24,21 @@ fn tap_place(tab: BrowserTab, at: Vec2) {
 test "a tap in play sends the viewer's bat, which shows on its way, and the card says so till it's there" {
   set_time_limit(12m)
   tab = open_world()
-  var twin = World()
-  pause_with(tab, edit twin)
-  (start, place) = (vec2(104, 81.25), vec2(117, 32.5))
-  tab.click("Be a bat")
-  tap_place(tab, start)
-  twin.obey(:tap(:listen, start / land.size))
+  var both = Twins(tab)
+  both.pause()
+  both.tap(:listen, near_stream)
   expect not says_sent(tab)
 
-  tab.click("Play")
-  tap_place(tab, place)
-  for input in [Input.set_paused(false), :tap(:listen, place / land.size)] { twin.obey(input) }
+  sky = vec2(117, 32)
+  both.play()
+  both.tap(:listen, sky)
   wait(2s)
-  pause_with(tab, edit twin)
-  index = twin.sight.companion else panic("the first tap was on the stream")
+  both.pause()
+  index = both.twin.sight.companion else panic("the first tap was on the stream")
   zoom_out(tab)
   develop(tab, frames: 1)
-  at = twin.colony.bats[index].flight.at
-  expect (at - place).length() < 25 and light_near(tab, at) > 240
+  at = both.twin.colony.bats[index].flight.at
+  expect (at - sky).length() < 25 and light_near(tab, at) > 240
 
   // A pause doesn't use up its 10 seconds.
   wait(11s)
