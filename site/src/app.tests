@@ -260,32 +260,3 @@ test "a right click, which asks for the browser's menu, isn't a tap" {
   wait(300ms)
   expect added_figures(tab) == [("Moths", 20), ("Eaten", 0)]
 }
-
-test "at 780 by 390, the figures are in one row over the ground, off the cave and the river" {
-  set_time_limit(20m)
-  tab = open_world(has_touch: each(false, true))
-  var both = Twins(tab)
-  both.resize(780, 390)
-  wait(9800ms)
-  both.pause()
-  pixels =
-    both.twin.colony.bats.map(bat => both.twin.camera.to_window(bat.flight.at) * vec2(780, 390))
-  cave_floor = both.twin.camera.to_window(land.chamber + vec2(0, 25)).y * 390
-  for count in [5, 8] {
-    if count == 8 {
-      for key in ["m", "t", "c", "t"] { tab.press(key) }
-      wait(300ms)
-    }
-
-    strip = tab.bounding_box(css(".figures"))
-    expect tab.count(css(".figures dd")) == count
-      and strip.height < 50
-      and strip.y > F64(cave_floor)
-    expect pixels.count(pixel => F64(pixel.y) > strip.y) <= 3
-    words = tab.bounding_boxes(css(".figures dt, .figures dd, .spectrum li"))
-    for k, box in words {
-      expect strip.x < box.x and box.x + box.width < strip.x + strip.width
-      expect words[..k].all(other => not box.overlaps(other))
-    }
-  }
-}

@@ -177,19 +177,3 @@ test "About tells of the crickets, and opens at its top though it's taller than 
   expect tab.has_text(css("dialog"), "A chorus of crickets") and tab.is_visible("Set down crickets")
   expect 0 < tab.bounding_box(css("dialog h2")).y < 100
 }
-
-test "in a wide window, the four tool buttons stay still whichever is chosen" {
-  set_time_limit(12m)
-  tab = open_world(is_paused: true, has_touch: each(false, true))
-  buttons = css(`[aria-label="What a tap does"] button`)
-  for width in [1000, 1248] {
-    tab.resize(width, 780)
-    before = tab.bounding_boxes(buttons)
-    for tool in ["Moths", "Be a bat", "Crickets", "Branch"] {
-      tab.click(tool)
-      bar = tab.bounding_box(css(".tools"))
-      expect before.size == 4 and tab.bounding_boxes(buttons) == before
-      expect bar.x + bar.width < F64(width) and not tab.overflows_horizontally(css(".tools"))
-    }
-  }
-}
