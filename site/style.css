@@ -123,16 +123,52 @@ hgroup [role="status"] { color: #ffb877; }
 .bat-card strong { color: #ffb877; }
 .bat-card label { gap: 0.1rem; font-size: inherit; }
 
-/* In a wide window the card is in the sky, to one side of the bat. */
+/* About's heading takes the focus only so that the dialog opens at its top. */
+dialog h2:focus { outline: none; }
+
+/* LAYOUTS
+
+   The rules above suit a roomy window. Below, three parts of the page each choose a layout of their
+   own. No two queries set the same thing in the same window, unless one is inside the other, so
+   their order doesn't matter. src/layout.tests and test/large_text.mjs test them.
+
+   Part   | Layout   | Window
+   -------|----------|------------------------------------------------------------
+   card   | side     | landscape
+          | bar      | portrait
+   words  | ground   | low, but neither very low nor narrow
+          | small    | very low, or both narrow and short
+          |   hidden | very low, or both narrow and low, while there's a card
+   tools  | steady   | wide
+          | close    | snug
+          |   tight  | very narrow
+
+   A query can't use a variable, so the sizes have their names here. They're in ems, so that larger
+   text gets the layout of a smaller window, and the pixels are those of 16-pixel text.
+
+   Width                              Height
+   very narrow  < 32.5em   520px      very low  < 23.75em  380px
+   narrow       < 47.5em   760px      cramped   < 26.25em  420px
+   snug         < 50em     800px      low       < 31.25em  500px
+     by touch   < 57.5em   920px      short     < 42.5em   680px
+   wide        >= 62.5em  1000px */
+
+/* Card, side: it's in the sky, to one side of the bat. */
 @media (orientation: landscape) {
-  .bat-card { grid-area: scene; place-self: start end; width: 11rem; margin: 0.5rem 0.75rem; }
+  .bat-card {
+    grid-area: scene;
+    place-self: start end;
+    width: 11rem;
+    margin: var(--above-card, 0.5rem) 0.75rem 0.5rem;
+  }
+
   .bat-card.left { justify-self: start; }
 
   /* The button stays still as the words change. */
   .bat-card p { min-height: 2lh; }
 }
 
-/* A tall one has no room at the sides, so there it's a low strip on top of the tools. */
+/* Card, bar: there's no room at the sides, so it lies on top of the tools. */
 @media (orientation: portrait) {
   .bat-card {
     grid-area: card;
@@ -146,36 +182,7 @@ hgroup [role="status"] { color: #ffb877; }
   .bat-card p { grid-area: doing; }
 }
 
-/* A small window has no room for the card and the other words, so those make way for it. */
-@media (height < 23.75em), (width < 47.5em) and (height < 31.25em) {
-  main { padding-block: 0.5rem; }
-  main:has(.bat-card) :is(header, .hint) { display: none; }
-  .bat-card { margin-top: 0; }
-}
-
-/* Where there's room, the bar grows to the right for the crickets' switch, so the tools stay still. */
-@media (width >= 62.5em) {
-  .tools { column-gap: 0.5rem; }
-  .song { width: 7rem; }
-  .song button { flex: 1; }
-  .tools:has(.song) { margin-right: -7.5rem; }
-}
-
-/* The tools close up as the window narrows, so that the crickets' switch needs no row of its own. */
-@media (width < 50em), (width < 57.5em) and (pointer: coarse) {
-  .tools { column-gap: 0.25rem; }
-  .segmented svg { display: none; }
-  .segmented button { padding-inline: 0.55rem; }
-}
-
-@media (width < 32.5em) {
-  .tools { row-gap: 0.2rem; padding: 0.2rem; }
-  .segmented button { padding-inline: 0.4rem; font-size: 0.85rem; }
-}
-
-@media (height < 26.25em) { main { padding-block: 0.4rem; } }
-
-/* In a low, wide window the river fills the sky, so the figures go over the ground, by the hint. */
+/* Words, ground: the river fills the sky, so the figures go over the ground, by the hint. */
 @media (width >= 47.5em) and (height >= 23.75em) and (height < 31.25em) {
   main { grid-template: "header header" "scene scene" minmax(0, 1fr) "figures hint" "tools tools" / auto minmax(0, 1fr); }
   main > header { display: contents; }
@@ -199,7 +206,7 @@ hgroup [role="status"] { color: #ffb877; }
   .hint { align-self: end; margin-bottom: 0.25rem; font-size: 0.75rem; line-height: 1.25; }
 }
 
-/* In a small window the words shrink, or they would push the tools off the screen. */
+/* Words, small: they shrink, or they would push the tools off the screen. */
 @media (height < 23.75em), (width < 47.5em) and (height < 42.5em) {
   main > header { margin-inline: 0.25rem; gap: 0.1rem 0.75rem; }
   h1 { font-size: 1.1rem; }
@@ -209,7 +216,37 @@ hgroup [role="status"] { color: #ffb877; }
   .figures dl { order: 1; gap: 0.1rem 0.6rem; }
   .figures dl div { min-width: 2.1rem; }
   .figures dd { font-size: 0.85rem; line-height: 1.2; }
+
+  /* Words, hidden: there's no room for them beside the card, so they make way for it. */
+  @media (height < 31.25em) {
+    main:has(.bat-card) :is(header, .hint) { display: none; }
+    .bat-card { --above-card: 0; }
+  }
 }
 
-/* About's heading takes the focus only so that the dialog opens at its top. */
-dialog h2:focus { outline: none; }
+/* Tools, steady: the bar grows to the right for the crickets' switch, so the tools stay still. */
+@media (width >= 62.5em) {
+  .tools { column-gap: 0.5rem; }
+  .song { width: 7rem; }
+  .song button { flex: 1; }
+  .tools:has(.song) { margin-right: -7.5rem; }
+}
+
+/* Tools, close: they lose their icons, so that the crickets' switch needs no row of its own. A touch
+   screen has larger buttons, so there it happens sooner. */
+@media (width < 50em), (width < 57.5em) and (pointer: coarse) {
+  .tools { column-gap: 0.25rem; }
+  .segmented svg { display: none; }
+  .segmented button { padding-inline: 0.55rem; }
+
+  /* Tools, tight: the bar has to wrap, so its rows and its words close up too. */
+  @media (width < 32.5em) {
+    .tools { row-gap: 0.2rem; padding: 0.2rem; }
+    .segmented button { padding-inline: 0.4rem; font-size: 0.85rem; }
+  }
+}
+
+/* In any layout, the page's margins above and below shrink in a cramped window, and nearly as much
+   in one that's narrow and low. */
+@media (height < 26.25em) { main { padding-block: 0.4rem; } }
+@media (width < 47.5em) and (26.25em <= height < 31.25em) { main { padding-block: 0.5rem; } }
